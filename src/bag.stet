@@ -1,0 +1,103 @@
+// A bag of documents: what a shipment holds, or what a step needs or gives.
+
+// A document's position in the workflow's list of documents.
+pub type Document = Size
+
+pub type Count = Int where it >= 1
+pub data Pile { document: Document, count: Count }
+
+// A count has outgrown an Int.
+pub type TooMany {}
+
+// The piles are in order and none is empty, so bags with the same contents are equal.
+pub type Bag { pub readonly piles: List<Pile> = [] }
+  claim every j in 0..@piles.size {
+    every i in 0..j { @piles[i].document < @piles[j].document }
+  }
+
+pub fn Bag.new() -> Bag {
+  claim every document: Document { result.count(document) == 0 }
+
+  Bag {}
+}
+
+pub fn Bag.is_empty(self) -> Bool { @piles.is_empty() }
+
+// How many of a document the bag has, for claims. Code asks `count_of`.
+pub spec fn Bag.count(self, document: Document) -> Int {
+  claim result >= 0
+
+  @piles.first_where(pile => pile.document == document)?.count else 0
+}
+
+// Where the document's pile is, or where it would go.
+fn Bag.position(self, document: Document) -> Size {
+  claim result <= @piles.size
+  claim every i in 0..@piles.size { (@piles[i].document < document) == (i < result) }
+
+  @piles.partition_point(pile => pile.document < document)
+}
+
+pub fn Bag.count_of(self, document: Document) -> Int {
+  claim result == @count(document)
+
+  if @piles.get(@position(document)) is some(pile) and pile.document == document {
+    return pile.count
+  }
+
+  0
+}
+
+fn Bag.set(edit self, document: Document, count: Int) {
+  require count >= 0
+  claim every each: Document {
+    @count(each) == if each == document { count } else { (old self).count(each) }
+  }
+
+  at = @position(document)
+  if at < @piles.size and @piles[at].document == document {
+    if count > 0 { @piles[at].count = count } else { _ = @piles.remove(at) }
+  } else if count > 0 {
+    @piles.insert(at, Pile { document, count })
+  }
+}
+
+pub fn Bag.add(edit self, document: Document, count: Count) {
+  @set(document, @count_of(document).checked_add(count) else fail TooMany {})
+}
+
+// Whether this bag has at least all that `other` has.
+pub fn Bag.covers(self, other: Bag) -> Bool {
+  claim result == every document: Document { other.count(document) <= @count(document) }
+
+  other.piles.all(pile => pile.count <= @count_of(pile.document))
+}
+
+pub fn Bag.plus(take self, other: Bag) -> Bag {
+  claim if succeeds {
+    every document: Document {
+      result.count(document) == (old self).count(document) + other.count(document)
+    }
+  }
+
+  for pile in other.piles { @add(pile.document, pile.count) }
+  self
+}
+
+// What this bag has beyond `other`.
+pub fn Bag.beyond(take self, other: Bag) -> Bag {
+  claim every document: Document {
+    result.count(document) == max((old self).count(document) - other.count(document), 0)
+  }
+
+  for pile in other.piles {
+    @set(pile.document, max(@count_of(pile.document) - pile.count, 0))
+  }
+
+  self
+}
+
+// Whether the two bags have a document in common.
+pub fn Bag.overlaps(self, other: Bag) -> Bool {
+  other.piles.any(pile => @count_of(pile.document) > 0)
+}

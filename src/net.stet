@@ -1,0 +1,15 @@
+// A workflow as a Petri net. Documents are its places, and a state is a bag of them.
+import ./bag { Bag }
+
+pub data Step { needs: Bag, gives: Bag }
+pub data Net { start: Bag, end: Bag, steps: List<Step> }
+
+// The state after this step, or none if a document that it needs is missing.
+pub fn Step.after(self, state: Bag) -> Bag? {
+  if not state.covers(@needs) { return none }
+  state.beyond(@needs).plus(@gives)
+}
+
+pub fn Net.is_closed(self, state: Bag) -> Bool { state.covers(@end) }
+
+pub fn Net.has_leftovers(self, state: Bag) -> Bool { @is_closed(state) and state != @end }
