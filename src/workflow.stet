@@ -1,0 +1,130 @@
+// Reads a workflow as a clerk writes it. README.md describes the format.
+import unicode
+import ./bag { Bag, Count, Document }
+import ./net { Net, Step }
+
+// A net, with the names of its documents and steps.
+pub data Workflow { net: Net, documents: List<Text>, step_names: List<Text> }
+
+pub table Mistake | message: Str {
+  no_colon        | "expected \"start: ...\", \"end: ...\" or \"step name: needs -> gives\""
+  no_arrow        | "a step needs one arrow, as in \"step name: needs -> gives\""
+  blank_name      | "a name is missing (write \"nothing\" for no documents)"
+  reserved_sign   | "a name can't contain : , 、 | # * or an arrow (join documents with +)"
+  unprintable     | "a name can't contain control characters"
+  unclear_count   | "write a count as \"3 x invoice\", and a name with a number as \"40ft list\""
+  bad_count       | "a count has to be from 1 to 9,223,372,036,854,775,807"
+  misplaced_empty | "\"nothing\" can only be one whole side of a step"
+  repeated        | "an earlier line has the same name before its colon"
+  no_start        | "there's no \"start:\" line"
+  no_end          | "there's no \"end:\" line"
+}
+
+pub data Invalid { line: Int?, mistake: Mistake }
+
+const start_words: List<Text> = ["start", "開始"]
+const end_words: List<Text> = ["end", "終了"]
+const nothing_words: List<Text> = ["nothing", "なし"]
+const reserved_signs: List<Text> = [":", ",", "、", "|", "#", "*", "->"]
+
+// What has been read so far. The maps lead from a name's key to the way that it was first spelled.
+type Reader {
+  documents: Map<Text, Text> = Map(),
+  step_names: Map<Text, Text> = Map(),
+  steps: List<Step> = [],
+  start: Bag? = none,
+  end: Bag? = none,
+}
+
+pub fn parse(text: Str) -> Workflow {
+  var reader = Reader {}
+  for index, line in text.trim_prefix("\u{feff}").lines() {
+    reader.add_line(normalized(line)) catch mistake { fail Invalid { line: index + 1, mistake } }
+  }
+
+  start = reader.start else fail Invalid { line: none, mistake: :no_start }
+  end = reader.end else fail Invalid { line: none, mistake: :no_end }
+  Workflow {
+    net: Net { start, end, steps: reader.steps },
+    documents: reader.documents.values(),
+    step_names: reader.step_names.values(),
+  }
+}
+
+// A Japanese keyboard gives full-width signs, digits and spaces, which NFKC makes plain.
+fn normalized(line: Str) -> Text {
+  unicode.words(unicode.nfkc(line).replace("→", "->").replace("×", " x ")).join(" ")
+}
+
+fn Reader.add_line(edit self, line: Str) {
+  if line.is_empty() or line.starts_with("#") { return }
+  (label, some(rest)) = line.cut(':') else fail Mistake.no_colon
+  key = unicode.name_key(label)
+  if rest.cut_text("->") is (needs, some(gives)) {
+    if gives.contains("->") { fail Mistake.no_arrow }
+    check_name(label.trim())
+    if @step_names.put(key, label.trim()) is not none { fail Mistake.repeated }
+    step = Step { needs: @read_side(needs), gives: @read_side(gives) }
+    @steps.push(step)
+  } else if start_words.has(key) {
+    if @start is not none { fail Mistake.repeated }
+    @start = @read_documents(rest)
+  } else if end_words.has(key) {
+    if @end is not none { fail Mistake.repeated }
+    @end = @read_documents(rest)
+  } else {
+    fail Mistake.no_arrow
+  }
+}
+
+fn Reader.read_side(edit self, text: Str) -> Bag {
+  if nothing_words.has(unicode.name_key(text)) { Bag() } else { @read_documents(text) }
+}
+
+fn Reader.read_documents(edit self, text: Str) -> Bag {
+  var documents = Bag()
+  for term in text.split('+') {
+    (count, name) = split_count(term.trim())
+    check_name(name)
+    key = unicode.name_key(name)
+    if nothing_words.has(key) { fail Mistake.misplaced_empty }
+    document: Document = @documents.position_or_insert(key, name)
+    documents.add(document, count) catch _ { fail Mistake.bad_count }
+  }
+
+  documents
+}
+
+// Reads "3 x invoice", "invoice x 3" or "invoice". A near miss such as "3 invoice" is refused,
+// since it would otherwise pass for one copy of some other document.
+fn split_count(term: Str) -> (Count, Str) {
+  (digits, name) = match term.words().list() {
+    [first, "x" | "X", _, ..] if is_number(first) => (first, term[first.size + 3..])
+    [_, .., "x" | "X", last] if is_number(last) => (last, term[..term.size - last.size - 3])
+    else => ("1", term)
+  }
+
+  if looks_counted(name.lower_ascii()) { fail Mistake.unclear_count }
+  number = digits.to_int() else fail Mistake.bad_count
+  (Count.of(number) else fail Mistake.bad_count, name)
+}
+
+fn looks_counted(name: Str) -> Bool {
+  match name.words().list() {
+    [first, ..] if is_number(first.trim_suffix("x")) => true
+    [.., "x", last] => is_number(last)
+    [.., last] => last.strip_prefix("x") is some(digits) and is_number(digits) and last != name
+    [] => false
+  }
+}
+
+// Signs and fractions count, so that "-1 x invoice" is a bad count and not a name.
+fn is_number(word: Str) -> Bool {
+  word.bytes.any(b => b.is_digit()) and word.bytes.all(b => b.is_digit() or b is '-' | '.')
+}
+
+fn check_name(name: Str) {
+  if name.is_empty() { fail Mistake.blank_name }
+  if reserved_signs.any(sign => name.contains(sign)) { fail Mistake.reserved_sign }
+  if name.chars.any(c => c.is_unsafe_to_print()) { fail Mistake.unprintable }
+}

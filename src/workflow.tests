@@ -1,0 +1,63 @@
+import ./helpers { bag_of }
+
+test "reads the start, the end and the steps" {
+  workflow = parse("""
+    # A comment.
+    start: order
+
+    ship: Order -> 2 x bill  of lading + invoice + invoice
+    shred : invoice -> nothing
+    end: Bill of Lading x 2
+    """)
+
+  expect workflow.documents == ["order", "bill of lading", "invoice"]
+  expect workflow.step_names == ["ship", "shred"]
+  expect workflow.net.start == bag_of([0]) and workflow.net.end == bag_of([1, 1])
+  expect workflow.net.steps[0] == Step { needs: bag_of([0]), gives: bag_of([1, 1, 2, 2]) }
+  expect workflow.net.steps[1] == Step { needs: bag_of([2]), gives: Bag() }
+}
+
+test "reads what a Japanese keyboard types" {
+  typed = "\u{feff}開始：注文書\r\n船積：注文書　→　船荷証券×３＋ｲﾝﾎﾞｲｽ\r\n破棄：インボイス→なし\r\n終了：３×船荷証券\r\n"
+  plain = "start: 注文書\n船積: 注文書 -> 3 x 船荷証券 + インボイス\n破棄: インボイス -> nothing\nend: 3 x 船荷証券"
+  expect parse(typed) == parse(plain)
+}
+
+test "a name may have digits, and a step may be called start" {
+  workflow = parse("start: 40ft list\nend: form 3\nstart: 40ft list -> form 3 + x2")
+  expect workflow.documents == ["40ft list", "form 3", "x2"] and workflow.step_names == ["start"]
+}
+
+test "a mistake is reported with its line" {
+  cases: List<(Str, Mistake)> = [
+    ("a -> b", :no_colon),
+    ("s: a", :no_arrow),
+    ("s: a -> b -> c", :no_arrow),
+    (": a -> b", :blank_name),
+    ("s: a + -> b", :blank_name),
+    ("s: a ->", :blank_name),
+    ("s: a, b -> c", :reserved_sign),
+    ("s: a -> b*3", :reserved_sign),
+    ("s: a -> b # why", :reserved_sign),
+    ("s: a -> b\u{1b}[2J", :unprintable),
+    ("s: a -> 3 b", :unclear_count),
+    ("s: a -> 3x b", :unclear_count),
+    ("s: a -> b x3", :unclear_count),
+    ("s: a -> 2 x b x 3", :unclear_count),
+    ("s: a -> 0 x b", :bad_count),
+    ("s: a -> -1 x b", :bad_count),
+    ("s: a -> 1.5 x b", :bad_count),
+    ("s: a -> 9223372036854775808 x b", :bad_count),
+    ("s: a -> 9223372036854775807 x b + b", :bad_count),
+    ("s: a -> b + nothing", :misplaced_empty),
+    ("end: nothing", :misplaced_empty),
+    ("start: b", :repeated),
+    ("FIRST: b -> a", :repeated),
+  ]
+
+  (line, mistake) = cases[each(0..cases.size)]
+  expect parse("start: a\nfirst: a -> b\n{line}") fails Invalid { line: 3, mistake }
+}
+
+expect parse("") fails Invalid { line: none, mistake: :no_start }
+expect parse("start: a") fails Invalid { line: none, mistake: :no_end }
