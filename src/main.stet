@@ -4,6 +4,7 @@
 import cli
 import io
 import system
+import ./conservation
 import ./report
 import ./workflow
 
@@ -26,6 +27,8 @@ fn main() -> u8 {
     return give_up("{where_at}{e.mistake.message}")
   }
 
-  io.write_stdout(report.overview(flow)) catch e { return give_up("the report was lost: {e}") }
+  equations = conservation.equations(flow.net, flow.documents.size)
+  sections = [report.overview(flow), report.conserved(flow, equations)]
+  io.write_stdout(sections.join("\n")) catch e { return give_up("the report was lost: {e}") }
   0
 }

@@ -12,7 +12,14 @@ fn refusal(message: Str) -> CommandResult {
 }
 
 test "reads a file or standard input" with scenarios {
-  expected = CommandResult { stdout: "The workflow has 2 documents and 1 step.\n" }
+  stdout = """
+    The workflow has 2 documents and 1 step.
+
+    Every step conserves:
+      order + closed file = 1
+
+    """
+  expected = CommandResult { stdout }
   with_tool(() => {
     expect run_command("in") == expected
     expect run_command("", input: one_step) == expected
