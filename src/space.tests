@@ -1,0 +1,36 @@
+import ./workflow
+
+fn net_in(steps: Str) -> Net { workflow.parse("start: a\nend: z\n{steps}").net }
+
+const diamond = "split: a -> b + c\nleft: b -> d\nright: c -> e\njoin: d + e -> z\nidle: b + d -> a"
+
+test "parallel work is explored in every order" {
+  net = net_in(diamond)
+  space = explore(net, none)
+  expect space.is_complete() and space.states.size == 6 and space.pumps.is_empty()
+  expect space.moves(1).map(move => move.step) == [1, 2]
+  expect space.route_to(5).map(move => move.step) == [0, 1, 2, 3]
+  expect space.outlooks(holds => holds == net.end).all(outlook => outlook is :possible)
+  expect space.unused_steps(net) == [4]
+}
+
+test "nothing is concluded about what lies past the limit" {
+  net = net_in("drop: a -> y\n{diamond}")
+  space = explore(net, 2)
+  expect not space.is_complete() and space.explored_count() == 2
+  expect space.outlooks(holds => holds == net.end) == [Outlook.unknown, :impossible, :unknown]
+}
+
+test "a loop that creates papers is found, however long it is" {
+  length = each(1, 2, 63, 64, 65, 200)
+  var steps = "enter: a -> d0\nagain: d{length - 1} -> d0 + copy\n"
+  for i in 1..length { steps.add("s{i}: d{i - 1} -> d{i}\n") }
+  space = explore(net_in(steps), none)
+  [pump] = space.pumps else panic("expected one pump")
+  expect space.route_to(pump.to).size - space.route_to(pump.from).size == length
+}
+
+test "growth that comes to an end isn't a pump" {
+  space = explore(net_in("issue: a -> 500 x b\ncopy: b -> 2 x c"), none)
+  expect space.is_complete() and space.states.size == 502
+}
