@@ -1,3 +1,4 @@
+import random
 import ./bag { Bag }
 import ./net { Net, Step }
 
@@ -25,4 +26,55 @@ pub fn net_of(steps: [SmallStep]) -> Net {
       gives: bag_of(step.gives.map(paper => Int(paper))),
     }),
   }
+}
+
+// A net that's drawn at random is hardly ever sound. So this one grows from a single step, by
+// changes that keep it sound, and then gets up to two slips. Returns its number of documents too.
+pub fn grown_net(seed: u64) -> (Net, Size) {
+  var rng = random.new(seed), width: Size = 2
+  var steps = [Step { needs: bag_of([0]), gives: bag_of([1]) }].map(step => step)
+  for _ in 0..rng.below(7) {
+    Step { needs, gives } = steps.swap_remove(rng.below(steps.size))
+    (a, b) = (width, width + 1)
+    width += 2
+    pieces: List<(Bag, Bag)> = match rng.below(6) {
+      0 => [(needs, bag_of([a])), (bag_of([a]), gives)]
+      1 => [(needs, gives), (needs, bag_of([a])), (bag_of([a]), gives)]
+      2 => [
+        (needs, bag_of([a])),
+        (bag_of([a]), bag_of([b])),
+        (bag_of([b]), bag_of([a])),
+        (bag_of([a]), gives),
+      ]
+      3 => [(needs, bag_of([a, a])), (bag_of([a]), bag_of([b])), (bag_of([b, b]), gives)]
+      4 => [(needs, bag_of([a])), (bag_of([a]), bag_of([a])), (bag_of([a]), gives)]
+      else => {
+        (c, d) = (width, width + 1)
+        width += 2
+        [
+          (needs, bag_of([a, b])),
+          (bag_of([a]), bag_of([c])),
+          (bag_of([b]), bag_of([d])),
+          (bag_of([c, d]), gives),
+        ]
+      }
+    }
+
+    for (before, after) in pieces { steps.push(Step { needs: before, gives: after }) }
+  }
+
+  for _ in 0..rng.below(3) {
+    var step = steps[rng.below(steps.size)]
+    if rng.below(2) == 0 { steps.retain(other => other != step) }
+    edit side = if rng.below(3) == 0 { step.needs } else { step.gives }
+    if rng.below(2) == 0 and side.piles.first() is some(pile) {
+      side = side.beyond(bag_of([pile.document]))
+    }
+
+    if rng.below(3) > 0 { side.add(rng.below(width), 1) }
+    steps.push(step)
+  }
+
+  rng.shuffle(edit steps)
+  (Net { start: bag_of([0]), end: bag_of([1]), steps }, width)
 }

@@ -4,16 +4,20 @@
 import cli
 import io
 import system
+import ./checker
 import ./conservation
 import ./report
 import ./workflow
 
 // Checks that a shipment's paperwork can always be finished, with nothing left behind.
 data Options {
-  file: cli.FileOrDash?,  // the workflow (default: standard input)
+  file: cli.FileOrDash?,    // the workflow (default: standard input)
+  max_states: StateLimit?,  // stop searching after N states (default: no limit)
 }
 
-Options is cli.Cli { file as "FILE" }
+type StateLimit = Int where it >= 1, "has to be at least 1"
+
+Options is cli.Cli { file as "FILE", max_states as "--max-states N" }
 
 // Prints the message on standard error, and returns the exit code for a run that has no verdict.
 fn give_up(message: Str) -> u8 { io.report(2, "paperwork: {system.unquoted_line(message)}") }
@@ -27,8 +31,13 @@ fn main() -> u8 {
     return give_up("{where_at}{e.mistake.message}")
   }
 
+  findings = checker.examine(flow.net, options.max_states) catch _ {
+    return give_up("a shipment can hold more copies of a document than can be counted")
+  }
+
   equations = conservation.equations(flow.net, flow.documents.size)
-  sections = [report.overview(flow), report.conserved(flow, equations)]
+  sections =
+    [report.overview(flow), report.conserved(flow, equations)] + report.outcome(flow, findings)
   io.write_stdout(sections.join("\n")) catch e { return give_up("the report was lost: {e}") }
-  0
+  findings.verdict.exit_code
 }

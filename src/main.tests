@@ -18,6 +18,10 @@ test "reads a file or standard input" with scenarios {
     Every step conserves:
       order + closed file = 1
 
+    Explored 2 states.
+
+    SOUND: closing always stays possible, and leaves nothing behind.
+
     """
   expected = CommandResult { stdout }
   with_tool(() => {
@@ -27,12 +31,35 @@ test "reads a file or standard input" with scenarios {
   })
 }
 
+test "the exit code gives the verdict" with scenarios {
+  with_tool(() => {
+    expect run_command("", input: "start: a\nend: z").exit_code == 1
+    expect run_command("in --max-states 2").exit_code == 0
+    expect run_command("in --max-states 0").exit_code == 2
+
+    stopped = run_command("in --max-states 1")
+    expect stopped.exit_code == 3 and stopped.stdout.contains("\nUNDECIDED: ")
+  })
+}
+
+test "a step that can never happen is only a warning" with scenarios {
+  with_tool(() => {
+    run = run_command("", input: "{one_step}rush: oder -> closed file\nmerge: 2 x order -> order")
+    expect run.exit_code == 0
+    expect run.stdout.contains("Warning: \"rush\" can never happen, since no step gives oder.\n")
+    expect run.stdout.contains("Warning: \"merge\" can never happen.\n")
+  })
+}
+
 test "input that can't be used ends with 2" with scenarios {
   with_tool(() => {
     expect run_command("x") == refusal("\"x\": no such file or folder")
     expect run_command("", input: "start: a") == refusal("there's no \"end:\" line")
     expect run_command("", input: "start: a\nend: 0 x b")
       == refusal("line 2: a count has to be from 1 to 9,223,372,036,854,775,807")
+
+    expect run_command("", input: "start: a + b\nend: z\ns: a -> 9223372036854775807 x b")
+      == refusal("a shipment can hold more copies of a document than can be counted")
 
     shift_jis: List<u8> = [0x8a, 0x4a, 0x8e, 0x6e]
     write_file("old", shift_jis)

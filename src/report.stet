@@ -1,4 +1,5 @@
 // Puts the results into words.
+import ./checker { Findings, Verdict }
 import ./conservation { Equation }
 import ./workflow { Workflow }
 
@@ -39,4 +40,32 @@ fn spelled_out(flow: Workflow, equation: Equation) -> Text {
 
 fn times(number: Str, name: Str) -> Text {
   if number == "1" { name } else { "{number} x {name}" }
+}
+
+pub fn outcome(flow: Workflow, findings: Findings) -> List<Text> {
+  var sections: List<Text> = ["Explored {findings.explored_states.with_noun("state", "states")}.\n"]
+  if not findings.dead_steps.is_empty() {
+    sections.push(findings.dead_steps.map(step => dead_step(flow, step)).join(""))
+  }
+
+  sections + ["{conclusion(findings.verdict)}\n"]
+}
+
+table conclusion(verdict: Verdict) -> Str {
+  :sound     => "SOUND: closing always stays possible, and leaves nothing behind."
+  :unsound   => "NOT SOUND: this paperwork doesn't always finish cleanly."
+  :undecided => "UNDECIDED: no fault was found before --max-states stopped the search."
+}
+
+// A document that has no source is often a misspelling, so it's named.
+fn dead_step(flow: Workflow, step: Size) -> Text {
+  net = flow.net
+  sourceless = net.steps[step].needs.piles.filter(pile => {
+    net.start.count_of(pile.document) == 0
+      and net.steps.all(other => other.gives.count_of(pile.document) == 0)
+  })
+
+  names = sourceless.map(pile => flow.documents[pile.document]).join(" or ")
+  reason = if sourceless.is_empty() { "" } else { ", since no step gives {names}" }
+  "Warning: \"{flow.step_names[step]}\" can never happen{reason}.\n"
 }

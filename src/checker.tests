@@ -1,0 +1,40 @@
+import ./helpers { Papers, SmallSteps, bag_of, document_count, grown_net, net_of }
+import ./model { Model }
+
+// Returns the verdict, once all that was found has been compared with the model.
+fn compared_with_model(net: Net, width: Size) -> Verdict {
+  findings = examine(net)
+  expect findings.verdict != :undecided
+
+  plain = Model(net, width)
+  if plain.reachable(plain.start) is some(states) {
+    expect (findings.verdict is :sound) == plain.is_sound(states)
+    all_steps = List.filled_by(net.steps.size, step => Size(step))
+    expect findings.dead_steps == all_steps.filter(step => not plain.can_happen(step, states))
+  }
+
+  // A limit may withhold the verdict, but not change it.
+  expect [findings.verdict, :undecided].has(examine(net, 3).verdict)
+  findings.verdict
+}
+
+test "arbitrary nets agree with the model" (steps: SmallSteps, start: Papers, end: Papers) {
+  net = Net {
+    ..net_of(steps),
+    start: bag_of([0]).plus(bag_of(start.map(paper => Int(paper)))),
+    end: bag_of([1]).plus(bag_of(end.map(paper => Int(paper)))),
+  }
+
+  _ = compared_with_model(net_of(steps), document_count)
+  _ = compared_with_model(net, document_count)
+}
+
+test "nearly sound nets agree with the model" {
+  var sound_count = 0
+  for seed in 0..2000 {
+    (net, width) = grown_net(u64(seed))
+    if compared_with_model(net, width) is :sound { sound_count += 1 }
+  }
+
+  expect 500 < sound_count < 1500
+}

@@ -1,0 +1,61 @@
+// A slow and obvious checker, written from SPEC.md. It shares no logic with the real one.
+import ./bag { Bag }
+import ./net { Net }
+
+pub type Counts = List<Int>
+
+pub data Model { start: Counts, end: Counts, steps: List<(Counts, Counts)> }
+
+pub fn counts(documents: Bag, width: Size) -> Counts {
+  var all = List.filled(width, 0)
+  for pile in documents.piles { all[pile.document] = pile.count }
+  all
+}
+
+pub fn Model.new(net: Net, width: Size) -> Model {
+  Model {
+    start: counts(net.start, width),
+    end: counts(net.end, width),
+    steps: net.steps.map(step => (counts(step.needs, width), counts(step.gives, width))),
+  }
+}
+
+pub fn includes(large: Counts, small: Counts) -> Bool {
+  for i, count in small {
+    if large[i] < count { return false }
+  }
+
+  true
+}
+
+pub fn Model.after(self, state: Counts, step: Size) -> Counts? {
+  (needs, gives) = @steps[step]
+  if not includes(state, needs) { return none }
+  List.filled_by(state.size, i => state[i] - needs[i] + gives[i])
+}
+
+// Gives up with none if there are too many states, as there are when they're endless.
+pub fn Model.reachable(self, from: Counts) -> Set<Counts>? {
+  var seen = Set.of([from]), at = 0
+  while at < seen.size {
+    if seen.size > 400 { return none }
+    state = copy seen.key_at(at)
+    for step in 0..@steps.size {
+      if @after(state, step) is some(next) { seen.add(next) }
+    }
+
+    at += 1
+  }
+
+  seen
+}
+
+// Closing stays possible from every reachable state, and leaves nothing behind.
+pub fn Model.is_sound(self, reachable: Set<Counts>) -> Bool {
+  reachable.all(state => state == @end or not includes(state, @end))
+    and reachable.all(state => @reachable(state) is some(later) and later.has(@end))
+}
+
+pub fn Model.can_happen(self, step: Size, states: Set<Counts>) -> Bool {
+  states.any(state => @after(state, step) is not none)
+}
