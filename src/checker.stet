@@ -1,4 +1,5 @@
 // Decides whether a workflow is sound.
+import ./faults { Fault }
 import ./net { Net }
 import ./space
 
@@ -10,15 +11,16 @@ pub table Verdict | exit_code: u8 {
 
 pub data Findings {
   verdict: Verdict,
+  faults: List<Fault>,
   explored_states: Int,
   dead_steps: List<Size>,  // These can never happen. It's empty unless every state was explored.
 }
 
 pub fn examine(net: Net, max_states: Int? = none) -> Findings {
   explored = space.explore(net, max_states)
-  is_faulty = not explored.pumps.is_empty()
-    or explored.states.any(holds => net.has_leftovers(holds))
-    or explored.outlooks(holds => net.is_closed(holds)).has(:impossible)
+  found = faults.find(net, explored)
+  is_faulty =
+    not found.is_empty() or explored.outlooks(holds => net.is_closed(holds)).has(:impossible)
 
   Findings {
     verdict: if is_faulty {
@@ -28,6 +30,7 @@ pub fn examine(net: Net, max_states: Int? = none) -> Findings {
     } else {
       :undecided
     },
+    faults: found,
     explored_states: explored.explored_count(),
     dead_steps: if explored.is_complete() { explored.unused_steps(net) } else { [] },
   }

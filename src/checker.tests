@@ -1,5 +1,19 @@
 import ./helpers { Papers, SmallSteps, bag_of, document_count, grown_net, net_of }
-import ./model { Model }
+import ./model { Model, counts, includes }
+
+fn expect_real(fault: Fault, plain: Model) {
+  width = plain.start.size
+  holds = counts(fault.holds, width)
+  expect plain.after_all(plain.start, fault.route) == holds
+  match fault.kind {
+    :left_behind => { expect includes(holds, plain.end) and holds != plain.end }
+    :endless(cycle, gain) => {
+      gained = counts(gain, width)
+      expect gained.sum() > 0
+      expect plain.after_all(holds, cycle) == List.filled_by(width, i => holds[i] + gained[i])
+    }
+  }
+}
 
 // Returns the verdict, once all that was found has been compared with the model.
 fn compared_with_model(net: Net, width: Size) -> Verdict {
@@ -7,6 +21,7 @@ fn compared_with_model(net: Net, width: Size) -> Verdict {
   expect findings.verdict != :undecided
 
   plain = Model(net, width)
+  for fault in findings.faults { expect_real(fault, plain) }
   if plain.reachable(plain.start) is some(states) {
     expect (findings.verdict is :sound) == plain.is_sound(states)
     all_steps = List.filled_by(net.steps.size, step => Size(step))

@@ -34,6 +34,12 @@ pub fn Model.after(self, state: Counts, step: Size) -> Counts? {
   List.filled_by(state.size, i => state[i] - needs[i] + gives[i])
 }
 
+pub fn Model.after_all(self, state: Counts, route: [Size]) -> Counts? {
+  var now = copy state
+  for step in route { now = try @after(now, step) }
+  now
+}
+
 // Gives up with none if there are too many states, as there are when they're endless.
 pub fn Model.reachable(self, from: Counts) -> Set<Counts>? {
   var seen = Set.of([from]), at = 0

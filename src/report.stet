@@ -1,6 +1,8 @@
 // Puts the results into words.
+import ./bag { Bag }
 import ./checker { Findings, Verdict }
 import ./conservation { Equation }
+import ./faults { Fault }
 import ./workflow { Workflow }
 
 pub fn overview(flow: Workflow) -> Text {
@@ -44,6 +46,7 @@ fn times(number: Str, name: Str) -> Text {
 
 pub fn outcome(flow: Workflow, findings: Findings) -> List<Text> {
   var sections: List<Text> = ["Explored {findings.explored_states.with_noun("state", "states")}.\n"]
+  for fault in findings.faults { sections.push(explained(flow, fault)) }
   if not findings.dead_steps.is_empty() {
     sections.push(findings.dead_steps.map(step => dead_step(flow, step)).join(""))
   }
@@ -68,4 +71,35 @@ fn dead_step(flow: Workflow, step: Size) -> Text {
   names = sourceless.map(pile => flow.documents[pile.document]).join(" or ")
   reason = if sourceless.is_empty() { "" } else { ", since no step gives {names}" }
   "Warning: \"{flow.step_names[step]}\" can never happen{reason}.\n"
+}
+
+fn explained(flow: Workflow, fault: Fault) -> Text {
+  after = detail("After", steps(flow, fault.route))
+  match fault.kind {
+    :left_behind => {
+      left = papers(flow, fault.holds.beyond(flow.net.end))
+      "LEFT BEHIND: a shipment can close while it still holds {left}.\n{after}"
+    }
+    :endless(cycle, gain) => {
+      repeat = detail("Repeat", steps(flow, cycle))
+      "ENDLESS PAPERS: each round of a loop creates another {papers(flow, gain)}.\n{after}{repeat}"
+    }
+  }
+}
+
+fn detail(label: Str, text: Str) -> Text { "  {"{label}:".pad_end(9)}{text}\n" }
+
+fn steps(flow: Workflow, route: [Size]) -> Text {
+  if route.is_empty() { return "(the start)" }
+  runs = route.chunks_by(step => step).map(run => {
+    name = flow.step_names[run[0]]
+    if run.size == 1 { name } else { "{name} ({run.size} times)" }
+  })
+
+  runs.join(", ")
+}
+
+fn papers(flow: Workflow, documents: Bag) -> Text {
+  if documents.is_empty() { return "nothing" }
+  documents.piles.map(pile => times("{pile.count}", flow.documents[pile.document])).join(" + ")
 }

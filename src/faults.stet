@@ -1,0 +1,49 @@
+// Picks out a short example of each fault. One mistake can spoil thousands of states, so an example
+// is kept only if it shows something new.
+import ./bag { Bag, Document }
+import ./net { Net }
+import ./space { Space, State }
+
+// The steps of `route` lead from the start to a shipment that `holds` these documents.
+pub data Fault { route: List<Size>, holds: Bag, kind: Kind }
+
+pub type Kind =
+  | left_behind                            // The shipment is closed, and holds more than it should.
+  | endless(cycle: List<Size>, gain: Bag)  // The cycle can now repeat, and gains papers each time.
+
+pub fn find(net: Net, space: Space) -> List<Fault> { leftovers(net, space) + endless_loops(space) }
+
+fn steps_to(space: Space, state: State) -> List<Size> {
+  space.route_to(state).map(move => move.step)
+}
+
+// Each example has a leftover document that the earlier ones don't.
+fn leftovers(net: Net, space: Space) -> List<Fault> {
+  var faults = List<Fault>(), shown = Set<Document>()
+  for state in 0..space.states.size {
+    holds = space.holds(state)
+    if not net.has_leftovers(holds) { continue }
+    left = holds.beyond(net.end).piles.map(pile => pile.document)
+    if left.all(document => shown.has(document)) { continue }
+    shown.extend(left)
+    faults.push(Fault { route: steps_to(space, state), holds, kind: :left_behind })
+  }
+
+  faults
+}
+
+// A loop is left out if it's an earlier one in another order, or with detours.
+fn endless_loops(space: Space) -> List<Fault> {
+  var faults = List<Fault>(), shown = List<Set<Size>>()
+  for pump in space.pumps {
+    route = steps_to(space, pump.from)
+    cycle = copy steps_to(space, pump.to)[route.size..]
+    steps = Set.of(cycle)
+    if shown.any(earlier => steps.has_all(earlier)) { continue }
+    shown.push(steps)
+    holds = space.holds(pump.from)
+    faults.push(Fault { route, holds, kind: :endless(cycle, space.holds(pump.to).beyond(holds)) })
+  }
+
+  faults
+}
