@@ -19,11 +19,8 @@ pub data Findings {
 pub fn examine(net: Net, max_states: Int? = none) -> Findings {
   explored = space.explore(net, max_states)
   found = faults.find(net, explored)
-  is_faulty =
-    not found.is_empty() or explored.outlooks(holds => net.is_closed(holds)).has(:impossible)
-
   Findings {
-    verdict: if is_faulty {
+    verdict: if not found.is_empty() {
       :unsound
     } else if explored.is_complete() {
       :sound

@@ -1,11 +1,36 @@
+import ./faults { Choice }
 import ./helpers { Papers, SmallSteps, bag_of, document_count, grown_net, net_of }
 import ./model { Model, counts, includes }
+
+// The choice rules its goal out, and each of its rivals could be taken and wouldn't.
+fn expect_to_blame(choice: Choice, fault: Fault, plain: Model) {
+  before = plain.after_all(plain.start, fault.route[..choice.at]) else panic("the route is real")
+  expect choice.rivals.all(rival => plain.after(before, rival) is not none)
+  for step in [fault.route[choice.at]].map(chosen => chosen) + choice.rivals {
+    next = plain.after(before, step) else panic("the step can happen")
+    later = plain.reachable(next) else continue
+    is_rival = choice.rivals.has(step)
+    if choice.rules_out is some(document) {
+      most = later.map(state => state[document]).max() else 0
+      expect plain.steps.any(((needs, _)) => needs[document] > most) or is_rival
+      expect most > fault.holds.count_of(document) or not is_rival
+    } else {
+      expect later.any(state => includes(state, plain.end)) == is_rival
+    }
+  }
+}
 
 fn expect_real(fault: Fault, plain: Model) {
   width = plain.start.size
   holds = counts(fault.holds, width)
   expect plain.after_all(plain.start, fault.route) == holds
   match fault.kind {
+    :stuck(choice, circling) => {
+      if choice is some(blamed) { expect_to_blame(blamed, fault, plain) }
+      later = plain.reachable(holds) else return
+      expect not later.any(state => includes(state, plain.end))
+      expect circling == plain.all_steps().filter(step => plain.can_happen(step, later))
+    }
     :left_behind => { expect includes(holds, plain.end) and holds != plain.end }
     :endless(cycle, gain) => {
       gained = counts(gain, width)
@@ -24,8 +49,11 @@ fn compared_with_model(net: Net, width: Size) -> Verdict {
   for fault in findings.faults { expect_real(fault, plain) }
   if plain.reachable(plain.start) is some(states) {
     expect (findings.verdict is :sound) == plain.is_sound(states)
-    all_steps = List.filled_by(net.steps.size, step => Size(step))
-    expect findings.dead_steps == all_steps.filter(step => not plain.can_happen(step, states))
+    expect findings.faults.any(fault => fault.kind is :stuck(_, _)) == plain.can_get_stuck(states)
+    expect findings.faults.any(fault => fault.kind is :left_behind)
+      == plain.can_leave_papers(states)
+    expect findings.dead_steps
+      == plain.all_steps().filter(step => not plain.can_happen(step, states))
   }
 
   // A limit may withhold the verdict, but not change it.

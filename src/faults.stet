@@ -3,15 +3,26 @@
 import ./bag { Bag, Document }
 import ./net { Net }
 import ./space { Space, State }
+import ./stuck
 
 // The steps of `route` lead from the start to a shipment that `holds` these documents.
 pub data Fault { route: List<Size>, holds: Bag, kind: Kind }
 
 pub type Kind =
-  | left_behind                            // The shipment is closed, and holds more than it should.
-  | endless(cycle: List<Size>, gain: Bag)  // The cycle can now repeat, and gains papers each time.
+  // The shipment can never close. Only the circling steps can still happen, and they never stop.
+  | stuck(choice: Choice?, circling: List<Size>)
+  // The shipment is closed, and holds more than it should.
+  | left_behind
+  // The cycle can now be repeated forever, and gains these papers each time.
+  | endless(cycle: List<Size>, gain: Bag)
 
-pub fn find(net: Net, space: Space) -> List<Fault> { leftovers(net, space) + endless_loops(space) }
+// The step at this position in the route rules out closing, or else a document that a later step
+// waits for. Its rivals wouldn't have.
+pub data Choice { at: Size, rivals: List<Size>, rules_out: Document? }
+
+pub fn find(net: Net, space: Space) -> List<Fault> {
+  stuck.find(net, space) + leftovers(net, space) + endless_loops(space)
+}
 
 fn steps_to(space: Space, state: State) -> List<Size> {
   space.route_to(state).map(move => move.step)

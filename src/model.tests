@@ -65,3 +65,15 @@ pub fn Model.is_sound(self, reachable: Set<Counts>) -> Bool {
 pub fn Model.can_happen(self, step: Size, states: Set<Counts>) -> Bool {
   states.any(state => @after(state, step) is not none)
 }
+
+pub fn Model.can_get_stuck(self, reachable: Set<Counts>) -> Bool {
+  reachable.any(state => {
+    @reachable(state) is some(later) and not later.any(each => includes(each, @end))
+  })
+}
+
+pub fn Model.can_leave_papers(self, reachable: Set<Counts>) -> Bool {
+  reachable.any(state => includes(state, @end) and state != @end)
+}
+
+pub fn Model.all_steps(self) -> List<Size> { List.filled_by(@steps.size, step => Size(step)) }

@@ -13,3 +13,20 @@ pub fn Step.after(self, state: Bag) -> Bag? {
 pub fn Net.is_closed(self, state: Bag) -> Bool { state.covers(@end) }
 
 pub fn Net.has_leftovers(self, state: Bag) -> Bool { @is_closed(state) and state != @end }
+
+pub data Wait { step: Size, missing: Bag }
+
+// The steps that have some of their documents but lack others, apart from those that are
+// `circling`. Having an end document doesn't count, since that's where it belongs.
+pub fn Net.waits(self, state: Bag, circling: [Size]) -> List<Wait> {
+  unfinished = state.beyond(@end)
+  var waits = List<Wait>()
+  for step, each in @steps {
+    missing = each.needs.beyond(state)
+    if unfinished.overlaps(each.needs) and not missing.is_empty() and not circling.has(step) {
+      waits.push(Wait { step, missing })
+    }
+  }
+
+  waits
+}

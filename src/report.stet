@@ -2,7 +2,7 @@
 import ./bag { Bag }
 import ./checker { Findings, Verdict }
 import ./conservation { Equation }
-import ./faults { Fault }
+import ./faults { Choice, Fault }
 import ./workflow { Workflow }
 
 pub fn overview(flow: Workflow) -> Text {
@@ -70,12 +70,23 @@ fn dead_step(flow: Workflow, step: Size) -> Text {
 
   names = sourceless.map(pile => flow.documents[pile.document]).join(" or ")
   reason = if sourceless.is_empty() { "" } else { ", since no step gives {names}" }
-  "Warning: \"{flow.step_names[step]}\" can never happen{reason}.\n"
+  "Warning: {quoted(flow, step)} can never happen{reason}.\n"
 }
 
 fn explained(flow: Workflow, fault: Fault) -> Text {
   after = detail("After", steps(flow, fault.route))
   match fault.kind {
+    :stuck(choice, circling) => {
+      var text = "STUCK: {blame(flow, fault.route, choice)}.\n{after}"
+      text.add(detail("Holds", papers(flow, fault.holds)))
+      for wait in flow.net.waits(fault.holds, circling) {
+        missing = papers(flow, wait.missing)
+        text.add(detail("Waiting", "{quoted(flow, wait.step)} waits forever for {missing}"))
+      }
+
+      if not circling.is_empty() { text.add(detail("Circles", steps(flow, circling))) }
+      text
+    }
     :left_behind => {
       left = papers(flow, fault.holds.beyond(flow.net.end))
       "LEFT BEHIND: a shipment can close while it still holds {left}.\n{after}"
@@ -86,6 +97,20 @@ fn explained(flow: Workflow, fault: Fault) -> Text {
     }
   }
 }
+
+fn blame(flow: Workflow, route: [Size], known: Choice?) -> Text {
+  choice = known else return "a shipment comes to a dead end, and can never close"
+  rivals = choice.rivals.map(step => quoted(flow, step)).join(" or ")
+  step = quoted(flow, route[choice.at])
+  cause = if choice.rivals.is_empty() { step } else { "choosing {step} instead of {rivals}" }
+  if choice.rules_out is some(document) {
+    "{cause} leaves a later step without {flow.documents[document]}"
+  } else {
+    "{cause} can make closing impossible"
+  }
+}
+
+fn quoted(flow: Workflow, step: Size) -> Text { "\"{flow.step_names[step]}\"" }
 
 fn detail(label: Str, text: Str) -> Text { "  {"{label}:".pad_end(9)}{text}\n" }
 

@@ -63,3 +63,90 @@ test "a loop that keeps creating originals is reported once" {
       "  Repeat:  reject, reissue",
     ]
 }
+
+test "a choice that leaves a later step waiting" {
+  expect faults_in([
+    "open: order -> booking + invoice",
+    "by sea: booking -> bill",
+    "by air: booking -> waybill",
+    "present: bill + invoice -> file",
+  ])
+    == [
+      `STUCK: choosing "by air" instead of "by sea" can make closing impossible.`,
+      "  After:   open, by air",
+      "  Holds:   invoice + waybill",
+      `  Waiting: "present" waits forever for bill`,
+    ]
+}
+
+test "a step that needs the results of both alternatives" {
+  expect faults_in([
+    "by sea: order -> bill",
+    "by air: order -> waybill",
+    "present: bill + waybill -> file",
+  ])
+    == [
+      `STUCK: choosing "by sea" instead of "by air" leaves a later step without waybill.`,
+      "  After:   by sea",
+      "  Holds:   bill",
+      `  Waiting: "present" waits forever for waybill`,
+      `STUCK: choosing "by air" instead of "by sea" leaves a later step without bill.`,
+      "  After:   by air",
+      "  Holds:   waybill",
+      `  Waiting: "present" waits forever for bill`,
+    ]
+}
+
+test "two choices that clash are reported once, whichever comes first" {
+  lines = faults_in([
+    "open: order -> quote + request",
+    "bill yen: quote -> yen invoice",
+    "bill dollars: quote -> dollar invoice",
+    "credit yen: request -> yen credit",
+    "credit dollars: request -> dollar credit",
+    "settle yen: yen invoice + yen credit -> file",
+    "settle dollars: dollar invoice + dollar credit -> file",
+  ])
+
+  expect lines.filter(line => line.starts_with("STUCK")) == [
+    `STUCK: choosing "credit dollars" instead of "credit yen" can make closing impossible.`,
+    `STUCK: choosing "credit yen" instead of "credit dollars" can make closing impossible.`,
+  ]
+}
+
+test "an amendment loop with no way out" {
+  expect faults_in([
+    "close: order -> file",
+    "dispute: order -> claim",
+    "reject: claim -> notice",
+    "amend: notice -> claim",
+  ])
+    == [
+      `STUCK: choosing "dispute" instead of "close" can make closing impossible.`,
+      "  After:   dispute",
+      "  Holds:   claim",
+      "  Circles: reject, amend",
+    ]
+}
+
+test "no choice is blamed for a shortage that none could have avoided" {
+  expect faults_in([
+    "by post: order -> 2 x original",
+    "by courier: order -> 2 x original",
+    "present: 3 x original -> file",
+  ])
+    == [
+      "STUCK: a shipment comes to a dead end, and can never close.",
+      "  After:   by post",
+      "  Holds:   2 x original",
+      `  Waiting: "present" waits forever for original`,
+    ]
+}
+
+test "a shipment that loses its last paper is stuck" {
+  expect faults_in(["shred: order -> nothing"]) == [
+    "STUCK: a shipment comes to a dead end, and can never close.",
+    "  After:   shred",
+    "  Holds:   nothing",
+  ]
+}

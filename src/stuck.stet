@@ -1,0 +1,148 @@
+// Finds where shipments get stuck, and which choice is to blame.
+import graph { Components }
+import ./bag { Bag, Document }
+import ./faults { Choice, Fault }
+import ./net { Net }
+import ./space { Move, Outlook, Space, State }
+
+// A dead end is a set of states that can't close, that all lead to each other, and that have no way
+// out. Every stuck shipment can reach one. Most are a single state in which nothing can happen.
+type DeadEnds {
+  net: read Net,
+  space: read Space,
+  closing: List<Outlook>,
+  components: Components,
+  has_way_out: List<Bool>,  // for each component
+}
+
+pub fn find(net: Net, space: Space) -> List<Fault> {
+  closing = space.outlooks(holds => net.is_closed(holds))
+  if not closing.has(:impossible) { return [] }
+  components = space.graph.strongly_connected_components()
+  var has_way_out = List.filled(components.count, false)
+  for state, label in components.labels {
+    if space.graph.successors(state).any(next => components.labels[next] != label) {
+      has_way_out[label] = true
+    }
+  }
+
+  ends = DeadEnds { net, space, closing, components, has_way_out }
+  found = ends.after_fatal_choices()
+  if found.is_empty() { ends.with_no_good_choice() } else { found }
+}
+
+fn DeadEnds.has(self, state: State) -> Bool {
+  @closing[state] is :impossible and not @has_way_out[@components.labels[state]]
+}
+
+// An example for each step that can take a shipment from where it could close to where it can't.
+fn DeadEnds.after_fatal_choices(self) -> List<Fault> {
+  var faults = List<Fault>(), shown = Set<(Size, u32)>()
+  for step, fatal in @fatal_moves() {
+    before = @space.route_to(fatal.from)
+    route = before + [fatal] + @way_to_dead_end(fatal.to)
+    end = route[route.size - 1].to
+
+    // Two choices that clash are one fault, whichever is made first.
+    label = @components.labels[end]
+    if shown.has((step, label)) { continue }
+    for move in route { shown.add((move.step, label)) }
+    choice = Choice { at: before.size, rivals: @rivals(fatal, @closing), rules_out: none }
+    faults.push(@fault(route, end, choice))
+  }
+
+  faults
+}
+
+// For each step, its earliest fatal move. One that has a rival explains more, so it's preferred.
+fn DeadEnds.fatal_moves(self) -> Map<Size, Move> {
+  var fatal = Map<Size, Move>(), has_rival = Set<Size>()
+  for state, outlook in @closing {
+    if outlook is not :possible { continue }
+    for move in @space.moves(state) {
+      if @closing[move.to] is not :impossible or has_rival.has(move.step) { continue }
+      if not @rivals(move, @closing).is_empty() { has_rival.add(move.step) }
+      if has_rival.has(move.step) or not fatal.has(move.step) { fatal[move.step] = move }
+    }
+  }
+
+  fatal
+}
+
+// The steps that compete with this move for a document, and would have kept the goal in reach.
+fn DeadEnds.rivals(self, chosen: Move, outlooks: [Outlook]) -> List<Size> {
+  needs = @net.steps[chosen.step].needs
+  rivals = @space.moves(chosen.from).filter(move => {
+    outlooks[move.to] is :possible and @net.steps[move.step].needs.overlaps(needs)
+  })
+
+  rivals.map(move => move.step)
+}
+
+fn DeadEnds.way_to_dead_end(self, from: State) -> List<Move> {
+  if @has(from) { return [] }
+  path = @space.graph.shortest_path(from, state => @has(state))
+    else panic("a stuck state leads to a dead end")
+
+  List.filled_by(path.size - 1, i => {
+    @space.moves(path[i]).first_where(move => move.to == path[i + 1]) else panic("a path has moves")
+  })
+}
+
+// When no choice is known to close, as when one step needs the results of two alternatives, there's
+// an example for each thing that a step waits for. If none waits, it's for each stranded document.
+fn DeadEnds.with_no_good_choice(self) -> List<Fault> {
+  var faults = List<Fault>(), shown = Set<(Size?, Document)>(), visited = Set<u32>()
+  for state, label in @components.labels {
+    if not @has(state) or not visited.add(label) { continue }
+    holds = @space.holds(state)
+    waits = @net.waits(holds, @circling(state))
+    var news = List<(Size?, Document)>()
+    for wait in waits {
+      for pile in wait.missing.piles { news.push((wait.step, pile.document)) }
+    }
+
+    if waits.is_empty() {
+      for pile in holds.piles { news.push((none, pile.document)) }
+    }
+
+    news.retain(item => shown.add(item))
+    if news.is_empty() and not faults.is_empty() { continue }
+    route = @space.route_to(state)
+    faults.push(@fault(route, state, @first_choice_against(route, news)))
+  }
+
+  faults
+}
+
+// The choice on a route that put one of these awaited documents out of reach.
+fn DeadEnds.first_choice_against(self, route: [Move], awaited: [(Size?, Document)]) -> Choice? {
+  for (waiting_step, document) in awaited {
+    step = waiting_step else continue
+    needed = @net.steps[step].needs.count_of(document)
+    outlooks = @space.outlooks(holds => holds.count_of(document) >= needed)
+    at = route.find_where(move => outlooks[move.to] is :impossible) else continue
+    rivals = @rivals(route[at], outlooks)
+    if not rivals.is_empty() { return Choice { at, rivals, rules_out: document } }
+  }
+
+  none
+}
+
+// The steps that can still happen in a dead end.
+fn DeadEnds.circling(self, end: State) -> List<Size> {
+  var steps = Set<Size>()
+  for state in @components.members(@components.labels[end]) {
+    for move in @space.moves(state) { steps.add(move.step) }
+  }
+
+  steps.into_list().sorted()
+}
+
+fn DeadEnds.fault(self, route: [Move], end: State, choice: Choice?) -> Fault {
+  Fault {
+    route: route.map(move => move.step),
+    holds: @space.holds(end),
+    kind: :stuck(choice, @circling(end)),
+  }
+}
