@@ -1,6 +1,7 @@
 // Decides whether a workflow is sound.
 import ./faults { Fault }
 import ./net { Net }
+import ./simplify { Simplified, simplify }
 import ./space
 
 pub table Verdict | exit_code: u8 {
@@ -12,23 +13,29 @@ pub table Verdict | exit_code: u8 {
 pub data Findings {
   verdict: Verdict,
   faults: List<Fault>,
+  simplified_steps: Int,
   explored_states: Int,
   dead_steps: List<Size>,  // These can never happen. It's empty unless every state was explored.
 }
 
 pub fn examine(net: Net, max_states: Int? = none) -> Findings {
-  explored = space.explore(net, max_states)
-  found = faults.find(net, explored)
+  Simplified { net: small, history } = simplify(net)
+  explored = space.explore(small, max_states)
+  found = faults.find(small, explored).map(fault => history.retold(fault))
+  is_complete = explored.is_complete()
+  used = Set.of(history.covered(explored.used_steps()))
+  unused = List.filled_by(net.steps.size, step => Size(step)).filter(step => not used.has(step))
   Findings {
     verdict: if not found.is_empty() {
       :unsound
-    } else if explored.is_complete() {
+    } else if is_complete {
       :sound
     } else {
       :undecided
     },
     faults: found,
+    simplified_steps: small.steps.size,
     explored_states: explored.explored_count(),
-    dead_steps: if explored.is_complete() { explored.unused_steps(net) } else { [] },
+    dead_steps: if is_complete { unused } else { [] },
   }
 }

@@ -1,6 +1,7 @@
 import ./faults { Choice }
 import ./helpers { Papers, SmallSteps, bag_of, document_count, grown_net, net_of }
 import ./model { Model, counts, includes }
+import ./workflow
 
 // The choice rules its goal out, and each of its rivals could be taken and wouldn't.
 fn expect_to_blame(choice: Choice, fault: Fault, plain: Model) {
@@ -80,4 +81,19 @@ test "nearly sound nets agree with the model" {
   }
 
   expect 500 < sound_count < 1500
+}
+
+test "sixty parallel documents, each with an amendment loop, take two states" {
+  var drafts = List<Text>(), approvals = List<Text>(), text = "start: order\nend: file\n"
+  for i in 0..60 {
+    drafts.push("draft {i}")
+    approvals.push("approved {i}")
+    text.add("reject {i}: draft {i} -> notice {i}\namend {i}: notice {i} -> draft {i}\n")
+    text.add("approve {i}: draft {i} -> approved {i}\n")
+  }
+
+  text.add("open: order -> {drafts.join(" + ")}\nclose: {approvals.join(" + ")} -> file")
+  findings = examine(workflow.parse(text).net)
+  expect findings.verdict is :sound and findings.explored_states == 2
+  expect findings.dead_steps.is_empty()
 }

@@ -18,7 +18,7 @@ test "reads a file or standard input" with scenarios {
     Every step conserves:
       order + closed file = 1
 
-    Explored 2 states.
+    Simplified it to 1 step, and explored 2 states.
 
     SOUND: closing always stays possible, and leaves nothing behind.
 

@@ -45,7 +45,9 @@ fn times(number: Str, name: Str) -> Text {
 }
 
 pub fn outcome(flow: Workflow, findings: Findings) -> List<Text> {
-  var sections: List<Text> = ["Explored {findings.explored_states.with_noun("state", "states")}.\n"]
+  steps_left = findings.simplified_steps.with_noun("step", "steps")
+  states = findings.explored_states.with_noun("state", "states")
+  var sections: List<Text> = ["Simplified it to {steps_left}, and explored {states}.\n"]
   for fault in findings.faults { sections.push(explained(flow, fault)) }
   if not findings.dead_steps.is_empty() {
     sections.push(findings.dead_steps.map(step => dead_step(flow, step)).join(""))

@@ -123,8 +123,8 @@ test "an amendment loop with no way out" {
   ])
     == [
       `STUCK: choosing "dispute" instead of "close" can make closing impossible.`,
-      "  After:   dispute",
-      "  Holds:   claim",
+      "  After:   dispute, reject",
+      "  Holds:   notice",
       "  Circles: reject, amend",
     ]
 }

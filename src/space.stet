@@ -115,8 +115,5 @@ pub fn Space.outlooks(self, is_goal: fn(Bag) -> Bool) -> List<Outlook> {
   })
 }
 
-// The steps that are never seen to happen.
-pub fn Space.unused_steps(self, net: Net) -> List<Size> {
-  used = Set.of(@edge_steps)
-  List.filled_by(net.steps.size, step => Size(step)).filter(step => not used.has(step))
-}
+// The steps that were seen to happen.
+pub fn Space.used_steps(self) -> List<Size> { Set.of(@edge_steps).into_list() }

@@ -11,7 +11,7 @@ test "parallel work is explored in every order" {
   expect space.moves(1).map(move => move.step) == [1, 2]
   expect space.route_to(5).map(move => move.step) == [0, 1, 2, 3]
   expect space.outlooks(holds => holds == net.end).all(outlook => outlook is :possible)
-  expect space.unused_steps(net) == [4]
+  expect space.used_steps() == [0, 1, 2, 3]
 }
 
 test "nothing is concluded about what lies past the limit" {

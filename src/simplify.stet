@@ -1,0 +1,79 @@
+// Shrinks a net without changing whether it's sound. Parallel work multiplies the states, so each
+// branch that collapses here saves the search a factor.
+import ./history { History }
+import ./net { Net, Step }
+
+// Documents keep their numbers, so each state of the small net is also a state of the original.
+pub data Simplified { net: Net, history: History }
+
+pub fn simplify(original: Net) -> Simplified {
+  var net = copy original, history = History(original.steps.size)
+  loop {
+    size_before = net.steps.size
+    var at: Size = 0
+    while at < net.steps.size {
+      if always_follows(net, at) {
+        history.fuse(at, net.steps.map(step => feeds(step, net.steps[at])))
+        fuse(edit net, at)
+      } else if find_twin(net, at) is some(twin) {
+        history.merge(at, twin)
+        _ = net.steps.remove(at)
+      } else {
+        at += 1
+      }
+    }
+
+    if net.steps.size == size_before { return Simplified { net, history } }
+  }
+}
+
+// Whether a step ends a safe sequence: its documents only ever arrive as one complete set, and
+// nothing else has a use for them. Then it may as well happen as soon as they do.
+fn always_follows(net: Net, at: Size) -> Bool {
+  require at < net.steps.size
+
+  follower = net.steps[at]
+  needs = follower.needs
+
+  // A step that only throws papers away has to stay, or closing before it would go unnoticed.
+  if needs.is_empty() or follower.gives.is_empty() { return false }
+  if net.start.overlaps(needs) or net.end.overlaps(needs) or feeds(follower, follower) {
+    return false
+  }
+
+  for index, step in net.steps {
+    if index != at and step.needs.overlaps(needs) { return false }
+    if feeds(step, follower) and not gives_one_set(step, follower) { return false }
+  }
+
+  true
+}
+
+fn feeds(step: Step, follower: Step) -> Bool { step.gives.overlaps(follower.needs) }
+
+fn gives_one_set(step: Step, follower: Step) -> Bool {
+  follower.needs.piles.all(pile => step.gives.count_of(pile.document) == pile.count)
+}
+
+// Makes a step part of each one that feeds it.
+fn fuse(edit net: Net, at: Size) {
+  follower = net.steps.remove(at)
+  for edit step in net.steps {
+    if follower.after(step.gives) is some(gives) { step.gives = gives }
+  }
+}
+
+// Finds a step that makes this one needless. It needs the same documents, and either an earlier
+// one gives the same too, or this one changes nothing. Fusing leaves such steps wherever
+// alternatives rejoin or an amendment comes full circle.
+fn find_twin(net: Net, at: Size) -> Size? {
+  require at < net.steps.size
+
+  step = net.steps[at]
+  for index, other in net.steps {
+    if index == at or other.needs != step.needs { continue }
+    if step.gives == step.needs or (index < at and other.gives == step.gives) { return index }
+  }
+
+  none
+}

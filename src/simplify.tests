@@ -1,0 +1,21 @@
+import ./workflow
+
+fn steps_left(steps: Str) -> Int {
+  simplify(workflow.parse("start: a\nend: z\n{steps.replace(";", "\n")}").net).net.steps.size
+}
+
+test "sequences, parallel work, choices and amendment loops collapse" {
+  expect steps_left("1: a -> b; 2: b -> c; 3: c -> z") == 1
+  expect steps_left("1: a -> b + 3 x c; 2: b -> d; 3: d + 3 x c -> z") == 1
+  expect steps_left("1: a -> b; 2: b -> c; 3: b -> d; 4: c -> z; 5: d -> z") == 1
+  expect steps_left("1: a -> b; 2: b -> c; 3: c -> b; 4: b -> z") == 1
+}
+
+test "a sequence that could hide a fault is left alone" {
+  expect steps_left("1: a -> z + b; 2: b -> nothing") == 2
+  expect steps_left("1: a -> 2 x b; 2: b -> z") == 2
+  expect steps_left("1: a -> b; 2: b + c -> z") == 2
+  expect steps_left("1: a -> b; 2: b -> z; 3: b -> c") == 3
+  expect steps_left("1: a -> b; 2: b -> b") == 2
+  expect steps_left("1: a -> z; 2: z -> b") == 2
+}
