@@ -1,8 +1,10 @@
 // Decides whether a workflow is sound.
+import ./confirm
 import ./faults { Fault }
 import ./net { Net }
 import ./simplify { Simplified, simplify }
-import ./space
+import ./soundness { is_sound }
+import ./space { Space }
 
 pub table Verdict | exit_code: u8 {
   sound           | 0
@@ -26,16 +28,23 @@ pub fn examine(net: Net, max_states: Int? = none) -> Findings {
   used = Set.of(history.covered(explored.used_steps()))
   unused = List.filled_by(net.steps.size, step => Size(step)).filter(step => not used.has(step))
   Findings {
-    verdict: if not found.is_empty() {
-      :unsound
-    } else if is_complete {
-      :sound
-    } else {
-      :undecided
-    },
+    verdict: verdict(small, explored, found),
     faults: found,
     simplified_steps: small.steps.size,
     explored_states: explored.explored_count(),
     dead_steps: if is_complete { unused } else { [] },
   }
+}
+
+fn verdict(net: Net, explored: Space, found: [Fault]) -> Verdict {
+  claim if succeeds and result is :sound { is_sound(net) }
+
+  if not found.is_empty() { return :unsound }
+  if not explored.is_complete() { return :undecided }
+  distances = explored.distances_to(net.end) else panic("the search missed a stuck state")
+  if not confirm.shows_soundness(net, explored.states, distances) {
+    panic("the search missed a fault")
+  }
+
+  :sound
 }

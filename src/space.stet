@@ -117,3 +117,21 @@ pub fn Space.outlooks(self, is_goal: fn(Bag) -> Bool) -> List<Outlook> {
 
 // The steps that were seen to happen.
 pub fn Space.used_steps(self) -> List<Size> { Set.of(@edge_steps).into_list() }
+
+// The fewest steps from each state to the goal, or none if some state can't reach it.
+pub fn Space.distances_to(self, goal: Bag) -> List<Size>? {
+  backward = @graph.reversed()
+  first: State = try @states.position(goal)
+  var distances = List<Size?>.filled(@states.size, none), queue = Deque<(State, Size)>()
+  distances[first] = 0
+  queue.push_back((first, 0))
+  while queue.pop_front() is some((state, distance)) {
+    for earlier in backward.successors(state) {
+      if distances[earlier] is not none { continue }
+      distances[earlier] = distance + 1
+      queue.push_back((earlier, distance + 1))
+    }
+  }
+
+  if distances.has(none) { none } else { distances.filter_map(distance => distance) }
+}

@@ -11,6 +11,8 @@ test "parallel work is explored in every order" {
   expect space.moves(1).map(move => move.step) == [1, 2]
   expect space.route_to(5).map(move => move.step) == [0, 1, 2, 3]
   expect space.outlooks(holds => holds == net.end).all(outlook => outlook is :possible)
+  expect space.distances_to(net.end) == [4, 3, 2, 2, 1, 0]
+  expect space.distances_to(net.start) is none
   expect space.used_steps() == [0, 1, 2, 3]
 }
 

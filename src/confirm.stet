@@ -1,0 +1,170 @@
+// Confirms what the search found. Only this needs a proof, so the search is free to change.
+import ./bag { Bag, Document }
+import ./net { Net, Step }
+import ./soundness {
+  Patience, Run, can_finish, can_follow, finishes_within, held, holds_at_least, holds_exactly,
+  is_run, is_sound, leaves_nothing,
+}
+
+// Whether these are all the states that a shipment can reach, and each has a clean way to close.
+// A state's distance has to be higher than that of the next one on its way.
+pub fn shows_soundness(net: Net, states: Set<Bag>, distances: [Size]) -> Bool {
+  require distances.size == states.size
+  claim if succeeds and result { is_sound(net) }
+
+  if not states.has(net.start) { return false }
+  for at in 0..states.size {
+    invariant every i in 0..at { is_safe(net, states, distances, i) }
+
+    if not check_state(net, states, distances, at) { return false }
+  }
+
+  proof safe_states_are_sound(net, states, distances)
+  true
+}
+
+spec fn is_move(from: Bag, step: Step, to: Bag) -> Bool {
+  every document: Document {
+    from.count(document) >= step.needs.count(document)
+      and to.count(document)
+        == from.count(document) - step.needs.count(document) + step.gives.count(document)
+  }
+}
+
+spec fn stays_inside(states: Set<Bag>, from: Bag, step: Step) -> Bool {
+  not from.covers(step.needs) or any to in 0..states.size { is_move(from, step, states.key_at(to)) }
+}
+
+spec fn gets_nearer(states: Set<Bag>, distances: [Size], at: Int, step: Step) -> Bool {
+  require 0 <= at < states.size, distances.size == states.size
+
+  any to in 0..states.size {
+    distances[to] < distances[at] and is_move(states.key_at(at), step, states.key_at(to))
+  }
+}
+
+spec fn is_safe(net: Net, states: Set<Bag>, distances: [Size], at: Int) -> Bool {
+  require 0 <= at < states.size, distances.size == states.size
+
+  state = states.key_at(at)
+  (every step in net.steps { stays_inside(states, state, step) })
+    and (state == net.end
+      or (not state.covers(net.end)
+        and any step in net.steps { gets_nearer(states, distances, at, step) }))
+}
+
+fn check_state(net: Net, states: Set<Bag>, distances: [Size], at: Size) -> Bool {
+  require at < states.size, distances.size == states.size
+  claim if succeeds and result { is_safe(net, states, distances, at) }
+
+  state = states.key_at(at)
+  var has_way_on = false
+  for index, step in net.steps {
+    invariant every i in 0..index { stays_inside(states, state, net.steps[i]) }
+    invariant if has_way_on {
+      any each in net.steps { gets_nearer(states, distances, at, each) }
+    }
+
+    next = step.after(state) else continue
+    to = states.position(next) else return false
+    prove is_move(state, step, states.key_at(to))
+    if distances[to] < distances[at] {
+      prove gets_nearer(states, distances, at, step)
+      has_way_on = true
+    }
+  }
+
+  state == net.end or (has_way_on and not net.is_closed(state))
+}
+
+spec fn are_safe(net: Net, states: Set<Bag>, distances: [Size]) -> Bool {
+  distances.size == states.size
+    and states.has(net.start)
+    and every at in 0..states.size { is_safe(net, states, distances, at) }
+}
+
+spec fn ends_inside(net: Net, states: Set<Bag>, run: [Step]) -> Bool {
+  any at in 0..states.size { holds_exactly(net, run, states.key_at(at)) }
+}
+
+proof fn follow_move(net: Net, run: [Step], from: Bag, step: Step, to: Bag) {
+  require holds_exactly(net, run, from), is_move(from, step, to)
+  claim holds_at_least(net, run, step.needs) and holds_exactly(net, run + [step], to)
+}
+
+proof fn runs_stay_inside(net: Net, states: Set<Bag>, distances: [Size], run: [Step]) {
+  require are_safe(net, states, distances), is_run(net, run)
+  claim ends_inside(net, states, run)
+
+  if run.last() is some(last) {
+    before = run[..run.size - 1]
+    runs_stay_inside(net, states, distances, before)
+    prove run == before + [last]
+    prove every at in 0..states.size {
+      if holds_exactly(net, before, states.key_at(at)) { ends_inside(net, states, run) }
+    } by {
+      from = states.key_at(at)
+      prove is_safe(net, states, distances, at)
+      prove from.covers(last.needs)
+      prove stays_inside(states, from, last)
+      prove every to in 0..states.size {
+        if is_move(from, last, states.key_at(to)) { holds_exactly(net, run, states.key_at(to)) }
+      } by {
+        follow_move(net, before, from, last, states.key_at(to))
+      }
+    }
+  } else if states.position(net.start) is some(at) {
+    prove holds_exactly(net, run, states.key_at(at))
+  }
+}
+
+proof fn distances_lead_to_end(
+  net: Net,
+  states: Set<Bag>,
+  distances: [Size],
+  run: [Step],
+  at: Int,
+  limit: Int,
+) {
+  require are_safe(net, states, distances), 0 <= at < states.size
+  require holds_exactly(net, run, states.key_at(at)), distances[at] <= limit
+  claim finishes_within(net, run, limit)
+  decreases limit
+
+  from = states.key_at(at)
+  prove is_safe(net, states, distances, at)
+  if from != net.end
+      and net.steps.first_where(step => gets_nearer(states, distances, at, step)) is some(step) {
+    prove every to in 0..states.size {
+      if distances[to] < distances[at] and is_move(from, step, states.key_at(to)) {
+        finishes_within(net, run, limit)
+      }
+    } by {
+      follow_move(net, run, from, step, states.key_at(to))
+      distances_lead_to_end(net, states, distances, run + [step], to, limit - 1)
+      prove can_follow(net, run, step)
+    }
+  }
+}
+
+proof fn safe_states_are_sound(net: Net, states: Set<Bag>, distances: [Size]) {
+  require are_safe(net, states, distances)
+  claim is_sound(net)
+
+  prove every run: Run {
+    if is_run(net, run.steps) {
+      can_finish(net, run.steps) and leaves_nothing(net, run.steps)
+    }
+  } by {
+    runs_stay_inside(net, states, distances, run.steps)
+    prove every at in 0..states.size {
+      if holds_exactly(net, run.steps, states.key_at(at)) {
+        can_finish(net, run.steps) and leaves_nothing(net, run.steps)
+      }
+    } by {
+      prove is_safe(net, states, distances, at)
+      distances_lead_to_end(net, states, distances, run.steps, at, distances[at])
+      soundness.finishing_is_enough(net, run.steps, Patience { steps: distances[at] })
+    }
+  }
+}

@@ -1,0 +1,22 @@
+import ./helpers { bag_of }
+import ./workflow
+
+// The documents are numbered a = 0, z = 1 and b = 2.
+fn accepts(steps: Str, states: [Bag], distances: [Size]) -> Bool {
+  shows_soundness(workflow.parse("start: a\nend: z\n{steps}").net, Set.of(states), distances)
+}
+
+test "a wrong account of the states is refused" {
+  (a, z, b) = (bag_of([0]), bag_of([1]), bag_of([2]))
+  amendable = "close: a -> z\nreject: a -> b\namend: b -> a"
+  expect accepts(amendable, [a, z, b], [1, 0, 2])
+
+  // A state is left out, the start is left out, and a way to the end goes uphill.
+  expect not accepts(amendable, [a, z], [1, 0])
+  expect not accepts(amendable, [z], [0])
+  expect not accepts(amendable, [a, z, b], [1, 0, 1])
+
+  // A shipment gets stuck, and one closes before it has cleared a paper away.
+  expect not accepts("close: a -> z\nreject: a -> b", [a, z, b], [1, 0, 2])
+  expect not accepts("close: a -> z + b\nshred: b -> nothing", [a, bag_of([1, 2]), z], [2, 1, 0])
+}

@@ -1,0 +1,70 @@
+// What it means for a workflow to be sound. These definitions are only for claims, and count
+// documents directly, so they don't depend on how the program takes a step.
+import ./bag { Bag, Document }
+import ./net { Net, Step }
+
+// These have no limit on their size.
+pub spec data Run { steps: List<Step> }
+pub spec data Patience { steps: Int }
+
+pub spec fn effect(step: Step, document: Document) -> Int {
+  step.gives.count(document) - step.needs.count(document)
+}
+
+// How many of a document a shipment holds after these steps.
+pub spec fn held(net: Net, run: [Step], document: Document) -> Int {
+  net.start.count(document) + run.sum(step => effect(step, document))
+}
+
+pub spec fn holds_at_least(net: Net, run: [Step], documents: Bag) -> Bool {
+  every document: Document { held(net, run, document) >= documents.count(document) }
+}
+
+pub spec fn holds_exactly(net: Net, run: [Step], documents: Bag) -> Bool {
+  every document: Document { held(net, run, document) == documents.count(document) }
+}
+
+pub spec fn can_follow(net: Net, run: [Step], step: Step) -> Bool {
+  net.steps.has(step) and holds_at_least(net, run, step.needs)
+}
+
+// Whether a shipment can take these steps from the start.
+pub spec fn is_run(net: Net, run: [Step]) -> Bool {
+  last = run.last() else return true
+  before = run[..run.size - 1]
+  is_run(net, before) and can_follow(net, before, last)
+}
+
+pub spec fn finishes_within(net: Net, run: [Step], limit: Int) -> Bool {
+  decreases limit
+
+  if holds_exactly(net, run, net.end) { return true }
+  if limit <= 0 { return false }
+  any step in net.steps {
+    can_follow(net, run, step) and finishes_within(net, run + [step], limit - 1)
+  }
+}
+
+pub spec fn can_finish(net: Net, run: [Step]) -> Bool {
+  any patience: Patience {
+    patience.steps >= 0 and finishes_within(net, run, patience.steps)
+  }
+}
+
+pub spec fn leaves_nothing(net: Net, run: [Step]) -> Bool {
+  if holds_at_least(net, run, net.end) { holds_exactly(net, run, net.end) } else { true }
+}
+
+// Whatever has happened, closing is still possible, and if it has closed, nothing is left behind.
+pub spec fn is_sound(net: Net) -> Bool {
+  every run: Run {
+    if is_run(net, run.steps) {
+      can_finish(net, run.steps) and leaves_nothing(net, run.steps)
+    }
+  }
+}
+
+pub proof fn finishing_is_enough(net: Net, run: [Step], patience: Patience) {
+  require patience.steps >= 0, finishes_within(net, run, patience.steps)
+  claim can_finish(net, run)
+}
