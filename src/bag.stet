@@ -99,5 +99,7 @@ pub fn Bag.beyond(take self, other: Bag) -> Bag {
 
 // Whether the two bags have a document in common.
 pub fn Bag.overlaps(self, other: Bag) -> Bool {
+  claim result == any document: Document { @count(document) > 0 and other.count(document) > 0 }
+
   other.piles.any(pile => @count_of(pile.document) > 0)
 }

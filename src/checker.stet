@@ -21,6 +21,8 @@ pub data Findings {
 }
 
 pub fn examine(net: Net, max_states: Int? = none) -> Findings {
+  claim if succeeds and result.verdict is :sound { is_sound(net) }
+
   Simplified { net: small, history } = simplify(net)
   explored = space.explore(small, max_states)
   found = faults.find(small, explored).map(fault => history.retold(fault))

@@ -3,7 +3,7 @@ import ./bag { Bag, Document }
 import ./net { Net, Step }
 import ./soundness {
   Patience, Run, can_finish, can_follow, finishes_within, held, holds_at_least, holds_exactly,
-  is_run, is_sound, leaves_nothing,
+  is_move, is_run, is_sound, leaves_nothing,
 }
 
 // Whether these are all the states that a shipment can reach, and each has a clean way to close.
@@ -21,14 +21,6 @@ pub fn shows_soundness(net: Net, states: Set<Bag>, distances: [Size]) -> Bool {
 
   proof safe_states_are_sound(net, states, distances)
   true
-}
-
-spec fn is_move(from: Bag, step: Step, to: Bag) -> Bool {
-  every document: Document {
-    from.count(document) >= step.needs.count(document)
-      and to.count(document)
-        == from.count(document) - step.needs.count(document) + step.gives.count(document)
-  }
 }
 
 spec fn stays_inside(states: Set<Bag>, from: Bag, step: Step) -> Bool {

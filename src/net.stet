@@ -1,11 +1,15 @@
 // A workflow as a Petri net. Documents are its places, and a state is a bag of them.
 import ./bag { Bag }
+import ./soundness { is_move }
 
 pub data Step { needs: Bag, gives: Bag }
 pub data Net { start: Bag, end: Bag, steps: List<Step> }
 
 // The state after this step, or none if a document that it needs is missing.
 pub fn Step.after(self, state: Bag) -> Bag? {
+  claim if succeeds { (result is not none) == state.covers(@needs) }
+  claim if succeeds and result is some(next) { is_move(state, self, next) }
+
   if not state.covers(@needs) { return none }
   state.beyond(@needs).plus(@gives)
 }

@@ -1,23 +1,36 @@
 // Shrinks a net without changing whether it's sound. Parallel work multiplies the states, so each
 // branch that collapses here saves the search a factor.
+import ./bag { Document }
 import ./history { History }
 import ./net { Net, Step }
+import ./soundness {
+  Patience, Run, can_finish, can_follow, effect, finishes_within, held, holds_at_least,
+  holds_exactly, is_move, is_run, is_sound, leaves_nothing,
+}
+
+part proofs/simplify
 
 // Documents keep their numbers, so each state of the small net is also a state of the original.
 pub data Simplified { net: Net, history: History }
 
 pub fn simplify(original: Net) -> Simplified {
+  claim if succeeds and is_sound(result.net) { is_sound(original) }
+
   var net = copy original, history = History(original.steps.size)
   loop {
+    invariant if is_sound(net) { is_sound(original) }
+
     size_before = net.steps.size
     var at: Size = 0
     while at < net.steps.size {
+      invariant if is_sound(net) { is_sound(original) }
+
       if always_follows(net, at) {
         history.fuse(at, net.steps.map(step => feeds(step, net.steps[at])))
         fuse(edit net, at)
       } else if find_twin(net, at) is some(twin) {
         history.merge(at, twin)
-        _ = net.steps.remove(at)
+        drop(edit net, at)
       } else {
         at += 1
       }
@@ -31,6 +44,7 @@ pub fn simplify(original: Net) -> Simplified {
 // nothing else has a use for them. Then it may as well happen as soon as they do.
 fn always_follows(net: Net, at: Size) -> Bool {
   require at < net.steps.size
+  claim if result { ends_safe_sequence(net, net.steps[at]) }
 
   follower = net.steps[at]
   needs = follower.needs
@@ -42,6 +56,8 @@ fn always_follows(net: Net, at: Size) -> Bool {
   }
 
   for index, step in net.steps {
+    invariant every i in 0..index { i == at or leaves_set_whole(net.steps[i], follower) }
+
     if index != at and step.needs.overlaps(needs) { return false }
     if feeds(step, follower) and not gives_one_set(step, follower) { return false }
   }
@@ -52,15 +68,34 @@ fn always_follows(net: Net, at: Size) -> Bool {
 fn feeds(step: Step, follower: Step) -> Bool { step.gives.overlaps(follower.needs) }
 
 fn gives_one_set(step: Step, follower: Step) -> Bool {
+  claim if result {
+    every document: Document {
+      if follower.needs.count(document) > 0 {
+        step.gives.count(document) == follower.needs.count(document)
+      }
+    }
+  }
+
   follower.needs.piles.all(pile => step.gives.count_of(pile.document) == pile.count)
 }
 
 // Makes a step part of each one that feeds it.
 fn fuse(edit net: Net, at: Size) {
+  proved require at < net.steps.size and ends_safe_sequence(net, net.steps[at])
+  claim if succeeds and is_sound(net) { is_sound(old net) }
+
   follower = net.steps.remove(at)
-  for edit step in net.steps {
+  spec others = net.steps
+  for index, edit step in net.steps {
+    invariant every i in 0..index { is_fused(others[i], follower, net.steps[i]) }
+    invariant every i in index..others.size { net.steps[i] == others[i] }
+
     if follower.after(step.gives) is some(gives) { step.gives = gives }
   }
+
+  prove every step in (old net).steps { step == follower or others.has(step) }
+  prove every step in others { (old net).steps.has(step) }
+  proof fusion_is_safe(old net, net, follower)
 }
 
 // Finds a step that makes this one needless. It needs the same documents, and either an earlier
@@ -68,6 +103,7 @@ fn fuse(edit net: Net, at: Size) {
 // alternatives rejoin or an amendment comes full circle.
 fn find_twin(net: Net, at: Size) -> Size? {
   require at < net.steps.size
+  claim if result is not none { is_needless(net, at) }
 
   step = net.steps[at]
   for index, other in net.steps {
@@ -76,4 +112,12 @@ fn find_twin(net: Net, at: Size) -> Size? {
   }
 
   none
+}
+
+fn drop(edit net: Net, at: Size) {
+  proved require at < net.steps.size and is_needless(net, at)
+  claim if is_sound(net) { is_sound(old net) }
+
+  _ = net.steps.remove(at)
+  proof thinning_is_safe(old net, net)
 }

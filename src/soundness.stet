@@ -11,6 +11,15 @@ pub spec fn effect(step: Step, document: Document) -> Int {
   step.gives.count(document) - step.needs.count(document)
 }
 
+// Whether the step can be taken in one state, and leads to the other.
+pub spec fn is_move(from: Bag, step: Step, to: Bag) -> Bool {
+  every document: Document {
+    from.count(document) >= step.needs.count(document)
+      and to.count(document)
+        == from.count(document) - step.needs.count(document) + step.gives.count(document)
+  }
+}
+
 // How many of a document a shipment holds after these steps.
 pub spec fn held(net: Net, run: [Step], document: Document) -> Int {
   net.start.count(document) + run.sum(step => effect(step, document))
@@ -67,4 +76,37 @@ pub spec fn is_sound(net: Net) -> Bool {
 pub proof fn finishing_is_enough(net: Net, run: [Step], patience: Patience) {
   require patience.steps >= 0, finishes_within(net, run, patience.steps)
   claim can_finish(net, run)
+}
+
+pub proof fn step_back(net: Net, run: [Step], step: Step) {
+  require can_follow(net, run, step), can_finish(net, run + [step])
+  claim can_finish(net, run)
+
+  prove every patience: Patience {
+    if patience.steps >= 0 and finishes_within(net, run + [step], patience.steps) {
+      can_finish(net, run)
+    }
+  } by {
+    finishing_is_enough(net, run, Patience { steps: patience.steps + 1 })
+  }
+}
+
+pub proof fn extend_run(net: Net, run: [Step], step: Step) {
+  require is_run(net, run), can_follow(net, run, step)
+  claim is_run(net, run + [step])
+}
+
+pub proof fn nothing_is_owed(net: Net, run: [Step]) {
+  require is_run(net, run)
+  claim every document: Document { held(net, run, document) >= 0 }
+
+  if run.last() is some(last) {
+    prove run == run[..run.size - 1] + [last]
+    nothing_is_owed(net, run[..run.size - 1])
+  }
+}
+
+pub proof fn use_soundness(net: Net, run: Run) {
+  require is_sound(net), is_run(net, run.steps)
+  claim can_finish(net, run.steps) and leaves_nothing(net, run.steps)
 }
