@@ -3,7 +3,7 @@ import ./confirm
 import ./faults { Fault }
 import ./net { Net }
 import ./simplify { Simplified, simplify }
-import ./soundness { is_sound }
+import ./soundness { is_sound, leads_to }
 import ./space { Space }
 
 pub table Verdict | exit_code: u8 {
@@ -22,10 +22,19 @@ pub data Findings {
 
 pub fn examine(net: Net, max_states: Int? = none) -> Findings {
   claim if succeeds and result.verdict is :sound { is_sound(net) }
+  claim if succeeds {
+    every fault in result.faults { leads_to(net, fault.route, fault.holds) }
+  }
 
   Simplified { net: small, history } = simplify(net)
   explored = space.explore(small, max_states)
   found = faults.find(small, explored).map(fault => history.retold(fault))
+  for fault in found {
+    if confirm.replay(net, fault.route) != fault.holds {
+      panic("a fault's route can't be followed")
+    }
+  }
+
   is_complete = explored.is_complete()
   used = Set.of(history.covered(explored.used_steps()))
   unused = List.filled_by(net.steps.size, step => Size(step)).filter(step => not used.has(step))

@@ -3,7 +3,7 @@ import ./bag { Bag, Document }
 import ./net { Net, Step }
 import ./soundness {
   Patience, Run, can_finish, can_follow, finishes_within, held, holds_at_least, holds_exactly,
-  is_move, is_run, is_sound, leaves_nothing,
+  is_move, is_run, is_sound, leads_to, leaves_nothing,
 }
 
 // Whether these are all the states that a shipment can reach, and each has a clean way to close.
@@ -21,6 +21,28 @@ pub fn shows_soundness(net: Net, states: Set<Bag>, distances: [Size]) -> Bool {
 
   proof safe_states_are_sound(net, states, distances)
   true
+}
+
+// What a shipment holds after a route, or none if it can't be followed.
+pub fn replay(net: Net, route: [Size]) -> Bag? {
+  claim if succeeds and result is some(holds) { leads_to(net, route, holds) }
+
+  var holds = copy net.start
+  for at, index in route {
+    invariant leads_to(net, route[..at], holds)
+
+    step = try net.steps.get(index)
+    next = try step.after(holds)
+    spec run = soundness.steps_of(net, route[..at])
+    proof follow_move(net, run, holds, step, next)
+    proof soundness.extend_run(net, run, step)
+    prove route[..at + 1][..at] == route[..at]
+    prove soundness.steps_of(net, route[..at + 1]) == run + [step]
+    holds = next
+  }
+
+  prove route[..route.size] == route
+  holds
 }
 
 spec fn stays_inside(states: Set<Bag>, from: Bag, step: Step) -> Bool {

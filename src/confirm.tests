@@ -20,3 +20,9 @@ test "a wrong account of the states is refused" {
   expect not accepts("close: a -> z\nreject: a -> b", [a, z, b], [1, 0, 2])
   expect not accepts("close: a -> z + b\nshred: b -> nothing", [a, bag_of([1, 2]), z], [2, 1, 0])
 }
+
+test "a route is followed only as far as its documents allow" {
+  net = workflow.parse("start: a\nend: z\nclose: a -> z\nreject: a -> b\namend: b -> a").net
+  expect replay(net, []) == net.start and replay(net, [1, 2, 0]) == net.end
+  expect replay(net, [1, 0]) is none and replay(net, [3]) is none
+}

@@ -110,3 +110,27 @@ pub proof fn use_soundness(net: Net, run: Run) {
   require is_sound(net), is_run(net, run.steps)
   claim can_finish(net, run.steps) and leaves_nothing(net, run.steps)
 }
+
+// The harms that a clerk fears, stated without the definitions of finishing: a sound workflow never
+// grinds to a halt before its end, and never closes with one paper too many.
+pub proof fn sound_workflows_do_no_harm(net: Net, run: Run, document: Document) {
+  require is_sound(net), is_run(net, run.steps)
+  claim holds_exactly(net, run.steps, net.end)
+    or any step in net.steps { holds_at_least(net, run.steps, step.needs) }
+  claim if holds_at_least(net, run.steps, net.end) {
+    held(net, run.steps, document) <= net.end.count(document)
+  }
+}
+
+pub spec fn steps_of(net: Net, route: [Size]) -> [Step] {
+  last = route.last() else return []
+  before = steps_of(net, route[..route.size - 1])
+  if last < net.steps.size { before + [net.steps[last]] } else { before }
+}
+
+// Whether a shipment can take the steps with these numbers, and then holds just these documents.
+pub spec fn leads_to(net: Net, route: [Size], documents: Bag) -> Bool {
+  (every step in route { step < net.steps.size })
+    and is_run(net, steps_of(net, route))
+    and holds_exactly(net, steps_of(net, route), documents)
+}
