@@ -7,7 +7,7 @@ pub type Count = Int where it >= 1
 pub data Pile { document: Document, count: Count }
 
 // A count has outgrown an Int.
-pub type TooMany {}
+pub data TooMany {}
 
 // The piles are in order and none is empty, so bags with the same contents are equal.
 pub type Bag { pub readonly piles: List<Pile> = [] }

@@ -17,7 +17,8 @@ pub data Findings {
   faults: List<Fault>,
   simplified_steps: Int,
   explored_states: Int,
-  dead_steps: List<Size>,  // These can never happen. It's empty unless every state was explored.
+  is_complete: Bool,
+  dead_steps: List<Size>,  // These can never happen. It's empty unless the search is complete.
 }
 
 pub fn examine(net: Net, max_states: Int? = none) -> Findings {
@@ -42,7 +43,8 @@ pub fn examine(net: Net, max_states: Int? = none) -> Findings {
     verdict: verdict(small, explored, found),
     faults: found,
     simplified_steps: small.steps.size,
-    explored_states: explored.explored_count(),
+    explored_states: explored.explored_count,
+    is_complete,
     dead_steps: if is_complete { unused } else { [] },
   }
 }

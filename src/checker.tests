@@ -26,11 +26,13 @@ fn expect_real(fault: Fault, plain: Model) {
   holds = counts(fault.holds, width)
   expect plain.after_all(plain.start, fault.route) == holds
   match fault.kind {
-    :stuck(choice, circling) => {
+    :stuck(choice, futile) => {
       if choice is some(blamed) { expect_to_blame(blamed, fault, plain) }
-      later = plain.reachable(holds) else return
+      later = plain.nearby(holds)
       expect not later.any(state => includes(state, plain.end))
-      expect circling == plain.all_steps().filter(step => plain.can_happen(step, later))
+      seen = plain.all_steps().filter(step => plain.can_happen(step, later))
+      expect seen.all(step => futile.has(step))
+      if plain.reachable(holds) is not none { expect futile == seen }
     }
     :left_behind => { expect includes(holds, plain.end) and holds != plain.end }
     :endless(cycle, gain) => {
@@ -48,6 +50,8 @@ fn compared_with_model(net: Net, width: Size) -> Verdict {
 
   plain = Model(net, width)
   for fault in findings.faults { expect_real(fault, plain) }
+  nearby = plain.nearby(plain.start)
+  expect not findings.dead_steps.any(step => plain.can_happen(step, nearby))
   if plain.reachable(plain.start) is some(states) {
     expect (findings.verdict is :sound) == plain.is_sound(states)
     expect findings.faults.any(fault => fault.kind is :stuck(_, _)) == plain.can_get_stuck(states)

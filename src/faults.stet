@@ -9,8 +9,8 @@ import ./stuck
 pub data Fault { route: List<Size>, holds: Bag, kind: Kind }
 
 pub type Kind =
-  // The shipment can never close. Only the circling steps can still happen, and they never stop.
-  | stuck(choice: Choice?, circling: List<Size>)
+  // The shipment can never close. Only the futile steps can still happen.
+  | stuck(choice: Choice?, futile: List<Size>)
   // The shipment is closed, and holds more than it should.
   | left_behind
   // The cycle can now be repeated forever, and gains these papers each time.
@@ -33,7 +33,7 @@ fn leftovers(net: Net, space: Space) -> List<Fault> {
   var faults = List<Fault>(), shown = Set<Document>()
   for state in 0..space.states.size {
     holds = space.holds(state)
-    if not net.has_leftovers(holds) { continue }
+    if not net.has_leftovers(holds) or not space.is_exact(state) { continue }
     left = holds.beyond(net.end).piles.map(pile => pile.document)
     if left.all(document => shown.has(document)) { continue }
     shown.extend(left)
@@ -47,13 +47,13 @@ fn leftovers(net: Net, space: Space) -> List<Fault> {
 fn endless_loops(space: Space) -> List<Fault> {
   var faults = List<Fault>(), shown = List<Set<Size>>()
   for pump in space.pumps {
-    route = steps_to(space, pump.from)
-    cycle = copy steps_to(space, pump.to)[route.size..]
+    route = steps_to(space, pump.first)
+    cycle = steps_to(space, pump.last)[route.size..] + [pump.step]
     steps = Set.of(cycle)
     if shown.any(earlier => steps.has_all(earlier)) { continue }
     shown.push(steps)
-    holds = space.holds(pump.from)
-    faults.push(Fault { route, holds, kind: :endless(cycle, space.holds(pump.to).beyond(holds)) })
+    holds = space.holds(pump.first)
+    faults.push(Fault { route, holds, kind: :endless(cycle, pump.gain) })
   }
 
   faults

@@ -78,8 +78,8 @@ pub fn History.retold(self, fault: Fault) -> Fault {
     route: @expanded(fault.route),
     holds: fault.holds,
     kind: match fault.kind {
-      :stuck(choice, circling) => {
-        :stuck(choice.map(made => @retold_choice(made, fault.route)), @covered(circling))
+      :stuck(choice, futile) => {
+        :stuck(choice.map(made => @retold_choice(made, fault.route)), @covered(futile))
       }
       :left_behind => :left_behind
       :endless(cycle, gain) => :endless(@expanded(cycle), gain)

@@ -75,3 +75,10 @@ test "a report that nobody receives isn't a verdict" with scenarios {
     expect process.wait_for_exit(1m) == 2
   })
 }
+
+test "a search that stops early says so" with scenarios {
+  with_tool(() => {
+    run = run_command("--max-states 1", input: "start: a\nend: z\ncopy: a -> a + b")
+    expect run.exit_code == 1 and run.stdout.contains("\nThe search stopped early")
+  })
+}

@@ -40,11 +40,18 @@ pub fn Model.after_all(self, state: Counts, route: [Size]) -> Counts? {
   now
 }
 
+const max_states = 400
+
 // Gives up with none if there are too many states, as there are when they're endless.
 pub fn Model.reachable(self, from: Counts) -> Set<Counts>? {
+  seen = @nearby(from)
+  if seen.size > max_states { none } else { seen }
+}
+
+// The reachable states, or the nearest of them if there are too many.
+pub fn Model.nearby(self, from: Counts) -> Set<Counts> {
   var seen = Set.of([from]), at = 0
-  while at < seen.size {
-    if seen.size > 400 { return none }
+  while at < seen.size <= max_states {
     state = copy seen.key_at(at)
     for step in 0..@steps.size {
       if @after(state, step) is some(next) { seen.add(next) }

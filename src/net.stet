@@ -20,14 +20,14 @@ pub fn Net.has_leftovers(self, state: Bag) -> Bool { @is_closed(state) and state
 
 pub data Wait { step: Size, missing: Bag }
 
-// The steps that have some of their documents but lack others, apart from those that are
-// `circling`. Having an end document doesn't count, since that's where it belongs.
-pub fn Net.waits(self, state: Bag, circling: [Size]) -> List<Wait> {
+// The steps that have some of their documents but lack others, apart from the futile ones, which
+// can still happen. Having an end document doesn't count, since that's where it belongs.
+pub fn Net.waits(self, state: Bag, futile: [Size]) -> List<Wait> {
   unfinished = state.beyond(@end)
   var waits = List<Wait>()
   for step, each in @steps {
     missing = each.needs.beyond(state)
-    if unfinished.overlaps(each.needs) and not missing.is_empty() and not circling.has(step) {
+    if unfinished.overlaps(each.needs) and not missing.is_empty() and not futile.has(step) {
       waits.push(Wait { step, missing })
     }
   }

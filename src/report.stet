@@ -49,6 +49,10 @@ pub fn outcome(flow: Workflow, findings: Findings) -> List<Text> {
   states = findings.explored_states.with_noun("state", "states")
   var sections: List<Text> = ["Simplified it to {steps_left}, and explored {states}.\n"]
   for fault in findings.faults { sections.push(explained(flow, fault)) }
+  if findings.verdict is :unsound and not findings.is_complete {
+    sections.push("The search stopped early, so mending these may bring more faults to light.\n")
+  }
+
   if not findings.dead_steps.is_empty() {
     sections.push(findings.dead_steps.map(step => dead_step(flow, step)).join(""))
   }
@@ -78,15 +82,15 @@ fn dead_step(flow: Workflow, step: Size) -> Text {
 fn explained(flow: Workflow, fault: Fault) -> Text {
   after = detail("After", steps(flow, fault.route))
   match fault.kind {
-    :stuck(choice, circling) => {
+    :stuck(choice, futile) => {
       var text = "STUCK: {blame(flow, fault.route, choice)}.\n{after}"
       text.add(detail("Holds", papers(flow, fault.holds)))
-      for wait in flow.net.waits(fault.holds, circling) {
+      for wait in flow.net.waits(fault.holds, futile) {
         missing = papers(flow, wait.missing)
         text.add(detail("Waiting", "{quoted(flow, wait.step)} waits forever for {missing}"))
       }
 
-      if not circling.is_empty() { text.add(detail("Circles", steps(flow, circling))) }
+      if not futile.is_empty() { text.add(detail("Futile", steps(flow, futile))) }
       text
     }
     :left_behind => {

@@ -125,7 +125,7 @@ test "an amendment loop with no way out" {
       `STUCK: choosing "dispute" instead of "close" can make closing impossible.`,
       "  After:   dispute, reject",
       "  Holds:   notice",
-      "  Circles: reject, amend",
+      "  Futile:  reject, amend",
     ]
 }
 
@@ -149,4 +149,24 @@ test "a shipment that loses its last paper is stuck" {
     "  After:   shred",
     "  Holds:   nothing",
   ]
+}
+
+test "a loop that creates papers doesn't hide a stuck shipment beside it" {
+  expect faults_in([
+    "open: order -> booking + invoice",
+    "by sea: booking -> bill",
+    "by air: booking -> waybill",
+    "reissue: invoice -> invoice + certificate",
+    "present: bill + invoice + 2 x certificate -> file",
+  ])
+    == [
+      `STUCK: choosing "by air" instead of "by sea" can make closing impossible.`,
+      "  After:   open, by air",
+      "  Holds:   invoice + waybill",
+      `  Waiting: "present" waits forever for bill + 2 x certificate`,
+      "  Futile:  reissue",
+      "ENDLESS PAPERS: each round of a loop creates another certificate.",
+      "  After:   open",
+      "  Repeat:  reissue",
+    ]
 }

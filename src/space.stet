@@ -2,15 +2,16 @@
 import graph { Graph }
 import ./bag { Bag }
 import ./net { Net }
+import ./plenty
 
 // A state's position in the order of discovery. The start is 0.
 pub type State = Size
 
 pub data Move { from: State, step: Size, to: State }
 
-// `to` follows `from`, and holds all that it does and more, so the steps between can repeat
-// forever.
-pub data Pump { from: State, to: State }
+// The steps from `first` to `last`, and then `step`, give back all that they take and `gain` too.
+// So they can be repeated forever.
+pub data Pump { first: State, last: State, step: Size, gain: Bag }
 
 // Whether a goal can be reached from a state. It's unknown if that depends on unexplored states.
 pub type Outlook = possible | unknown | impossible
@@ -22,7 +23,7 @@ pub type Space {
   pub readonly states: Set<Bag>,
   pub readonly graph: Graph = Graph(),
   pub readonly pumps: List<Pump> = [],
-  is_explored: List<Bool> = [],
+  pub readonly explored_count: Size = 0,  // The moves of the states after these aren't known.
   arrivals: List<Arrival> = [Arrival { parent: 0, step: 0, depth: 0 }],
   edge_steps: List<Size> = [],
 }
@@ -30,18 +31,26 @@ pub type Space {
 // How far back a state usually looks for the beginning of a pump.
 const short_look = 64
 
-// Doesn't go on from the end of a pump, so this finishes even if the states are endless.
+// A pump settles the verdict, and what follows only looks for other faults. That can take
+// astronomically long even in a net of ten steps, so it stops on finding this many more states.
+const states_after_pump = 50_000
+
+// Goes on from a pump with plenty of its papers, so this finishes even if the states are endless.
 pub fn explore(net: Net, max_states: Int?) -> Space {
+  plenty.check_exact(net.start)
   var space = Space { states: Set.of([net.start]) }
-  var at: State = 0
-  while at < space.states.size {
-    pump = space.pump_ending_at(at)
-    if pump is some(found) { space.pumps.push(found) }
-    should_explore = pump is none and not (max_states is some(limit) and at >= limit)
-    if should_explore { space.add_moves(net, at) }
-    space.is_explored.push(should_explore)
+  var max_size = Int.max_value()
+  while space.graph.node_count < space.states.size {
+    is_at_limit = max_states is some(limit) and space.explored_count >= limit
+    if not is_at_limit and space.states.size <= max_size {
+      space.add_moves(net, space.explored_count)
+      space.explored_count += 1
+      if not space.pumps.is_empty() {
+        max_size = min(max_size, space.states.size + states_after_pump)
+      }
+    }
+
     space.graph.end_node()
-    at += 1
   }
 
   space
@@ -50,37 +59,50 @@ pub fn explore(net: Net, max_states: Int?) -> Space {
 fn Space.add_moves(edit self, net: Net, from: State) {
   holds = copy @holds(from)
   for index, step in net.steps {
-    next = step.after(holds) else continue
-    known = @states.position(next)
-    @graph.add(known else @states.size)
+    next = plenty.after(step, holds) else continue
+    to = @states.position(next) else @arrive(net, from, index, next)
+    @graph.add(to)
     @edge_steps.push(index)
-    if known is none {
-      @states.put(next)
-      @arrivals.push(Arrival { parent: from, step: index, depth: @arrivals[from].depth + 1 })
-    }
   }
+}
+
+// Finds or adds the state for documents that haven't been seen before.
+fn Space.arrive(edit self, net: Net, from: State, step: Size, take holds: Bag) -> State {
+  if @covered_ancestor(from, holds) is some(first) {
+    gain = holds.beyond(@holds(first))
+
+    // A pump that only runs on another's papers is a symptom, and isn't reported.
+    if @is_exact(from) { @pumps.push(Pump { first, last: from, step, gain }) }
+    holds = plenty.flooded(net, holds, gain)
+    if @states.position(holds) is some(known) { return known }
+  }
+
+  @arrivals.push(Arrival { parent: from, step, depth: @arrivals[from].depth + 1 })
+  @states.put(holds)
+  @states.size - 1
 }
 
 // Looking all the way back from every state would take quadratic time on a long route, so that's
 // only done at depths that are powers of two. It's enough: by Dickson's lemma, the states at those
-// depths on an endless route include a pump.
-fn Space.pump_ending_at(self, to: State) -> Pump? {
-  depth = @arrivals[to].depth
+// depths on an endless route include one that covers an earlier one.
+fn Space.covered_ancestor(self, parent: State, holds: Bag) -> State? {
+  depth = @arrivals[parent].depth + 1
   is_power_of_two = (depth & (depth - 1)) == 0
-  var from = to
+  var ancestor = parent
   for _ in 0..if is_power_of_two { depth } else { min(depth, short_look) } {
-    from = @arrivals[from].parent
-    if @holds(to).covers(@holds(from)) { return Pump { from, to } }
+    if holds.covers(@holds(ancestor)) { return ancestor }
+    ancestor = @arrivals[ancestor].parent
   }
 
   none
 }
 
+// Whether this is a real state, and not one with plenty of some document. So are all on its route.
+pub fn Space.is_exact(self, state: State) -> Bool { plenty.is_exact(@holds(state)) }
+
 pub fn Space.holds(self, state: State) -> read Bag { @states.key_at(state) }
 
-pub fn Space.is_complete(self) -> Bool { not @is_explored.has(false) }
-
-pub fn Space.explored_count(self) -> Int { @is_explored.count(is_explored => is_explored) }
+pub fn Space.is_complete(self) -> Bool { @explored_count == @states.size }
 
 pub fn Space.moves(self, from: State) -> List<Move> {
   first = @graph.first_edge(from)
@@ -103,7 +125,8 @@ pub fn Space.route_to(self, state: State) -> List<Move> {
 
 pub fn Space.outlooks(self, is_goal: fn(Bag) -> Bool) -> List<Outlook> {
   reaches_goal = @graph.ancestors(@states.map(holds => is_goal(holds)))
-  reaches_unexplored = @graph.ancestors(@is_explored.map(is_explored => not is_explored))
+  reaches_unexplored =
+    @graph.ancestors(List.filled_by(@states.size, state => state >= @explored_count))
   List.filled_by(@states.size, state => {
     if reaches_goal[state] {
       Outlook.possible
@@ -113,6 +136,16 @@ pub fn Space.outlooks(self, is_goal: fn(Bag) -> Bool) -> List<Outlook> {
       Outlook.impossible
     }
   })
+}
+
+// The steps that can happen in a state or after it, in order.
+pub fn Space.steps_ahead(self, from: State) -> List<Size> {
+  var steps = Set<Size>()
+  for state in graph.reachable([from], state => @moves(state).map(move => move.to)) {
+    for move in @moves(state) { steps.add(move.step) }
+  }
+
+  steps.into_list().sorted()
 }
 
 // The steps that were seen to happen.

@@ -1,3 +1,4 @@
+import ./bag { TooMany }
 import ./workflow
 
 fn net_in(steps: Str) -> Net { workflow.parse("start: a\nend: z\n{steps}").net }
@@ -19,7 +20,7 @@ test "parallel work is explored in every order" {
 test "nothing is concluded about what lies past the limit" {
   net = net_in("drop: a -> y\n{diamond}")
   space = explore(net, 2)
-  expect not space.is_complete() and space.explored_count() == 2
+  expect not space.is_complete() and space.explored_count == 2
   expect space.outlooks(holds => holds == net.end) == [Outlook.unknown, :impossible, :unknown]
 }
 
@@ -29,10 +30,34 @@ test "a loop that creates papers is found, however long it is" {
   for i in 1..length { steps.add("s{i}: d{i - 1} -> d{i}\n") }
   space = explore(net_in(steps), none)
   [pump] = space.pumps else panic("expected one pump")
-  expect space.route_to(pump.to).size - space.route_to(pump.from).size == length
+  expect space.route_to(pump.last).size + 1 - space.route_to(pump.first).size == length
 }
 
 test "growth that comes to an end isn't a pump" {
   space = explore(net_in("issue: a -> 500 x b\ncopy: b -> 2 x c"), none)
   expect space.is_complete() and space.states.size == 502
+}
+
+test "a real count is never mistaken for plenty" {
+  expect explore(net_in("issue: a -> {Int.max_value()} x b"), none) fails TooMany {}
+  expect explore(net_in("issue: a -> {Int.max_value() - 1} x b"), none).states.size == 2
+}
+
+test "a tangle of loops doesn't keep the search busy once the verdict is known" {
+  tangle = workflow.parse("""
+    start: d2 + d5
+    end: d4
+    s0: d1 + d5 -> 2 x d3 + d4
+    s1: d0 + d5 -> d0 + d3
+    s2: d0 + d4 -> d2 + d4
+    s4: d2 -> d5
+    s5: d1 -> d0 + d2 + d4
+    s6: d5 -> d0 + d2 + d3
+    s7: d2 -> 2 x d1 + d3
+    s8: d1 + d3 -> d1
+    s9: d0 + d1 -> d1 + d2 + d5
+    """)
+
+  space = explore(tangle.net, none)
+  expect not space.pumps.is_empty() and not space.is_complete() and space.states.size < 51_000
 }

@@ -1,5 +1,5 @@
 // Finds where shipments get stuck, and which choice is to blame.
-import graph { Components }
+import graph { Components, Graph }
 import ./bag { Bag, Document }
 import ./faults { Choice, Fault }
 import ./net { Net }
@@ -11,6 +11,7 @@ type DeadEnds {
   net: read Net,
   space: read Space,
   closing: List<Outlook>,
+  exact_moves: Graph,  // An example has to stay among these, to be a route that a clerk can follow.
   components: Components,
   has_way_out: List<Bool>,  // for each component
 }
@@ -18,21 +19,24 @@ type DeadEnds {
 pub fn find(net: Net, space: Space) -> List<Fault> {
   closing = space.outlooks(holds => net.is_closed(holds))
   if not closing.has(:impossible) { return [] }
-  components = space.graph.strongly_connected_components()
+  exact_moves = space.graph.filter_edges((_, edge) => space.is_exact(edge.target))
+  components = exact_moves.strongly_connected_components()
   var has_way_out = List.filled(components.count, false)
   for state, label in components.labels {
-    if space.graph.successors(state).any(next => components.labels[next] != label) {
+    if exact_moves.successors(state).any(next => components.labels[next] != label) {
       has_way_out[label] = true
     }
   }
 
-  ends = DeadEnds { net, space, closing, components, has_way_out }
+  ends = DeadEnds { net, space, closing, exact_moves, components, has_way_out }
   found = ends.after_fatal_choices()
   if found.is_empty() { ends.with_no_good_choice() } else { found }
 }
 
 fn DeadEnds.has(self, state: State) -> Bool {
-  @closing[state] is :impossible and not @has_way_out[@components.labels[state]]
+  @closing[state] is :impossible
+    and @space.is_exact(state)
+    and not @has_way_out[@components.labels[state]]
 }
 
 // An example for each step that can take a shipment from where it could close to where it can't.
@@ -58,7 +62,7 @@ fn DeadEnds.after_fatal_choices(self) -> List<Fault> {
 fn DeadEnds.fatal_moves(self) -> Map<Size, Move> {
   var fatal = Map<Size, Move>(), has_rival = Set<Size>()
   for state, outlook in @closing {
-    if outlook is not :possible { continue }
+    if outlook is not :possible or not @space.is_exact(state) { continue }
     for move in @space.moves(state) {
       if @closing[move.to] is not :impossible or has_rival.has(move.step) { continue }
       if not @rivals(move, @closing).is_empty() { has_rival.add(move.step) }
@@ -81,7 +85,7 @@ fn DeadEnds.rivals(self, chosen: Move, outlooks: [Outlook]) -> List<Size> {
 
 fn DeadEnds.way_to_dead_end(self, from: State) -> List<Move> {
   if @has(from) { return [] }
-  path = @space.graph.shortest_path(from, state => @has(state))
+  path = @exact_moves.shortest_path(from, state => @has(state))
     else panic("a stuck state leads to a dead end")
 
   List.filled_by(path.size - 1, i => {
@@ -96,7 +100,7 @@ fn DeadEnds.with_no_good_choice(self) -> List<Fault> {
   for state, label in @components.labels {
     if not @has(state) or not visited.add(label) { continue }
     holds = @space.holds(state)
-    waits = @net.waits(holds, @circling(state))
+    waits = @net.waits(holds, @space.steps_ahead(state))
     var news = List<(Size?, Document)>()
     for wait in waits {
       for pile in wait.missing.piles { news.push((wait.step, pile.document)) }
@@ -129,20 +133,10 @@ fn DeadEnds.first_choice_against(self, route: [Move], awaited: [(Size?, Document
   none
 }
 
-// The steps that can still happen in a dead end.
-fn DeadEnds.circling(self, end: State) -> List<Size> {
-  var steps = Set<Size>()
-  for state in @components.members(@components.labels[end]) {
-    for move in @space.moves(state) { steps.add(move.step) }
-  }
-
-  steps.into_list().sorted()
-}
-
 fn DeadEnds.fault(self, route: [Move], end: State, choice: Choice?) -> Fault {
   Fault {
     route: route.map(move => move.step),
     holds: @space.holds(end),
-    kind: :stuck(choice, @circling(end)),
+    kind: :stuck(choice, @space.steps_ahead(end)),
   }
 }
