@@ -1,6 +1,11 @@
 // These tests run the real main on a simulated machine.
 import server/scenarios { CommandResult, run_command, start_command, write_file }
 
+const export: [u8] = embed "../examples/export.flow"
+const import_in_japanese: [u8] = embed "../examples/yunyu.flow"
+const faulty: [u8] = embed "../examples/faulty.flow"
+const faulty_report: [u8] = embed "../examples/faulty.out"
+
 const one_step = "start: order\nend: closed file\nship: order -> closed file\n"
 
 fn with_tool(scene: fn()) {
@@ -80,5 +85,17 @@ test "a search that stops early says so" with scenarios {
   with_tool(() => {
     run = run_command("--max-states 1", input: "start: a\nend: z\ncopy: a -> a + b")
     expect run.exit_code == 1 and run.stdout.contains("\nThe search stopped early")
+  })
+}
+
+test "the examples" with scenarios {
+  with_tool(() => {
+    write_file("export", export)
+    write_file("import", import_in_japanese)
+    write_file("faulty", faulty)
+    expect run_command("export").exit_code == 0 and run_command("import").exit_code == 0
+
+    run = run_command("faulty")
+    expect run.exit_code == 1 and run.stdout.bytes == faulty_report
   })
 }

@@ -1,0 +1,56 @@
+#!/bin/sh
+# Runs large workflows through the built program, $PROGRAM.
+set -eu
+
+# Checks the workflow in the file `in`, and expects an exit code and a piece of the report.
+expect_report() {
+  code=0
+  "$PROGRAM" in > out || code=$?
+  [ "$code" = "$1" ] || { echo "expected exit code $1, but got $code"; exit 1; }
+  grep -qF -- "$2" out || { echo "expected '$2', but got: $(tail -n 5 out)"; exit 1; }
+}
+
+# Writes a workflow with $1 parallel branches. Each has the steps in $2, where N is its number.
+branches() {
+  awk -v count="$1" -v steps="$2" 'BEGIN {
+    print "start: order\nend: file"
+    for (i = 0; i < count; i++) {
+      drafts = drafts " + draft" i
+      approvals = approvals " + approved" i
+      lines = steps
+      gsub("N", i, lines)
+      gsub(";", "\n", lines)
+      print lines
+    }
+    print "open: order -> seal" drafts "\nclose: seal" approvals " -> file"
+  }' > in
+}
+
+# A long sequence.
+awk 'BEGIN {
+  print "start: d0\nend: d5000"
+  for (i = 0; i < 5000; i++) print "s" i ": d" i " -> d" i + 1
+}' > in
+expect_report 0 'to 1 step, and explored 2 states'
+
+# Amendment loops collapse, however many run side by side.
+amendable='approveN: draftN -> approvedN;rejectN: draftN -> noticeN;amendN: noticeN -> draftN'
+branches 1000 "$amendable"
+expect_report 0 'to 1 step, and explored 2 states'
+
+# Branches that share a seal don't, so each combination is explored.
+branches 16 'stampN: draftN + seal -> approvedN + seal'
+expect_report 0 'explored 65,538 states'
+
+# The same mistake in every branch is reported once for each.
+branches 10 "$amendable;loseN: draftN -> lostN"
+expect_report 1 'STUCK: choosing "lose9" instead of "approve9"'
+[ "$(grep -c '^STUCK' out)" = 10 ]
+
+branches 30 "$amendable + originalN"
+expect_report 1 'creates another original29'
+[ "$(grep -c '^ENDLESS PAPERS' out)" = 30 ]
+
+# A very long route.
+printf 'start: 300000 x a\nend: z\ncopy: a -> 2 x b\nclose: 599999 x b -> z\n' > in
+expect_report 1 'copy (300000 times), close'
