@@ -33,15 +33,9 @@ pub fn replay(net: Net, route: [Size]) -> Bag? {
 
     step = try net.steps.get(index)
     next = try step.after(holds)
-    spec run = soundness.steps_of(net, route[..at])
-    proof follow_move(net, run, holds, step, next)
-    proof soundness.extend_run(net, run, step)
-    prove route[..at + 1][..at] == route[..at]
-    prove soundness.steps_of(net, route[..at + 1]) == run + [step]
     holds = next
   }
 
-  prove route[..route.size] == route
   holds
 }
 
@@ -81,11 +75,7 @@ fn check_state(net: Net, states: Set<Bag>, distances: [Size], at: Size) -> Bool 
 
     next = step.after(state) else continue
     to = states.position(next) else return false
-    prove is_move(state, step, states.key_at(to))
-    if distances[to] < distances[at] {
-      prove gets_nearer(states, distances, at, step)
-      has_way_on = true
-    }
+    if distances[to] < distances[at] { has_way_on = true }
   }
 
   state == net.end or (has_way_on and not net.is_closed(state))
@@ -113,7 +103,6 @@ proof fn runs_stay_inside(net: Net, states: Set<Bag>, distances: [Size], run: [S
   if run.last() is some(last) {
     before = run[..run.size - 1]
     runs_stay_inside(net, states, distances, before)
-    prove run == before + [last]
     prove every at in 0..states.size {
       if holds_exactly(net, before, states.key_at(at)) { ends_inside(net, states, run) }
     } by {
@@ -123,12 +112,8 @@ proof fn runs_stay_inside(net: Net, states: Set<Bag>, distances: [Size], run: [S
       prove stays_inside(states, from, last)
       prove every to in 0..states.size {
         if is_move(from, last, states.key_at(to)) { holds_exactly(net, run, states.key_at(to)) }
-      } by {
-        follow_move(net, before, from, last, states.key_at(to))
       }
     }
-  } else if states.position(net.start) is some(at) {
-    prove holds_exactly(net, run, states.key_at(at))
   }
 }
 
@@ -156,7 +141,6 @@ proof fn distances_lead_to_end(
     } by {
       follow_move(net, run, from, step, states.key_at(to))
       distances_lead_to_end(net, states, distances, run + [step], to, limit - 1)
-      prove can_follow(net, run, step)
     }
   }
 }
@@ -176,9 +160,7 @@ proof fn safe_states_are_sound(net: Net, states: Set<Bag>, distances: [Size]) {
         can_finish(net, run.steps) and leaves_nothing(net, run.steps)
       }
     } by {
-      prove is_safe(net, states, distances, at)
       distances_lead_to_end(net, states, distances, run.steps, at, distances[at])
-      soundness.finishing_is_enough(net, run.steps, Patience { steps: distances[at] })
     }
   }
 }

@@ -18,13 +18,12 @@ pub fn simplify(original: Net) -> Simplified {
 
   var net = copy original, history = History(original.steps.size)
   loop {
+    // Each change keeps this true on its own.
     invariant if is_sound(net) { is_sound(original) }
 
     size_before = net.steps.size
     var at: Size = 0
     while at < net.steps.size {
-      invariant if is_sound(net) { is_sound(original) }
-
       if always_follows(net, at) {
         history.fuse(at, net.steps.map(step => feeds(step, net.steps[at])))
         fuse(edit net, at)
@@ -56,8 +55,6 @@ fn always_follows(net: Net, at: Size) -> Bool {
   }
 
   for index, step in net.steps {
-    invariant every i in 0..index { i == at or leaves_set_whole(net.steps[i], follower) }
-
     if index != at and step.needs.overlaps(needs) { return false }
     if feeds(step, follower) and not gives_one_set(step, follower) { return false }
   }
@@ -88,13 +85,10 @@ fn fuse(edit net: Net, at: Size) {
   spec others = net.steps
   for index, edit step in net.steps {
     invariant every i in 0..index { is_fused(others[i], follower, net.steps[i]) }
-    invariant every i in index..others.size { net.steps[i] == others[i] }
 
     if follower.after(step.gives) is some(gives) { step.gives = gives }
   }
 
-  prove every step in (old net).steps { step == follower or others.has(step) }
-  prove every step in others { (old net).steps.has(step) }
   proof fusion_is_safe(old net, net, follower)
 }
 

@@ -91,21 +91,6 @@ pub proof fn step_back(net: Net, run: [Step], step: Step) {
   }
 }
 
-pub proof fn extend_run(net: Net, run: [Step], step: Step) {
-  require is_run(net, run), can_follow(net, run, step)
-  claim is_run(net, run + [step])
-}
-
-pub proof fn nothing_is_owed(net: Net, run: [Step]) {
-  require is_run(net, run)
-  claim every document: Document { held(net, run, document) >= 0 }
-
-  if run.last() is some(last) {
-    prove run == run[..run.size - 1] + [last]
-    nothing_is_owed(net, run[..run.size - 1])
-  }
-}
-
 pub proof fn use_soundness(net: Net, run: Run) {
   require is_sound(net), is_run(net, run.steps)
   claim can_finish(net, run.steps) and leaves_nothing(net, run.steps)

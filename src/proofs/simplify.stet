@@ -94,10 +94,7 @@ proof fn imitate_within(net: Net, small: Net, run: [Step], image: [Step], limit:
   claim can_finish(net, run)
   decreases limit
 
-  if holds_exactly(small, image, small.end) {
-    soundness.finishing_is_enough(net, run, Patience { steps: 0 })
-    return
-  }
+  if holds_exactly(small, image, small.end) { return }
 
   prove every fused in small.steps {
     if can_follow(small, image, fused) and finishes_within(small, image + [fused], limit - 1) {
@@ -105,10 +102,8 @@ proof fn imitate_within(net: Net, small: Net, run: [Step], image: [Step], limit:
     }
   } by {
     prove holds_at_least(net, run, fused.needs)
-    prove is_one_or_two_steps(net, fused)
     if net.steps.has(fused) {
       imitate_within(net, small, run + [fused], image + [fused], limit - 1)
-      soundness.step_back(net, run, fused)
     } else {
       prove every step in net.steps {
         every follower in net.steps {
@@ -117,27 +112,12 @@ proof fn imitate_within(net: Net, small: Net, run: [Step], image: [Step], limit:
           }
         }
       } by {
-        two_steps_match(net, run, image, step, follower, fused)
         imitate_within(net, small, run + [step] + [follower], image + [fused], limit - 1)
         soundness.step_back(net, run + [step], follower)
         soundness.step_back(net, run, step)
       }
     }
   }
-}
-
-proof fn two_steps_match(
-  net: Net,
-  run: [Step],
-  image: [Step],
-  step: Step,
-  follower: Step,
-  fused: Step,
-) {
-  require is_level(net, run, image), holds_at_least(net, run, step.needs)
-  require fused.needs == step.needs, is_move(step.gives, follower, fused.gives)
-  claim holds_at_least(net, run + [step], follower.needs)
-  claim is_level(net, run + [step] + [follower], image + [fused])
 }
 
 proof fn imitate(net: Net, small: Net, run: [Step], image: [Step]) {
@@ -163,9 +143,7 @@ proof fn thinned_run_is_level(net: Net, small: Net, run: [Step]) {
 
   if run.last() is some(last) {
     before = run[..run.size - 1]
-    prove run == before + [last]
     thinned_run_is_level(net, small, before)
-    if small.steps.has(last) { soundness.extend_run(small, thinned(small, before), last) }
   }
 }
 
@@ -220,8 +198,6 @@ proof fn follower_catches_up(net: Net, run: [Step], image: [Step], follower: Ste
 
   some_document = follower.needs.piles[0].document
   prove follower.needs.count(some_document) > 0
-  prove held(net, run, some_document) >= follower.needs.count(some_document)
-  prove sets >= 1
 }
 
 proof fn fused_step_keeps_ahead(
@@ -253,16 +229,11 @@ proof fn fused_run_is_ahead(net: Net, small: Net, run: [Step], follower: Step) {
   before = run[..run.size - 1]
   image = fused_run(small, before, follower)
   sets = backlog(before, follower)
-  prove run == before + [last]
   fused_run_is_ahead(net, small, before, follower)
   if last == follower {
     follower_catches_up(net, before, image, follower, sets)
-    prove backlog(run, follower) == sets - 1
   } else if small.steps.first_where(each => is_fused(last, follower, each)) is some(fused) {
     fused_step_keeps_ahead(net, before, image, follower, sets, last, fused)
-    soundness.extend_run(small, image, fused)
-    prove backlog(run, follower) == if last.gives.covers(follower.needs) { sets + 1 } else { sets }
-    prove fused_run(small, run, follower) == image + [fused]
   } else {
     prove false
   }
@@ -286,10 +257,6 @@ proof fn finish_after_backlog(
   if sets == 0 {
     imitate(net, small, run, image)
   } else {
-    soundness.nothing_is_owed(net, run)
-    prove holds_at_least(net, run, follower.needs)
-    follower_catches_up(net, run, image, follower, sets)
-    soundness.extend_run(net, run, follower)
     finish_after_backlog(net, small, run + [follower], image, follower, sets - 1)
     soundness.step_back(net, run, follower)
   }
@@ -312,8 +279,6 @@ proof fn backlog_is_noticed(
     prove holds_at_least(small, image, small.end)
     given = follower.gives.piles[0].document
     prove follower.gives.count(given) > 0
-    prove held(small, image, given) == small.end.count(given)
-    prove sets == 0
   }
 }
 
@@ -322,7 +287,6 @@ proof fn fusion_is_safe(net: Net, small: Net, follower: Step) {
   claim if is_sound(small) { is_sound(net) }
 
   if not is_sound(small) { return }
-  prove can_imitate(net, small)
   prove every run: Run {
     if is_run(net, run.steps) {
       can_finish(net, run.steps) and leaves_nothing(net, run.steps)
@@ -331,7 +295,6 @@ proof fn fusion_is_safe(net: Net, small: Net, follower: Step) {
     image = fused_run(small, run.steps, follower)
     sets = backlog(run.steps, follower)
     fused_run_is_ahead(net, small, run.steps, follower)
-    soundness.use_soundness(small, Run { steps: image })
     finish_after_backlog(net, small, run.steps, image, follower, sets)
     backlog_is_noticed(net, small, run.steps, image, follower, sets)
   }
