@@ -15,3 +15,22 @@
 4. Every fault that I'm shown is real, and I can reach it by following the steps that are listed.
 5. Simplifying my workflow never changes its verdict.
 6. The check comes to an end, even if my workflow creates papers forever.
+
+## Other rules
+- Names that differ only in case, character width or the size of their spaces are the same.
+- A name can't contain `:` `,` `、` `|` `#` `*` `+`, an arrow or a control character.
+- A near miss for a count, such as `3 invoice` or `invoice x3`, is refused, not read as a name. So a
+  document's name can't begin with a number that stands as a word of its own.
+- No two steps have the same name. `start` and `end` appear once each, and can't be `nothing`.
+- Steps can go on after closing, and may use end documents, as they do a shared seal.
+- A count is at least 1. If a shipment could hold 2^63 − 1 of one document, the run may end with an
+  error instead of a verdict. Weights in equations have no limit.
+- The equations are a basis, each in lowest terms. Negative terms are moved across the `=`. One that
+  the end documents don't satisfy is pointed out.
+- Faults are examples, not a full list: one for each choice that rules out closing, each new
+  leftover document and each loop. Of steps that have the same effect, only one is named.
+- A fault that needs a loop's extra papers isn't reported until that loop is mended.
+- Once a loop is found to create papers, the verdict is settled, and the search for other faults
+  stops on finding 50,000 more states. Otherwise only `--max-states` limits it.
+- A search that stopped early says so, never gives SOUND, and warns of no impossible steps.
+- A report that can't be written, even to a closed pipe, ends the run with 2.
