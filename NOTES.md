@@ -19,8 +19,10 @@
 ## Other rules
 - Names that differ only in case, character width or the size of their spaces are the same.
 - A name can't contain `:` `,` `、` `|` `#` `*` `+`, an arrow or a control character.
-- A near miss for a count, such as `3 invoice` or `invoice x3`, is refused, not read as a name. So a
-  document's name can't begin with a number that stands as a word of its own.
+- A near miss for a count, such as `3 invoice`, `3xBL`, `BLx3` or `BL×3通`, is refused, not read as a
+  name. So a document's name can't begin with a number that stands as a word of its own, or have an
+  `x` beside a number, as `box3` does. `annex 3`, `box 3` and a plain `x2` are names.
+- `✕` and `✖` are read as `×`.
 - No two steps have the same name. `start` and `end` appear once each, and can't be `nothing`.
 - Steps can go on after closing, and may use end documents, as they do a shared seal.
 - A count is at least 1. If a shipment could hold 2^63 − 1 of one document, the run may end with an

@@ -25,6 +25,7 @@ pub data Invalid { line: Int?, mistake: Mistake }
 const start_words: List<Text> = ["start", "開始"]
 const end_words: List<Text> = ["end", "終了"]
 const nothing_words: List<Text> = ["nothing", "なし"]
+const times_signs: List<Text> = ["×", "✕", "✖"]
 const reserved_signs: List<Text> = [":", ",", "、", "|", "#", "*", "->"]
 
 // What has been read so far. The maps lead from a name's key to the way that it was first spelled.
@@ -53,7 +54,9 @@ pub fn parse(text: Str) -> Workflow {
 
 // A Japanese keyboard gives full-width signs, digits and spaces, which NFKC makes plain.
 fn normalized(line: Str) -> Text {
-  unicode.words(unicode.nfkc(line).replace("→", "->").replace("×", " x ")).join(" ")
+  var plain = unicode.nfkc(line).replace("→", "->")
+  for sign in times_signs { plain = plain.replace(sign, " x ") }
+  unicode.words(plain).join(" ")
 }
 
 fn Reader.add_line(edit self, line: Str) {
@@ -104,19 +107,40 @@ fn split_count(term: Str) -> (Count, Str) {
     else => ("1", term)
   }
 
-  if looks_counted(name.lower_ascii()) { fail Mistake.unclear_count }
+  if looks_counted(name) { fail Mistake.unclear_count }
   number = digits.to_int() else fail Mistake.bad_count
   (Count.of(number) else fail Mistake.bad_count, name)
 }
 
 fn looks_counted(name: Str) -> Bool {
-  match name.words().list() {
-    [first, ..] if is_number(first.trim_suffix("x")) => true
-    [.., "x", last] => is_number(last)
-    [.., last] => last.strip_prefix("x") is some(digits) and is_number(digits) and last != name
-    [] => false
+  words = name.lower_ascii().words().map(word => copy word)
+  if words.first() is some(first) and is_number(first.trim_suffix("x")) { return true }
+
+  // With no other word, "x2" has nothing to count.
+  if words.last()?.strip_prefix("x") is some(digits) and is_number(digits) { return words.size > 1 }
+  if words is [.., "x", last] and is_number(last) { return true }
+  chars = "  {name}  ".char_list()
+  for at in 2..chars.size - 2 {
+    if is_times_sign(chars[at - 2..=at + 2]) { return true }
   }
+
+  false
 }
+
+// Whether the middle one of five characters is an x that goes with a number. It doesn't if there's
+// a space between them and it's part of a word, as in "annex 3" or "form 3 xerox".
+fn is_times_sign(chars: [Char]) -> Bool {
+  [far_before, before, sign, after, far_after] = chars else panic("there are five characters")
+  if sign is not 'x' | 'X' { return false }
+  ends_word = before is 'a'..='z' or (before is 'A'..='Z' and sign == 'X')
+  begins_word = after is 'a'..='z' | 'A'..='Z'
+  is_numeral(before)
+    or is_numeral(after)
+    or (after == ' ' and is_numeral(far_after) and not ends_word)
+    or (before == ' ' and is_numeral(far_before) and not begins_word)
+}
+
+fn is_numeral(c: Char) -> Bool { c.is_digit() or "〇一二三四五六七八九十".char_list().has(c) }
 
 // Signs and fractions count, so that "-1 x invoice" is a bad count and not a name.
 fn is_number(word: Str) -> Bool {

@@ -28,6 +28,51 @@ test "a name may have digits, and a step may be called start" {
   expect workflow.documents == ["40ft list", "form 3", "x2"] and workflow.step_names == ["start"]
 }
 
+test "a count is read or refused, however it's spaced, and never taken for part of a name" {
+  name = each("BL", "bill of lading 2", "船荷証券", "B/L (original)")
+  sign = "{each("", " ")}{each("x", "ｘ", "×", "✕", "✖")}{each("", " ")}"
+  number = each("12", "１２")
+  term = each("{number}{sign}{name}", "{name}{sign}{number}")
+  workflow = parse("start: {term}\nend: {name}") catch e {
+    expect e == Invalid { line: 1, mistake: :unclear_count }
+    expect sign != " x " and not sign.contains("×")
+    return
+  }
+
+  expect workflow.documents == [name] and workflow.net.start.count_of(0) == 12
+}
+
+test "a near miss for a count is refused" {
+  term = each(
+    "3xBL",
+    "BLx3",
+    "3XBL",
+    "BLX3",
+    "invoicex3",
+    "3x40ft list",
+    "BLx 3",
+    "BL 3x",
+    "x3 BL",
+    "×3 BL",
+    "BL×3通",
+    "BL×三",
+    "三×BL",
+    "invoice 3 x BL",
+    "BL x 1 000",
+    "1_000 x BL",
+    "−1 x BL",
+    "BL x-1",
+    "2 x BLx3",
+  )
+
+  expect parse("start: {term}\nend: z") fails Invalid { line: 1, mistake: :unclear_count }
+}
+
+test "an x that's part of a word isn't a count" {
+  name = each("annex 3", "ANNEX 3", "Box 12", "form 3 xerox", "form X", "X-ray 2", "tax", "x")
+  expect parse("start: {name}\nend: 2 x {name}").documents == [name]
+}
+
 test "a mistake is reported with its line" {
   cases: List<(Str, Mistake)> = [
     ("a -> b", :no_colon),
