@@ -23,6 +23,7 @@
   name. So a document's name can't begin with a number that stands as a word of its own, or have an
   `x` beside a number, as `box3` does. `annex 3`, `box 3` and a plain `x2` are names.
 - `✕` and `✖` are read as `×`.
+- Any of Unicode's line breaks ends a line, and so a comment. That includes a lone CR.
 - No two steps have the same name. `start` and `end` appear once each, and can't be `nothing`.
 - Steps can go on after closing, and may use end documents, as they do a shared seal.
 - A count is at least 1. If a shipment could hold 2^63 − 1 of one document, the run may end with an

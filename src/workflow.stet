@@ -25,6 +25,7 @@ pub data Invalid { line: Int?, mistake: Mistake }
 const start_words: List<Text> = ["start", "開始"]
 const end_words: List<Text> = ["end", "終了"]
 const nothing_words: List<Text> = ["nothing", "なし"]
+const line_breaks: List<Text> = ["\r", "\u{b}", "\u{c}", "\u{85}", "\u{2028}", "\u{2029}"]
 const times_signs: List<Text> = ["×", "✕", "✖"]
 const reserved_signs: List<Text> = [":", ",", "、", "|", "#", "*", "->"]
 
@@ -39,7 +40,7 @@ type Reader {
 
 pub fn parse(text: Str) -> Workflow {
   var reader = Reader {}
-  for index, line in text.trim_prefix("\u{feff}").lines() {
+  for index, line in lines_of(text) {
     reader.add_line(normalized(line)) catch mistake { fail Invalid { line: index + 1, mistake } }
   }
 
@@ -50,6 +51,13 @@ pub fn parse(text: Str) -> Workflow {
     documents: reader.documents.values(),
     step_names: reader.step_names.values(),
   }
+}
+
+// A line ends wherever an editor may show a break, or else a comment could swallow the next step.
+fn lines_of(text: Str) -> List<Text> {
+  var plain = text.trim_prefix("\u{feff}").replace("\r\n", "\n")
+  for sign in line_breaks { plain = plain.replace(sign, "\n") }
+  plain.lines().map(line => copy line)
 }
 
 // A Japanese keyboard gives full-width signs, digits and spaces, which NFKC makes plain.

@@ -23,6 +23,13 @@ test "reads what a Japanese keyboard types" {
   expect parse(typed) == parse(plain)
 }
 
+test "a comment ends with its line, whatever ends that" {
+  end = each("\n", "\r\n", "\r", "\u{b}", "\u{c}", "\u{85}", "\u{2028}", "\u{2029}")
+  text = "start: a\nend: z\n# A comment.{end}lose: a -> b{end}"
+  expect parse(text).step_names == ["lose"]
+  expect parse("{text}oops") fails Invalid { line: 5, mistake: :no_colon }
+}
+
 test "a name may have digits, and a step may be called start" {
   workflow = parse("start: 40ft list\nend: form 3\nstart: 40ft list -> form 3 + x2")
   expect workflow.documents == ["40ft list", "form 3", "x2"] and workflow.step_names == ["start"]
