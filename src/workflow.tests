@@ -1,4 +1,5 @@
 import ./helpers { bag_of }
+import ./typist { document_name, step_name, typed }
 
 test "reads the start, the end and the steps" {
   workflow = parse("""
@@ -21,6 +22,56 @@ test "reads what a Japanese keyboard types" {
   typed = "\u{feff}開始：注文書\r\n船積：注文書　→　船荷証券×３＋ｲﾝﾎﾞｲｽ\r\n破棄：インボイス→なし\r\n終了：３×船荷証券\r\n"
   plain = "start: 注文書\n船積: 注文書 -> 3 x 船荷証券 + インボイス\n破棄: インボイス -> nothing\nend: 3 x 船荷証券"
   expect parse(typed) == parse(plain)
+}
+
+type Kind = Int where 0 <= it < 15
+
+// Each document that's on one side of a line, and its count, which may be as large as any.
+type Side = Map<Kind, Count> where it.size <= 4
+
+fn bag_from(side: Side) -> Bag {
+  var documents = Bag()
+  for kind, count in side { documents.add(kind, count) }
+  documents
+}
+
+fn expect_side(workflow: Workflow, found: Bag, meant: Bag) {
+  by_name = found.piles.map(pile => (workflow.documents[pile.document].lower_ascii(), pile.count))
+  expect by_name.sorted()
+    == meant.piles.map(pile => (document_name(pile.document), pile.count)).sorted()
+}
+
+test "a workflow is read as it was meant, however it's typed" (
+  start: Side,
+  end: Side,
+  steps: List<(Side, Side)>,
+  seed: u64,
+) {
+  meant = Net {
+    start: bag_from(start),
+    end: bag_from(end),
+    steps: steps.map(((needs, gives)) => Step { needs: bag_from(needs), gives: bag_from(gives) }),
+  }
+
+  text = typed(meant, seed)
+  if start.is_empty() or end.is_empty() {
+    expect parse(text) fails Invalid { mistake: :misplaced_empty, .. }
+    return
+  }
+
+  workflow = parse(text)
+  expect workflow.step_names == List.filled_by(steps.size, step => step_name(step))
+  expect workflow.net.steps.size == steps.size
+  expect_side(workflow, workflow.net.start, meant.start)
+  expect_side(workflow, workflow.net.end, meant.end)
+  var kinds = Set.of(start.keys() + end.keys())
+  for index, step in workflow.net.steps {
+    expect_side(workflow, step.needs, meant.steps[index].needs)
+    expect_side(workflow, step.gives, meant.steps[index].gives)
+    kinds.extend(steps[index].0.keys() + steps[index].1.keys())
+  }
+
+  expect workflow.documents.size == kinds.size
 }
 
 test "a comment ends with its line, whatever ends that" {
