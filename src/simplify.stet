@@ -5,7 +5,7 @@ import ./history { History }
 import ./net { Net, Step }
 import ./soundness {
   Patience, Run, can_finish, can_follow, effect, finishes_within, held, holds_at_least,
-  holds_exactly, is_move, is_run, is_sound, leaves_nothing,
+  holds_exactly, is_move, is_run, is_sound, leaves_nothing, mentions,
 }
 
 part proofs/simplify
@@ -14,12 +14,12 @@ part proofs/simplify
 pub data Simplified { net: Net, history: History }
 
 pub fn simplify(original: Net) -> Simplified {
-  claim if succeeds and is_sound(result.net) { is_sound(original) }
+  claim if succeeds { is_sound(result.net) == is_sound(original) }
 
   var net = copy original, history = History(original.steps.size)
   loop {
     // Each change keeps this true on its own.
-    invariant if is_sound(net) { is_sound(original) }
+    invariant is_sound(net) == is_sound(original)
 
     size_before = net.steps.size
     var at: Size = 0
@@ -43,7 +43,9 @@ pub fn simplify(original: Net) -> Simplified {
 // nothing else has a use for them. Then it may as well happen as soon as they do.
 fn always_follows(net: Net, at: Size) -> Bool {
   require at < net.steps.size
-  claim if result { ends_safe_sequence(net, net.steps[at]) }
+  claim if result {
+    ends_safe_sequence(net, net.steps[at]) and is_unique(net, at)
+  }
 
   follower = net.steps[at]
   needs = follower.needs
@@ -78,8 +80,10 @@ fn gives_one_set(step: Step, follower: Step) -> Bool {
 
 // Makes a step part of each one that feeds it.
 fn fuse(edit net: Net, at: Size) {
-  proved require at < net.steps.size and ends_safe_sequence(net, net.steps[at])
-  claim if succeeds and is_sound(net) { is_sound(old net) }
+  proved require at < net.steps.size
+    and ends_safe_sequence(net, net.steps[at])
+    and is_unique(net, at)
+  claim if succeeds { is_sound(net) == is_sound(old net) }
 
   follower = net.steps.remove(at)
   spec others = net.steps
@@ -89,7 +93,8 @@ fn fuse(edit net: Net, at: Size) {
     if follower.after(step.gives) is some(gives) { step.gives = gives }
   }
 
-  proof fusion_is_safe(old net, net, follower)
+  proof fusion_hides_no_fault(old net, net, follower)
+  proof fusion_adds_no_fault(old net, net, follower)
 }
 
 // Finds a step that makes this one needless. It needs the same documents, and either an earlier
@@ -110,8 +115,9 @@ fn find_twin(net: Net, at: Size) -> Size? {
 
 fn drop(edit net: Net, at: Size) {
   proved require at < net.steps.size and is_needless(net, at)
-  claim if is_sound(net) { is_sound(old net) }
+  claim is_sound(net) == is_sound(old net)
 
   _ = net.steps.remove(at)
-  proof thinning_is_safe(old net, net)
+  proof imitators_share_soundness(old net, net)
+  proof imitators_share_soundness(net, old net)
 }

@@ -119,3 +119,16 @@ pub spec fn leads_to(net: Net, route: [Size], documents: Bag) -> Bool {
     and is_run(net, steps_of(net, route))
     and holds_exactly(net, steps_of(net, route), documents)
 }
+
+pub spec fn mentions(net: Net, document: Document) -> Bool {
+  net.start.count(document) > 0 or net.end.count(document) > 0 or any step in net.steps {
+    step.needs.count(document) > 0 or step.gives.count(document) > 0
+  }
+}
+
+pub proof fn only_mentioned_are_held(net: Net, run: [Step]) {
+  require is_run(net, run)
+  claim every document: Document { mentions(net, document) or held(net, run, document) == 0 }
+
+  if not run.is_empty() { only_mentioned_are_held(net, run[..run.size - 1]) }
+}

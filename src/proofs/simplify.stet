@@ -1,5 +1,5 @@
-// Why a net is sound if its simplified form is. Each run of the original has an image in the small
-// net, and the original can imitate the image's way to the end.
+// Why a net is sound just when its simplified form is. Each run of either has an image in the
+// other, and can imitate that image's way to the end.
 part of simplify
 
 spec fn has_same_ends(net: Net, small: Net) -> Bool {
@@ -19,6 +19,12 @@ spec fn ends_safe_sequence(net: Net, follower: Step) -> Bool {
       }
     })
     and every step in net.steps { step == follower or leaves_set_whole(step, follower) }
+}
+
+spec fn is_unique(net: Net, at: Int) -> Bool {
+  require 0 <= at < net.steps.size
+
+  every i in 0..net.steps.size { i == at or net.steps[i] != net.steps[at] }
 }
 
 // The step takes none of the follower's documents, and gives one complete set of them or none.
@@ -47,7 +53,7 @@ spec fn is_fusion(net: Net, small: Net, follower: Step) -> Bool {
       step == follower or any fused in small.steps { is_fused(step, follower, fused) }
     })
     and every fused in small.steps {
-      any step in net.steps { is_fused(step, follower, fused) }
+      any step in net.steps { step != follower and is_fused(step, follower, fused) }
     }
 }
 
@@ -57,13 +63,6 @@ spec fn is_needless(net: Net, at: Int) -> Bool {
 
   step = net.steps[at]
   step.gives == step.needs or any i in 0..at { net.steps[i] == step }
-}
-
-// Only steps that repeat another, or that change nothing, are gone.
-spec fn is_thinning(net: Net, small: Net) -> Bool {
-  has_same_ends(net, small)
-    and (every step in net.steps { small.steps.has(step) or step.gives == step.needs })
-    and every step in small.steps { net.steps.has(step) }
 }
 
 // The image holds what the run would, if it took `step` this many more times.
@@ -77,8 +76,8 @@ spec fn is_level(net: Net, run: [Step], image: [Step]) -> Bool {
   every document: Document { held(net, image, document) == held(net, run, document) }
 }
 
-spec fn is_one_or_two_steps(net: Net, fused: Step) -> Bool {
-  net.steps.has(fused) or any step in net.steps {
+spec fn is_up_to_two_steps(net: Net, fused: Step) -> Bool {
+  fused.gives == fused.needs or net.steps.has(fused) or any step in net.steps {
     any follower in net.steps {
       fused.needs == step.needs and is_move(step.gives, follower, fused.gives)
     }
@@ -86,7 +85,7 @@ spec fn is_one_or_two_steps(net: Net, fused: Step) -> Bool {
 }
 
 spec fn can_imitate(net: Net, small: Net) -> Bool {
-  has_same_ends(net, small) and every fused in small.steps { is_one_or_two_steps(net, fused) }
+  has_same_ends(net, small) and every fused in small.steps { is_up_to_two_steps(net, fused) }
 }
 
 proof fn imitate_within(net: Net, small: Net, run: [Step], image: [Step], limit: Int) {
@@ -102,7 +101,9 @@ proof fn imitate_within(net: Net, small: Net, run: [Step], image: [Step], limit:
     }
   } by {
     prove holds_at_least(net, run, fused.needs)
-    if net.steps.has(fused) {
+    if fused.gives == fused.needs {
+      imitate_within(net, small, run, image + [fused], limit - 1)
+    } else if net.steps.has(fused) {
       imitate_within(net, small, run + [fused], image + [fused], limit - 1)
     } else {
       prove every step in net.steps {
@@ -131,36 +132,77 @@ proof fn imitate(net: Net, small: Net, run: [Step], image: [Step]) {
   }
 }
 
-spec fn thinned(small: Net, run: [Step]) -> [Step] {
-  last = run.last() else return []
-  before = thinned(small, run[..run.size - 1])
-  if small.steps.has(last) { before + [last] } else { before }
+spec fn can_match(net: Net, image: [Step]) -> Bool {
+  any run: Run { is_run(net, run.steps) and is_level(net, run.steps, image) }
 }
 
-proof fn thinned_run_is_level(net: Net, small: Net, run: [Step]) {
-  require is_thinning(net, small), is_run(net, run)
-  claim is_run(small, thinned(small, run)) and is_level(net, run, thinned(small, run))
+proof fn matches(net: Net, run: Run, image: [Step]) {
+  require is_run(net, run.steps), is_level(net, run.steps, image)
+  claim can_match(net, image)
+}
 
-  if run.last() is some(last) {
-    before = run[..run.size - 1]
-    thinned_run_is_level(net, small, before)
+proof fn match_step(net: Net, run: [Step], image: [Step], fused: Step) {
+  require is_run(net, run), is_level(net, run, image)
+  require holds_at_least(net, run, fused.needs), is_up_to_two_steps(net, fused)
+  claim can_match(net, image + [fused])
+
+  if fused.gives == fused.needs {
+    matches(net, Run { steps: run }, image + [fused])
+  } else if net.steps.has(fused) {
+    matches(net, Run { steps: run + [fused] }, image + [fused])
+  } else {
+    prove every step in net.steps {
+      every follower in net.steps {
+        if fused.needs == step.needs and is_move(step.gives, follower, fused.gives) {
+          can_match(net, image + [fused])
+        }
+      }
+    } by {
+      prove is_run(net, run + [step])
+      prove can_follow(net, run + [step], follower)
+      matches(net, Run { steps: run + [step] + [follower] }, image + [fused])
+    }
   }
 }
 
-proof fn thinning_is_safe(net: Net, small: Net) {
-  require is_thinning(net, small)
-  claim if is_sound(small) { is_sound(net) }
+proof fn match_run(net: Net, small: Net, image: [Step]) {
+  require can_imitate(net, small), is_run(small, image)
+  claim can_match(net, image)
 
-  if not is_sound(small) { return }
-  prove every run: Run {
-    if is_run(net, run.steps) {
-      can_finish(net, run.steps) and leaves_nothing(net, run.steps)
+  if image.last() is some(fused) {
+    before = image[..image.size - 1]
+    match_run(net, small, before)
+    prove every run: Run {
+      if is_run(net, run.steps) and is_level(net, run.steps, before) { can_match(net, image) }
+    } by {
+      match_step(net, run.steps, before, fused)
+      prove before + [fused] == image
+    }
+  } else {
+    matches(net, Run { steps: [] }, image)
+  }
+}
+
+// This covers dropping a step that repeats another, or that changes nothing.
+proof fn imitators_share_soundness(one: Net, other: Net) {
+  require can_imitate(one, other), can_imitate(other, one)
+  claim if is_sound(one) { is_sound(other) }
+
+  if not is_sound(one) { return }
+  prove every image: Run {
+    if is_run(other, image.steps) {
+      can_finish(other, image.steps) and leaves_nothing(other, image.steps)
     }
   } by {
-    image = thinned(small, run.steps)
-    thinned_run_is_level(net, small, run.steps)
-    soundness.use_soundness(small, Run { steps: image })
-    imitate(net, small, run.steps, image)
+    match_run(one, other, image.steps)
+    prove every run: Run {
+      if is_run(one, run.steps) and is_level(one, run.steps, image.steps) {
+        can_finish(other, image.steps) and leaves_nothing(other, image.steps)
+      }
+    } by {
+      soundness.use_soundness(one, run)
+      imitate(other, one, image.steps, run.steps)
+    }
   }
 }
 
@@ -282,7 +324,7 @@ proof fn backlog_is_noticed(
   }
 }
 
-proof fn fusion_is_safe(net: Net, small: Net, follower: Step) {
+proof fn fusion_hides_no_fault(net: Net, small: Net, follower: Step) {
   require is_fusion(net, small, follower)
   claim if is_sound(small) { is_sound(net) }
 
@@ -297,5 +339,92 @@ proof fn fusion_is_safe(net: Net, small: Net, follower: Step) {
     fused_run_is_ahead(net, small, run.steps, follower)
     finish_after_backlog(net, small, run.steps, image, follower, sets)
     backlog_is_noticed(net, small, run.steps, image, follower, sets)
+  }
+}
+
+proof fn fusion_retires(net: Net, small: Net, follower: Step) {
+  require is_fusion(net, small, follower)
+  claim every document: Document {
+    if follower.needs.count(document) > 0 { not mentions(small, document) }
+  }
+}
+
+// The image does as the run does, and has no need to take the follower.
+proof fn keep_ahead_within(
+  net: Net,
+  small: Net,
+  run: [Step],
+  image: [Step],
+  follower: Step,
+  sets: Int,
+  limit: Int,
+) {
+  require is_fusion(net, small, follower), finishes_within(net, run, limit)
+  require has_backlog(net, run, follower, sets), is_ahead(net, run, image, follower, sets)
+  claim can_finish(small, image)
+  decreases limit
+
+  if holds_exactly(net, run, net.end) {
+    some_document = follower.needs.piles[0].document
+    prove follower.needs.count(some_document) > 0
+    prove sets == 0
+    soundness.finishing_is_enough(small, image, Patience { steps: 0 })
+    return
+  }
+
+  prove every step in net.steps {
+    if can_follow(net, run, step) and finishes_within(net, run + [step], limit - 1) {
+      can_finish(small, image)
+    }
+  } by {
+    if step == follower {
+      follower_catches_up(net, run, image, follower, sets)
+      keep_ahead_within(net, small, run + [step], image, follower, sets - 1, limit - 1)
+    } else if small.steps.first_where(each => is_fused(step, follower, each)) is some(fused) {
+      now = if step.gives.covers(follower.needs) { sets + 1 } else { sets }
+      fused_step_keeps_ahead(net, run, image, follower, sets, step, fused)
+      keep_ahead_within(net, small, run + [step], image + [fused], follower, now, limit - 1)
+      soundness.step_back(small, image, fused)
+    } else {
+      prove false
+    }
+  }
+}
+
+proof fn keep_level(net: Net, small: Net, run: [Step], image: [Step], follower: Step) {
+  require is_fusion(net, small, follower), is_run(small, image)
+  require is_level(net, run, image), can_finish(net, run)
+  claim can_finish(small, image)
+
+  fusion_retires(net, small, follower)
+  soundness.only_mentioned_are_held(small, image)
+  prove has_backlog(net, run, follower, 0)
+  prove every patience: Patience {
+    if finishes_within(net, run, patience.steps) { can_finish(small, image) }
+  } by {
+    keep_ahead_within(net, small, run, image, follower, 0, patience.steps)
+  }
+}
+
+proof fn fusion_adds_no_fault(net: Net, small: Net, follower: Step) {
+  require is_fusion(net, small, follower)
+  claim if is_sound(net) { is_sound(small) }
+
+  if not is_sound(net) { return }
+  prove can_imitate(net, small)
+  prove every image: Run {
+    if is_run(small, image.steps) {
+      can_finish(small, image.steps) and leaves_nothing(small, image.steps)
+    }
+  } by {
+    match_run(net, small, image.steps)
+    prove every run: Run {
+      if is_run(net, run.steps) and is_level(net, run.steps, image.steps) {
+        can_finish(small, image.steps) and leaves_nothing(small, image.steps)
+      }
+    } by {
+      soundness.use_soundness(net, run)
+      keep_level(net, small, run.steps, image.steps, follower)
+    }
   }
 }
