@@ -3,8 +3,9 @@ import ./confirm
 import ./faults { Fault }
 import ./net { Net }
 import ./simplify { Simplified, simplify }
-import ./soundness { is_sound, leads_to }
+import ./soundness { is_sound }
 import ./space { Space }
+import ./unsoundness { is_real }
 
 pub table Verdict | exit_code: u8 {
   sound           | 0
@@ -24,16 +25,14 @@ pub data Findings {
 pub fn examine(net: Net, max_states: Int? = none) -> Findings {
   claim if succeeds and result.verdict is :sound { is_sound(net) }
   claim if succeeds {
-    every fault in result.faults { leads_to(net, fault.route, fault.holds) }
+    every fault in result.faults { is_real(net, fault) }
   }
 
   Simplified { net: small, history } = simplify(net)
   explored = space.explore(small, max_states)
   found = faults.find(small, explored).map(fault => history.retold(fault))
   for fault in found {
-    if confirm.replay(net, fault.route) != fault.holds {
-      panic("a fault's route can't be followed")
-    }
+    if not confirm.shows_fault(net, fault) { panic("the search found a fault that isn't there") }
   }
 
   is_complete = explored.is_complete()

@@ -1,10 +1,12 @@
 // Confirms what the search found. Only this needs a proof, so the search is free to change.
 import ./bag { Bag, Document }
+import ./faults { Fault }
 import ./net { Net, Step }
 import ./soundness {
   Patience, Run, can_finish, can_follow, finishes_within, held, holds_at_least, holds_exactly,
   is_move, is_run, is_sound, leads_to, leaves_nothing,
 }
+import ./unsoundness { is_real, repeats_forever }
 
 // Whether these are all the states that a shipment can reach, and each has a clean way to close.
 // A state's distance has to be higher than that of the next one on its way.
@@ -20,6 +22,28 @@ pub fn shows_soundness(net: Net, states: Set<Bag>, distances: [Size]) -> Bool {
   }
 
   proof safe_states_are_sound(net, states, distances)
+  true
+}
+
+// Whether a fault's route can be followed, and leads to the harm that it describes.
+pub fn shows_fault(net: Net, fault: Fault) -> Bool {
+  claim if succeeds and result { is_real(net, fault) }
+
+  if replay(net, fault.route) != fault.holds { return false }
+  match fault.kind {
+    :stuck(_, _) => true
+    :left_behind => net.is_closed(fault.holds) and not net.end.covers(fault.holds)
+    :endless(cycle, gain) => {
+      not gain.is_empty() and can_repeat(Net { ..net, start: fault.holds }, cycle, gain)
+    }
+  }
+}
+
+fn can_repeat(net: Net, cycle: [Size], gain: Bag) -> Bool {
+  claim if succeeds and result { repeats_forever(net, cycle, gain) }
+
+  if replay(net, cycle) != net.start.plus(gain) { return false }
+  proof unsoundness.one_round_is_enough(net, cycle, gain)
   true
 }
 

@@ -1,3 +1,4 @@
+import ./faults { Kind }
 import ./helpers { bag_of }
 import ./workflow
 
@@ -25,4 +26,26 @@ test "a route is followed only as far as its documents allow" {
   net = workflow.parse("start: a\nend: z\nclose: a -> z\nreject: a -> b\namend: b -> a").net
   expect replay(net, []) == net.start and replay(net, [1, 2, 0]) == net.end
   expect replay(net, [1, 0]) is none and replay(net, [3]) is none
+}
+
+fn accepts_fault(steps: Str, route: [Size], holds: [Int], kind: Kind) -> Bool {
+  net = workflow.parse("start: a\nend: z\n{steps}").net
+  shows_fault(net, Fault { route, holds: bag_of(holds), kind })
+}
+
+test "papers are only left behind by a shipment that has closed with more than it should" {
+  steps = "close: a -> z\nrush: a -> z + b\nreject: a -> b"
+  expect accepts_fault(steps, [1], [1, 2], :left_behind)
+  expect not accepts_fault(steps, [0], [1, 2], :left_behind)
+  expect not accepts_fault(steps, [0], [1], :left_behind)
+  expect not accepts_fault(steps, [2], [2], :left_behind)
+}
+
+test "a loop has to give back all that it takes, and gain just what's said" {
+  steps = "copy: a -> a + b\nread: a -> a\nsplit: a -> 2 x b"
+  expect accepts_fault(steps, [], [0], :endless([0, 1], bag_of([2])))
+  expect not accepts_fault(steps, [], [0], :endless([0], bag_of([2, 2])))
+  expect not accepts_fault(steps, [], [0], :endless([1], Bag()))
+  expect not accepts_fault(steps, [], [0], :endless([2], bag_of([2, 2])))
+  expect not accepts_fault(steps, [2], [2, 2], :endless([0], bag_of([2])))
 }

@@ -1,0 +1,60 @@
+// What it means for a fault to be real. Like those of soundness, these definitions are only for
+// claims, and don't depend on how the program searches.
+import ./bag { Bag, Document }
+import ./faults { Fault }
+import ./net { Net, Step }
+import ./soundness {
+  Patience, Run, can_finish, can_follow, effect, finishes_within, held, holds_at_least,
+  holds_exactly, is_run, is_sound, leads_to, leaves_nothing, steps_of,
+}
+
+part proofs/unsoundness
+
+pub spec data Rounds { count: Int }
+
+// The workflow as it goes on from a shipment that holds these documents.
+pub spec fn restarted(net: Net, from: Bag) -> Net { Net { ..net, start: from } }
+
+pub spec fn repeated(cycle: [Step], rounds: Int) -> [Step] {
+  if rounds <= 0 { [] } else { repeated(cycle, rounds - 1) + cycle }
+}
+
+// Whether a shipment can take these steps from the start, and gains just this, so many times over.
+pub spec fn gains(net: Net, run: [Step], gain: Bag, times: Int) -> Bool {
+  is_run(net, run) and every document: Document {
+    held(net, run, document) == net.start.count(document) + times * gain.count(document)
+  }
+}
+
+// Whether a shipment can go round this cycle any number of times, and gains this in each round.
+pub spec fn repeats_forever(net: Net, cycle: [Size], gain: Bag) -> Bool {
+  (every step in cycle { step < net.steps.size }) and every rounds: Rounds {
+    if rounds.count >= 0 {
+      gains(net, repeated(steps_of(net, cycle), rounds.count), gain, rounds.count)
+    }
+  }
+}
+
+pub spec fn is_real(net: Net, fault: Fault) -> Bool {
+  leads_to(net, fault.route, fault.holds) and match fault.kind {
+    :stuck(_, _) => true
+    :left_behind => fault.holds.covers(net.end) and not net.end.covers(fault.holds)
+    :endless(cycle, gain) => {
+      gain.piles.size > 0 and repeats_forever(restarted(net, fault.holds), cycle, gain)
+    }
+  }
+}
+
+pub proof fn one_round_is_enough(net: Net, cycle: [Size], gain: Bag) {
+  require every step in cycle { step < net.steps.size }
+  require gains(net, steps_of(net, cycle), gain, 1)
+  claim repeats_forever(net, cycle, gain)
+
+  prove every rounds: Rounds {
+    if rounds.count >= 0 {
+      gains(net, repeated(steps_of(net, cycle), rounds.count), gain, rounds.count)
+    }
+  } by {
+    rounds_add_up(net, steps_of(net, cycle), gain, rounds.count)
+  }
+}
