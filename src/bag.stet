@@ -25,7 +25,7 @@ pub fn Bag.is_empty(self) -> Bool { @piles.is_empty() }
 
 // How many of a document the bag has, for claims. Code asks `count_of`.
 pub spec fn Bag.count(self, document: Document) -> Int {
-  claim result >= 0
+  claim 0 <= result <= Int.max_value()
 
   @piles.first_where(pile => pile.document == document)?.count else 0
 }
@@ -63,6 +63,12 @@ fn Bag.set(edit self, document: Document, count: Int) {
 }
 
 pub fn Bag.add(edit self, document: Document, count: Count) {
+  claim if succeeds {
+    every each: Document {
+      @count(each) == (old self).count(each) + if each == document { count } else { 0 }
+    }
+  }
+
   @set(document, @count_of(document).checked_add(count) else fail TooMany {})
 }
 

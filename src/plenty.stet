@@ -1,9 +1,12 @@
 // Once a loop can create any number of a document, the search goes on with "plenty" of it, which no
 // step uses up. That's Karp and Miller's ω. It's kept as the largest count, so it covers any need.
-import ./bag { Bag, TooMany }
+import ./bag { Bag, Document, TooMany }
 import ./net { Net, Step }
+import ./soundness { effect }
 
 const plenty = Int.max_value()
+
+pub spec fn is_plenty(state: Bag, document: Document) -> Bool { state.count(document) == plenty }
 
 // Whether a shipment can hold exactly this.
 pub fn is_exact(state: Bag) -> Bool { state.piles.all(pile => pile.count < plenty) }
@@ -15,15 +18,38 @@ pub fn check_exact(state: Bag) {
 
 // Like `Step.after`, for a state that may have plenty of some documents.
 pub fn after(step: Step, state: Bag) -> Bag? {
+  claim if succeeds { (result is not none) == state.covers(step.needs) }
+  claim if succeeds and result is some(next) {
+    every document: Document {
+      next.count(document)
+        == if is_plenty(state, document) {
+          plenty
+        } else {
+          state.count(document) + effect(step, document)
+        }
+    }
+  }
+
   if not state.covers(step.needs) { return none }
+  endless = plentiful_part(state)
+  counted = state.beyond(step.needs).beyond(endless).plus(step.gives.beyond(endless))
+  check_exact(counted)
+  counted.plus(endless)
+}
+
+fn plentiful_part(state: Bag) -> Bag {
+  claim if succeeds {
+    every document: Document {
+      result.count(document) == if is_plenty(state, document) { plenty } else { 0 }
+    }
+  }
+
   var endless = Bag()
   for pile in state.piles {
     if pile.count == plenty { endless.add(pile.document, plenty) }
   }
 
-  counted = state.beyond(step.needs).beyond(endless).plus(step.gives.beyond(endless))
-  check_exact(counted)
-  counted.plus(endless)
+  endless
 }
 
 // The state after a loop has made plenty of what it gains. Whatever a step can then make for free

@@ -1,6 +1,7 @@
 // Explores the states that a shipment can reach, nearest first.
 import graph { Graph }
 import ./bag { Bag }
+import ./ceilings { Ceiling }
 import ./net { Net }
 import ./plenty
 
@@ -138,10 +139,26 @@ pub fn Space.outlooks(self, is_goal: fn(Bag) -> Bool) -> List<Outlook> {
   })
 }
 
+// A state, and then all that can follow it.
+fn Space.states_ahead(self, from: State) -> Set<State> {
+  graph.reachable([from], state => @moves(state).map(move => move.to))
+}
+
+// Limits on what a shipment can hold from this state on.
+pub fn Space.ceilings(self, from: State) -> List<Ceiling> {
+  ahead = @states_ahead(from)
+  ahead.map(state => Ceiling {
+    limit: @holds(state),
+    next: Map.of(@moves(state), move => {
+      (move.step, ahead.position(move.to) else panic("a move leads to a state ahead"))
+    }),
+  })
+}
+
 // The steps that can happen in a state or after it, in order.
 pub fn Space.steps_ahead(self, from: State) -> List<Size> {
   var steps = Set<Size>()
-  for state in graph.reachable([from], state => @moves(state).map(move => move.to)) {
+  for state in @states_ahead(from) {
     for move in @moves(state) { steps.add(move.step) }
   }
 

@@ -15,6 +15,13 @@ pub spec data Rounds { count: Int }
 // The workflow as it goes on from a shipment that holds these documents.
 pub spec fn restarted(net: Net, from: Bag) -> Net { Net { ..net, start: from } }
 
+// Whether no steps at all can bring a shipment these documents together.
+pub spec fn never_holds(net: Net, documents: Bag) -> Bool {
+  every run: Run {
+    if is_run(net, run.steps) { not holds_at_least(net, run.steps, documents) }
+  }
+}
+
 pub spec fn repeated(cycle: [Step], rounds: Int) -> [Step] {
   if rounds <= 0 { [] } else { repeated(cycle, rounds - 1) + cycle }
 }
