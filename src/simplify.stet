@@ -1,35 +1,59 @@
 // Shrinks a net without changing whether it's sound. Parallel work multiplies the states, so each
 // branch that collapses here saves the search a factor.
-import ./bag { Document }
+import ./bag { Bag, Document }
 import ./history { History }
 import ./net { Net, Step }
 import ./soundness {
   Patience, Run, can_finish, can_follow, effect, finishes_within, held, holds_at_least,
-  holds_exactly, is_move, is_run, is_sound, leaves_nothing, mentions,
+  holds_exactly, is_move, is_run, is_known, is_sound, leaves_nothing, mentions,
 }
+import ./unsoundness { never_holds, restarted }
 
-part proofs/simplify
+part proofs/simplify, proofs/dead_ends
 
 // Documents keep their numbers, so each state of the small net is also a state of the original.
 pub data Simplified { net: Net, history: History }
 
+// Whatever the small net can't get from some state, the original can't either. That leaves out the
+// documents that simplifying has done away with.
+pub spec fn keeps_dead_ends(original: Net, small: Net) -> Bool {
+  (every document: Document {
+    not mentions(small, document) or mentions(original, document)
+  })
+    and every from: Bag {
+      every goal: Bag {
+        if is_known(small, from)
+            and is_known(small, goal)
+            and never_holds(restarted(small, from), goal) {
+          never_holds(restarted(original, from), goal)
+        }
+      }
+    }
+}
+
 pub fn simplify(original: Net) -> Simplified {
+  claim if succeeds { keeps_dead_ends(original, result.net) }
   claim if succeeds { is_sound(result.net) == is_sound(original) }
 
   var net = copy original, history = History(original.steps.size)
   loop {
     // Each change keeps this true on its own.
-    invariant is_sound(net) == is_sound(original)
+    invariant is_sound(net) == is_sound(original) and keeps_dead_ends(original, net)
 
     size_before = net.steps.size
     var at: Size = 0
     while at < net.steps.size {
+      invariant is_sound(net) == is_sound(original) and keeps_dead_ends(original, net)
+
+      spec before = net
       if always_follows(net, at) {
         history.fuse(at, net.steps.map(step => feeds(step, net.steps[at])))
         fuse(edit net, at)
+        proof dead_ends_carry_over(original, before, net)
       } else if find_twin(net, at) is some(twin) {
         history.merge(at, twin)
         drop(edit net, at)
+        proof dead_ends_carry_over(original, before, net)
       } else {
         at += 1
       }
@@ -83,7 +107,9 @@ fn fuse(edit net: Net, at: Size) {
   proved require at < net.steps.size
     and ends_safe_sequence(net, net.steps[at])
     and is_unique(net, at)
-  claim if succeeds { is_sound(net) == is_sound(old net) }
+  claim if succeeds {
+    is_sound(net) == is_sound(old net) and keeps_dead_ends(old net, net)
+  }
 
   follower = net.steps.remove(at)
   spec others = net.steps
@@ -95,6 +121,7 @@ fn fuse(edit net: Net, at: Size) {
 
   proof fusion_hides_no_fault(old net, net, follower)
   proof fusion_adds_no_fault(old net, net, follower)
+  proof fusion_keeps_dead_ends(old net, net, follower)
 }
 
 // Finds a step that makes this one needless. It needs the same documents, and either an earlier
@@ -115,9 +142,10 @@ fn find_twin(net: Net, at: Size) -> Size? {
 
 fn drop(edit net: Net, at: Size) {
   proved require at < net.steps.size and is_needless(net, at)
-  claim is_sound(net) == is_sound(old net)
+  claim is_sound(net) == is_sound(old net) and keeps_dead_ends(old net, net)
 
   _ = net.steps.remove(at)
   proof imitators_share_soundness(old net, net)
   proof imitators_share_soundness(net, old net)
+  proof thinning_keeps_dead_ends(old net, net)
 }

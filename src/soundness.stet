@@ -126,6 +126,10 @@ pub spec fn mentions(net: Net, document: Document) -> Bool {
   }
 }
 
+pub spec fn is_known(net: Net, documents: Bag) -> Bool {
+  every document: Document { documents.count(document) == 0 or mentions(net, document) }
+}
+
 pub proof fn only_mentioned_are_held(net: Net, run: [Step]) {
   require is_run(net, run)
   claim every document: Document { mentions(net, document) or held(net, run, document) == 0 }
