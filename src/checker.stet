@@ -32,7 +32,9 @@ pub fn examine(net: Net, max_states: Int? = none) -> Findings {
   explored = space.explore(small, max_states)
   found = faults.find(small, explored).map(fault => history.retold(fault))
   for fault in found {
-    if not confirm.shows_fault(net, fault) { panic("the search found a fault that isn't there") }
+    if not confirm.shows_fault(net, fault, small, explored) {
+      panic("the search found a fault that isn't there")
+    }
   }
 
   is_complete = explored.is_complete()

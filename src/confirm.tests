@@ -1,5 +1,7 @@
 import ./faults { Kind }
 import ./helpers { bag_of }
+import ./simplify { simplify }
+import ./space
 import ./workflow
 
 // The documents are numbered a = 0, z = 1 and b = 2.
@@ -30,7 +32,8 @@ test "a route is followed only as far as its documents allow" {
 
 fn accepts_fault(steps: Str, route: [Size], holds: [Int], kind: Kind) -> Bool {
   net = workflow.parse("start: a\nend: z\n{steps}").net
-  shows_fault(net, Fault { route, holds: bag_of(holds), kind })
+  small = simplify(net).net
+  shows_fault(net, Fault { route, holds: bag_of(holds), kind }, small, space.explore(small, none))
 }
 
 test "papers are only left behind by a shipment that has closed with more than it should" {
@@ -48,4 +51,20 @@ test "a loop has to give back all that it takes, and gain just what's said" {
   expect not accepts_fault(steps, [], [0], :endless([1], Bag()))
   expect not accepts_fault(steps, [], [0], :endless([2], bag_of([2, 2])))
   expect not accepts_fault(steps, [2], [2, 2], :endless([0], bag_of([2])))
+}
+
+test "a shipment is only stuck if it can never close, even with papers over" {
+  expect accepts_fault("close: a -> z\nreject: a -> b", [1], [2], :stuck(none, []))
+  expect not accepts_fault("close: a -> z\nreject: a -> b", [], [0], :stuck(none, [0, 1]))
+  expect not accepts_fault("close: a -> z + b", [0], [1, 2], :stuck(none, []))
+
+  copying = "copy: a -> a + b"
+  expect accepts_fault(copying, [], [0], :stuck(none, [0]))
+  expect not accepts_fault("{copying}\nclose: 900 x b -> z", [], [0], :stuck(none, [0, 1]))
+}
+
+test "a step that can still happen has to be listed as futile" {
+  steps = "copy: a -> a + b\nfile: a + 900 x b -> c"
+  expect accepts_fault(steps, [], [0], :stuck(none, [0, 1]))
+  expect not accepts_fault(steps, [], [0], :stuck(none, [0]))
 }

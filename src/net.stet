@@ -1,6 +1,6 @@
 // A workflow as a Petri net. Documents are its places, and a state is a bag of them.
-import ./bag { Bag }
-import ./soundness { is_move }
+import ./bag { Bag, Document }
+import ./soundness { is_known, is_move, mentions }
 
 pub data Step { needs: Bag, gives: Bag }
 pub data Net { start: Bag, end: Bag, steps: List<Step> }
@@ -17,6 +17,31 @@ pub fn Step.after(self, state: Bag) -> Bag? {
 pub fn Net.is_closed(self, state: Bag) -> Bool { state.covers(@end) }
 
 pub fn Net.has_leftovers(self, state: Bag) -> Bool { @is_closed(state) and state != @end }
+
+// Whether the net mentions every document in these bags.
+pub fn Net.knows(self, bags: [Bag]) -> Bool {
+  claim if result {
+    every documents in bags { is_known(self, documents) }
+  }
+
+  var known = Set<Document>()
+  add_documents(edit known, @start)
+  add_documents(edit known, @end)
+  for step in @steps {
+    invariant every document in known { mentions(self, document) }
+
+    add_documents(edit known, step.needs)
+    add_documents(edit known, step.gives)
+  }
+
+  bags.all(documents => documents.piles.all(pile => known.has(pile.document)))
+}
+
+fn add_documents(edit known: Set<Document>, documents: Bag) {
+  claim every document in known { (old known).has(document) or documents.count(document) > 0 }
+
+  for pile in documents.piles { known.add(pile.document) }
+}
 
 pub data Wait { step: Size, missing: Bag }
 

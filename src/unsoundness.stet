@@ -22,6 +22,13 @@ pub spec fn never_holds(net: Net, documents: Bag) -> Bool {
   }
 }
 
+// Whether a shipment can never close, nor take a step that it has a document for, but a futile one.
+pub spec fn is_stuck(net: Net, futile: [Size]) -> Bool {
+  never_holds(net, net.end) and every index, step in net.steps {
+    if net.start.overlaps(step.needs) and not futile.has(index) { never_holds(net, step.needs) }
+  }
+}
+
 pub spec fn repeated(cycle: [Step], rounds: Int) -> [Step] {
   if rounds <= 0 { [] } else { repeated(cycle, rounds - 1) + cycle }
 }
@@ -44,7 +51,7 @@ pub spec fn repeats_forever(net: Net, cycle: [Size], gain: Bag) -> Bool {
 
 pub spec fn is_real(net: Net, fault: Fault) -> Bool {
   leads_to(net, fault.route, fault.holds) and match fault.kind {
-    :stuck(_, _) => true
+    :stuck(_, futile) => is_stuck(restarted(net, fault.holds), futile)
     :left_behind => fault.holds.covers(net.end) and not net.end.covers(fault.holds)
     :endless(cycle, gain) => {
       gain.piles.size > 0 and repeats_forever(restarted(net, fault.holds), cycle, gain)
