@@ -24,6 +24,9 @@ pub data Findings {
 
 pub fn examine(net: Net, max_states: Int? = none) -> Findings {
   claim if succeeds and result.verdict is :sound { is_sound(net) }
+  claim if succeeds and result.verdict is :unsound { not is_sound(net) }
+  claim if succeeds { (result.verdict is :unsound) == (result.faults.size > 0) }
+  claim if succeeds and max_states is none { result.verdict is not :undecided }
   claim if succeeds {
     every fault in result.faults { is_real(net, fault) }
   }
@@ -35,6 +38,10 @@ pub fn examine(net: Net, max_states: Int? = none) -> Findings {
     if not confirm.shows_fault(net, fault, small, explored) {
       panic("the search found a fault that isn't there")
     }
+  }
+
+  prove if found.size > 0 { not is_sound(net) } by {
+    unsoundness.real_faults_are_unsound(net, found[0])
   }
 
   is_complete = explored.is_complete()
@@ -52,6 +59,8 @@ pub fn examine(net: Net, max_states: Int? = none) -> Findings {
 
 fn verdict(net: Net, explored: Space, found: [Fault]) -> Verdict {
   claim if succeeds and result is :sound { is_sound(net) }
+  claim if succeeds { (result is :unsound) == (found.size > 0) }
+  claim if succeeds and explored.is_complete() { result is not :undecided }
 
   if not found.is_empty() { return :unsound }
   if not explored.is_complete() { return :undecided }

@@ -21,6 +21,8 @@ pub type Kind =
 pub data Choice { at: Size, rivals: List<Size>, rules_out: Document? }
 
 pub fn find(net: Net, space: Space) -> List<Fault> {
+  claim if succeeds and space.pumps.size > 0 { result.size > 0 }
+
   stuck.find(net, space) + leftovers(net, space) + endless_loops(space)
 }
 

@@ -48,6 +48,16 @@ pub data Wait { step: Size, missing: Bag }
 // The steps that have some of their documents but lack others, apart from the futile ones, which
 // can still happen. Having an end document doesn't count, since that's where it belongs.
 pub fn Net.waits(self, state: Bag, futile: [Size]) -> List<Wait> {
+  claim every wait in result {
+    @steps.get(wait.step) is some(step)
+      and state.overlaps(step.needs)
+      and not futile.has(wait.step)
+      and wait.missing.piles.size > 0
+      and every document: Document {
+        wait.missing.count(document) == max(step.needs.count(document) - state.count(document), 0)
+      }
+  }
+
   unfinished = state.beyond(@end)
   var waits = List<Wait>()
   for step, each in @steps {

@@ -38,10 +38,17 @@ const states_after_pump = 50_000
 
 // Goes on from a pump with plenty of its papers, so this finishes even if the states are endless.
 pub fn explore(net: Net, max_states: Int?) -> Space {
+  claim if succeeds and max_states is none { result.is_complete() or result.pumps.size > 0 }
+
   plenty.check_exact(net.start)
   var space = Space { states: Set.of([net.start]) }
   var max_size = Int.max_value()
   while space.graph.node_count < space.states.size {
+    invariant space.graph.node_count <= space.states.size
+    invariant if max_states is none and space.pumps.is_empty() {
+      space.explored_count == space.graph.node_count and max_size == Int.max_value()
+    }
+
     is_at_limit = max_states is some(limit) and space.explored_count >= limit
     if not is_at_limit and space.states.size <= max_size {
       space.add_moves(net, space.explored_count)

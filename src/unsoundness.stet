@@ -72,3 +72,37 @@ pub proof fn one_round_is_enough(net: Net, cycle: [Size], gain: Bag) {
     rounds_add_up(net, steps_of(net, cycle), gain, rounds.count)
   }
 }
+
+// A step that's said to wait forever never gets its documents together.
+pub proof fn waiting_is_forever(net: Net, fault: Fault) {
+  require is_real(net, fault)
+  claim if fault.kind is :stuck(_, futile) {
+    every wait in net.waits(fault.holds, futile) {
+      never_holds(restarted(net, fault.holds), net.steps[wait.step].needs)
+    }
+  }
+}
+
+pub proof fn real_faults_are_unsound(net: Net, fault: Fault) {
+  require is_real(net, fault)
+  claim not is_sound(net)
+
+  if not is_sound(net) { return }
+  run = steps_of(net, fault.route)
+  later = restarted(net, fault.holds)
+  soundness.use_soundness(net, Run { steps: run })
+  prove every patience: Patience {
+    if finishes_within(net, run, patience.steps) { false }
+  } by {
+    match fault.kind {
+      :stuck(_, _) => stuck_never_finishes(net, later, run, [], patience.steps)
+      :left_behind => { prove not leaves_nothing(net, run) }
+      :endless(cycle, gain) => {
+        round = steps_of(later, cycle)
+        prove gains(later, repeated(round, Rounds { count: 1 }.count), gain, 1)
+        carry_on(net, later, run, repeated(round, 1))
+        gain_is_left_behind(net, run, run + repeated(round, 1), gain, patience.steps)
+      }
+    }
+  }
+}

@@ -30,3 +30,44 @@ proof fn rounds_add_up(net: Net, cycle: [Step], gain: Bag, rounds: Int) {
     carry_on(net, net, repeated(cycle, rounds - 1), cycle)
   }
 }
+
+proof fn stuck_never_finishes(net: Net, later: Net, run: [Step], rest: [Step], limit: Int) {
+  require later.steps == net.steps, never_holds(later, net.end), is_run(later, rest)
+  require every document: Document { held(later, rest, document) == held(net, run, document) }
+  claim not finishes_within(net, run, limit)
+  decreases limit
+
+  prove not holds_at_least(later, Run { steps: rest }.steps, net.end)
+
+  if limit <= 0 { return }
+  prove every step in net.steps {
+    if can_follow(net, run, step) { not finishes_within(net, run + [step], limit - 1) }
+  } by {
+    stuck_never_finishes(net, later, run + [step], rest + [step], limit - 1)
+  }
+}
+
+// The richer run does as the other does, and closes with its gain left over.
+proof fn gain_is_left_behind(net: Net, run: [Step], richer: [Step], gain: Bag, limit: Int) {
+  require is_run(net, richer), finishes_within(net, run, limit), gain.piles.size > 0
+  require every document: Document {
+    held(net, richer, document) == held(net, run, document) + gain.count(document)
+  }
+
+  claim not is_sound(net)
+  decreases limit
+
+  if not is_sound(net) { return }
+  if holds_exactly(net, run, net.end) {
+    soundness.use_soundness(net, Run { steps: richer })
+    prove gain.count(gain.piles[0].document) > 0
+    prove holds_at_least(net, richer, net.end)
+    return
+  }
+
+  prove every step in net.steps {
+    if can_follow(net, run, step) and finishes_within(net, run + [step], limit - 1) { false }
+  } by {
+    gain_is_left_behind(net, run + [step], richer + [step], gain, limit - 1)
+  }
+}
