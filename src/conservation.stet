@@ -1,7 +1,11 @@
 // Finds the weighted counts of documents that no step changes (the net's place invariants).
 import big { Integer, Nat }
-import ./bag { Bag, Document }
+import ./bag { Bag, Document, Pile }
 import ./net { Net, Step }
+import ./soundness { Run, is_run }
+import ./vectors { dot, effects, holdings, item }
+
+part proofs/conservation
 
 // A document that isn't listed weighs 0. Weights multiply along a workflow, so they outgrow an Int.
 pub type Weights = Map<Document, Integer>
@@ -9,10 +13,23 @@ pub type Weights = Map<Document, Integer>
 // The documents of a shipment always weigh `total`.
 pub data Equation { weights: Weights, total: Integer }
 
+pub spec fn weight_of(weights: Weights, document: Document) -> Int {
+  weights.get(document)?.value() else 0
+}
+
 pub spec fn weight(weights: Weights, documents: Bag) -> Int {
-  documents.piles.sum(pile => {
-    if weights.get(pile.document) is some(each) { each.value() * pile.count } else { 0 }
-  })
+  documents.piles.sum(pile => weight_of(weights, pile.document) * pile.count)
+}
+
+pub spec fn dense(weights: Weights, size: Size) -> [Int] {
+  claim result.size == size and every at in 0..size { result[at] == weight_of(weights, at) }
+
+  range_list(0, size).map(document => weight_of(weights, document))
+}
+
+// It lists only documents that there are, and none that weighs 0.
+pub spec fn is_tidy(weights: Weights, size: Size) -> Bool {
+  every document, each in weights { document < size and each.value() != 0 }
 }
 
 pub spec fn is_conserved(net: Net, equation: Equation) -> Bool {
@@ -21,17 +38,39 @@ pub spec fn is_conserved(net: Net, equation: Equation) -> Bool {
   }
 }
 
+// Whether an equation is true of a shipment that holds this many of each document.
+pub spec fn satisfies(counts: [Int], equation: Equation, size: Size) -> Bool {
+  dot(dense(equation.weights, size), counts, size) == equation.total.value()
+}
+
+pub spec fn always_holds(net: Net, equation: Equation, size: Size) -> Bool {
+  every run: Run {
+    if is_run(net, run.steps) { satisfies(holdings(net, run.steps, size), equation, size) }
+  }
+}
+
 // Returns independent equations, from which every other one follows.
 pub fn equations(net: Net, document_count: Size) -> List<Equation> {
   claim every equation in result { is_conserved(net, equation) }
+  claim every equation in result { always_holds(net, equation, document_count) }
 
   var found = List<Equation>()
   for weights in balanced_weights(net, document_count) {
+    invariant every equation in found {
+      is_conserved(net, equation) and always_holds(net, equation, document_count)
+    }
+
     if not net.steps.all(step => change(weights, step).is_zero()) {
       panic("elimination left weights that a step upsets")
     }
 
-    found.push(Equation { weights, total: weigh(weights, net.start) })
+    if not weights.all((document, each) => document < document_count and not each.is_zero()) {
+      panic("elimination left a weight of 0")
+    }
+
+    equation = Equation { weights, total: weigh(weights, net.start) }
+    proof conserved_always_holds(net, equation, document_count)
+    found.push(equation)
   }
 
   found
