@@ -3,9 +3,9 @@ import big { Integer, Nat }
 import ./bag { Bag, Document, Pile }
 import ./net { Net, Step }
 import ./soundness { Run, is_run }
-import ./vectors { dot, effects, holdings, item }
+import ./vectors { Vector, dot, effects, holdings, item }
 
-part proofs/conservation
+part proofs/conservation, proofs/elimination
 
 // A document that isn't listed weighs 0. Weights multiply along a workflow, so they outgrow an Int.
 pub type Weights = Map<Document, Integer>
@@ -49,28 +49,23 @@ pub spec fn always_holds(net: Net, equation: Equation, size: Size) -> Bool {
   }
 }
 
-// Returns independent equations, from which every other one follows.
 pub fn equations(net: Net, document_count: Size) -> List<Equation> {
   claim every equation in result { is_conserved(net, equation) }
   claim every equation in result { always_holds(net, equation, document_count) }
+  claim every equation in result { is_tidy(equation.weights, document_count) }
 
-  var found = List<Equation>()
-  for weights in balanced_weights(net, document_count) {
-    invariant every equation in found {
-      is_conserved(net, equation) and always_holds(net, equation, document_count)
+  rows = balanced_weights(net, document_count)
+  found = rows.map(weights => Equation { weights, total: weigh(weights, net.start) })
+  prove every equation in found {
+    is_conserved(net, equation) and always_holds(net, equation, document_count)
+  } by {
+    prove every step in net.steps {
+      weight(equation.weights, step.gives) == weight(equation.weights, step.needs)
+    } by {
+      weigh_step(equation.weights, step, document_count)
     }
 
-    if not net.steps.all(step => change(weights, step).is_zero()) {
-      panic("elimination left weights that a step upsets")
-    }
-
-    if not weights.all((document, each) => document < document_count and not each.is_zero()) {
-      panic("elimination left a weight of 0")
-    }
-
-    equation = Equation { weights, total: weigh(weights, net.start) }
-    proof conserved_always_holds(net, equation, document_count)
-    found.push(equation)
+    conserved_always_holds(net, equation, document_count)
   }
 
   found
@@ -98,38 +93,83 @@ data Upset { row: Size, change: Integer }
 
 // Gaussian elimination without fractions. There's a row for each document at first. Each step that
 // upsets any rows uses up one of them, the pivot, to cancel its effect on the rest.
-fn balanced_weights(net: Net, document_count: Size) -> List<Weights> {
+fn balanced_weights(net: Net, size: Size) -> List<Weights> {
+  claim are_balanced(result, net.steps, size)
+
   var rows = List<Weights>()
-  for document in 0..document_count { rows.push(Map.of_pairs([(document, Integer.from_int(1))])) }
-  for step in net.steps {
-    var upsets = List<Upset>()
-    for row, weights in rows {
-      if not mentions(weights, step.needs) and not mentions(weights, step.gives) { continue }
-      upset = Upset { row, change: change(weights, step) }
-      if not upset.change.is_zero() { upsets.push(upset) }
-    }
+  for document in 0..size {
+    invariant rows.size == document and every at in 0..document { is_unit(rows[at], at, size) }
 
+    rows.push(Map.of_pairs([(document, Integer.from_int(1))]))
+  }
+
+  for at, step in net.steps {
+    invariant are_balanced(rows, net.steps[..at], size)
+
+    spec before = rows
+    upsets = find_upsets(rows, step, size)
     pivot = choose_pivot(upsets, rows) else continue
-    pivot_weights = replace(edit rows[pivot.row], Map())
-    for upset in upsets {
-      if upset.row != pivot.row {
-        cancel(edit rows[upset.row], upset.change, pivot_weights, pivot.change)
-      }
-    }
-
-    _ = rows.remove(pivot.row)
+    eliminate(edit rows, upsets, pivot, step, size)
+    proof elimination_keeps_balance(before, rows, pivot.row, net.steps[..at], step, size)
   }
 
   rows
 }
 
+fn find_upsets(rows: [Weights], step: Step, size: Size) -> List<Upset> {
+  proved require every row in rows { is_tidy(row, size) }
+  claim are_upsets(result, rows, rows.size, step, size)
+
+  var upsets = List<Upset>()
+  for row, weights in rows {
+    invariant are_upsets(upsets, rows, row, step, size)
+
+    proof weigh_step(weights, step, size)
+    if not mentions(weights, step.needs) and not mentions(weights, step.gives) { continue }
+    upset = Upset { row, change: change(weights, step) }
+    if not upset.change.is_zero() { upsets.push(upset) }
+  }
+
+  upsets
+}
+
 fn mentions(weights: Weights, documents: Bag) -> Bool {
+  claim result or weight(weights, documents) == 0
+
   documents.piles.any(pile => weights.has(pile.document))
+}
+
+fn eliminate(edit rows: List<Weights>, upsets: [Upset], pivot: Upset, step: Step, size: Size) {
+  proved require (every row in rows { is_tidy(row, size) }) and upsets.has(pivot)
+  proved require are_upsets(upsets, rows, rows.size, step, size)
+  claim is_elimination(old rows, rows, pivot.row, step, size)
+
+  spec before = rows
+  pivot_weights = replace(edit rows[pivot.row], Map())
+  for done, upset in upsets {
+    invariant rows.size == before.size
+    invariant every at in 0..rows.size {
+      at == pivot.row
+        or if done < upsets.size and at >= upsets[done].row {
+          identical(rows[at], before[at])
+        } else {
+          is_cancelled(rows[at], before[at], pivot_weights, step, size)
+        }
+    }
+
+    if upset.row != pivot.row {
+      cancel(edit rows[upset.row], upset.change, pivot_weights, pivot.change, step, size)
+    }
+  }
+
+  _ = rows.remove(pivot.row)
 }
 
 // Any pivot is correct. One from the smaller side of the step keeps the most weights positive, and
 // a short one keeps the equations short.
 fn choose_pivot(upsets: [Upset], rows: [Weights]) -> Upset? {
+  claim if result is some(pivot) { upsets.has(pivot) } else { upsets.is_empty() }
+
   falling = upsets.count(upset => upset.change.negative)
   upsets.min_by(upset => {
     (if upset.change.negative { falling } else { upsets.size - falling }, rows[upset.row].size)
@@ -137,18 +177,74 @@ fn choose_pivot(upsets: [Upset], rows: [Weights]) -> Upset? {
 }
 
 // Mixes the pivot into the row, so that their changes cancel, and leaves it in lowest terms.
-fn cancel(edit row: Weights, row_change: Integer, pivot: Weights, pivot_change: Integer) {
+fn cancel(
+  edit row: Weights,
+  row_change: Integer,
+  pivot: Weights,
+  pivot_change: Integer,
+  step: Step,
+  size: Size,
+) {
+  proved require is_tidy(row, size) and is_tidy(pivot, size)
+  proved require row_change.value() == effect_on(row, step, size)
+  proved require pivot_change.value() == effect_on(pivot, step, size) and pivot_change.value() != 0
+  claim is_cancelled(row, old row, pivot, step, size)
+
   scale = pivot_change.abs()
   factor = if pivot_change.negative { row_change } else { row_change.neg() }
+  multiply(edit row, scale)
+  add_multiple(edit row, pivot, factor)
+  divisor = common_divisor(row).to_integer()
+  spec mixed = row
+  divide(edit row, divisor)
+  proof mixing_cancels(
+    row,
+    mixed,
+    old row,
+    pivot,
+    scale.value(),
+    factor.value(),
+    divisor.value(),
+    step,
+    size,
+  )
+}
+
+fn multiply(edit row: Weights, scale: Integer) {
+  claim every document: Document {
+    row.has(document) == (old row).has(document)
+      and weight_of(row, document) == scale.value() * weight_of(old row, document)
+  }
+
   for _, edit each in row { each = each.mul(scale) }
-  for document, each in pivot {
+}
+
+fn add_multiple(edit row: Weights, other: Weights, factor: Integer) {
+  claim every document: Document {
+    weight_of(row, document)
+        == weight_of(old row, document) + factor.value() * weight_of(other, document)
+      and row.has(document)
+        == if other.has(document) { weight_of(row, document) != 0 } else { (old row).has(document) }
+  }
+
+  for document, each in other {
     sum = each.mul(factor).add(row.get(document) else Integer.from_int(0))
     if sum.is_zero() { row.swap_remove(document) } else { row[document] = sum }
   }
+}
 
-  divisor = common_divisor(row).to_integer()
+fn divide(edit row: Weights, divisor: Integer) {
+  claim every document: Document {
+    row.has(document) == (old row).has(document)
+      and divisor.value() * weight_of(row, document) == weight_of(old row, document)
+  }
+
+  claim divisor.value() != 0 or row.is_empty()
+
   for _, edit each in row {
-    each = (each.div_rem_truncated(divisor) else panic("a weight is never 0")).quotient
+    division = each.div_rem_truncated(divisor) else panic("a weight is never 0")
+    if not division.remainder.is_zero() { panic("a common divisor leaves no remainder") }
+    each = division.quotient
   }
 }
 

@@ -48,3 +48,10 @@ pub proof fn weigh_mix(weights: [Int], mix: [Int], x: Int, a: [Int], y: Int, b: 
     prove item(mix, size - 1) == x * item(a, size - 1) + y * item(b, size - 1)
   }
 }
+
+pub proof fn dot_is_symmetric(a: [Int], b: [Int], size: Int) {
+  claim dot(a, b, size) == dot(b, a, size)
+  decreases size
+
+  if size > 0 { dot_is_symmetric(a, b, size - 1) }
+}
