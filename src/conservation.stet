@@ -3,9 +3,9 @@ import big { Integer, Nat }
 import ./bag { Bag, Document, Pile }
 import ./net { Net, Step }
 import ./soundness { Run, is_run }
-import ./vectors { Vector, dot, effects, holdings, item }
+import ./vectors { Vector, conserve, dot, effects, holdings, item }
 
-part proofs/conservation, proofs/elimination
+part proofs/conservation, proofs/elimination, proofs/basis
 
 // A document that isn't listed weighs 0. Weights multiply along a workflow, so they outgrow an Int.
 pub type Weights = Map<Document, Integer>
@@ -49,10 +49,36 @@ pub spec fn always_holds(net: Net, equation: Equation, size: Size) -> Bool {
   }
 }
 
+// Each row weighs a document that no other does. So none is all zeros, or follows from the rest.
+pub spec fn are_independent(rows: [Weights], size: Size) -> Bool {
+  every at in 0..rows.size {
+    any document in 0..size { is_own(rows, at, document) }
+  }
+}
+
+pub spec fn is_own(rows: [Weights], at: Int, document: Document) -> Bool {
+  every each in 0..rows.size { (weight_of(rows[each], document) != 0) == (each == at) }
+}
+
+// Any counts that satisfy these equations also satisfy every other that the steps conserve.
+pub spec fn are_complete(net: Net, equations: [Equation], size: Size) -> Bool {
+  every other: Vector {
+    every counts: Vector {
+      if conserve(net.steps, other.items, size)
+          and every equation in equations { satisfies(counts.items, equation, size) } {
+        dot(other.items, counts.items, size)
+          == dot(other.items, vectors.counts(net.start, size), size)
+      }
+    }
+  }
+}
+
 pub fn equations(net: Net, document_count: Size) -> List<Equation> {
   claim every equation in result { is_conserved(net, equation) }
   claim every equation in result { always_holds(net, equation, document_count) }
   claim every equation in result { is_tidy(equation.weights, document_count) }
+  claim are_independent(result.map(equation => equation.weights), document_count)
+  claim are_complete(net, result, document_count)
 
   rows = balanced_weights(net, document_count)
   found = rows.map(weights => Equation { weights, total: weigh(weights, net.start) })
@@ -68,6 +94,8 @@ pub fn equations(net: Net, document_count: Size) -> List<Equation> {
     conserved_always_holds(net, equation, document_count)
   }
 
+  proof equations_are_complete(net, rows, found, document_count)
+  proof independence_carries_over(rows, found.map(equation => equation.weights), document_count)
   found
 }
 
@@ -95,6 +123,7 @@ data Upset { row: Size, change: Integer }
 // upsets any rows uses up one of them, the pivot, to cancel its effect on the rest.
 fn balanced_weights(net: Net, size: Size) -> List<Weights> {
   claim are_balanced(result, net.steps, size)
+  claim are_independent(result, size) and miss_nothing(result, net.steps, size)
 
   var rows = List<Weights>()
   for document in 0..size {
@@ -103,14 +132,18 @@ fn balanced_weights(net: Net, size: Size) -> List<Weights> {
     rows.push(Map.of_pairs([(document, Integer.from_int(1))]))
   }
 
+  proof units_are_a_basis(rows, net.steps, size)
   for at, step in net.steps {
     invariant are_balanced(rows, net.steps[..at], size)
+    invariant are_independent(rows, size) and miss_nothing(rows, net.steps, size)
 
     spec before = rows
     upsets = find_upsets(rows, step, size)
     pivot = choose_pivot(upsets, rows) else continue
     eliminate(edit rows, upsets, pivot, step, size)
     proof elimination_keeps_balance(before, rows, pivot.row, net.steps[..at], step, size)
+    proof elimination_keeps_independence(before, rows, pivot.row, step, size)
+    proof elimination_misses_nothing(before, rows, pivot.row, net.steps, step, size)
   }
 
   rows

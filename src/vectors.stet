@@ -33,6 +33,17 @@ pub spec fn holdings(net: Net, run: [Step], size: Size) -> [Int] {
   range_list(0, size).map(document => held(net, run, document))
 }
 
+// Whether none of these steps changes what a shipment weighs.
+pub spec fn conserve(steps: [Step], weights: [Int], size: Size) -> Bool {
+  every step in steps { dot(weights, effects(step, size), size) == 0 }
+}
+
+pub spec fn mixed(x: Int, a: [Int], y: Int, b: [Int], size: Size) -> [Int] {
+  claim is_mix(result, x, a, y, b, size)
+
+  range_list(0, size).map(at => x * item(a, at) + y * item(b, at))
+}
+
 // Whether `mix` is `x` times `a`, plus `y` times `b`.
 pub spec fn is_mix(mix: [Int], x: Int, a: [Int], y: Int, b: [Int], size: Int) -> Bool {
   every at in 0..size { item(mix, at) == x * item(a, at) + y * item(b, at) }
