@@ -29,7 +29,7 @@
 - A count is at least 1. If a shipment could hold 2^63 − 1 of one document, the run may end with an
   error instead of a verdict. Weights in equations have no limit.
 - The equations are a basis, each in lowest terms. Negative terms are moved across the `=`. One that
-  the end documents don't satisfy is pointed out.
+  the end documents don't satisfy is pointed out. A name that has a `=` is quoted there.
 - Faults are examples, not a full list: one for each choice that rules out closing, each new
   leftover document and each loop. Of steps that have the same effect, only one is named.
 - A fault that needs a loop's extra papers isn't reported until that loop is mended.

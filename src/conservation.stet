@@ -99,7 +99,30 @@ pub fn equations(net: Net, document_count: Size) -> List<Equation> {
   found
 }
 
-pub fn weigh(weights: Weights, documents: Bag) -> Integer {
+// Whether a shipment that holds just these documents would satisfy the equation.
+pub fn Equation.allows(self, documents: Bag) -> Bool {
+  claim result == (weight(@weights, documents) == @total.value())
+
+  weigh(@weights, documents).sub(@total).is_zero()
+}
+
+// So if an equation doesn't allow the end documents, no shipment can close cleanly.
+pub proof fn only_allowed_is_held(
+  net: Net,
+  equation: Equation,
+  size: Size,
+  run: Run,
+  documents: Bag,
+) {
+  require is_tidy(equation.weights, size), always_holds(net, equation, size)
+  require is_run(net, run.steps), soundness.holds_exactly(net, run.steps, documents)
+  claim equation.allows(documents)
+
+  weigh_bag(equation.weights, documents, size)
+  prove holdings(net, run.steps, size) == vectors.counts(documents, size)
+}
+
+fn weigh(weights: Weights, documents: Bag) -> Integer {
   claim result.value() == weight(weights, documents)
 
   var total = Integer.from_int(0)

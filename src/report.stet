@@ -1,7 +1,8 @@
 // Puts the results into words.
-import ./bag { Bag }
+import big { Integer, Nat }
+import ./bag { Bag, Document }
 import ./checker { Findings, Verdict }
-import ./conservation { Equation }
+import ./conservation { Equation, weight_of }
 import ./faults { Choice, Fault }
 import ./workflow { Workflow }
 
@@ -15,7 +16,7 @@ pub fn conserved(flow: Workflow, equations: [Equation]) -> Text {
   var text = "Every step conserves:\n"
   for equation in equations {
     text.add("  {spelled_out(flow, equation)}\n")
-    if conservation.weigh(equation.weights, flow.net.end) != equation.total {
+    if not equation.allows(flow.net.end) {
       text.add("    The end documents don't satisfy this, so no shipment can close cleanly.\n")
     }
   }
@@ -23,21 +24,67 @@ pub fn conserved(flow: Workflow, equations: [Equation]) -> Text {
   text
 }
 
+// So many of a document, or a plain number if there's none.
+data Term { number: Nat, document: Document? }
+
+data Sides { left: List<Term> = [], right: List<Term> = [] }
+
+spec fn amount(side: [Term], document: Document?) -> Int {
+  side.sum(term => if term.document == document { term.number.value() } else { 0 })
+}
+
+// How much more of a document, or of plain numbers, there is on the left than on the right.
+spec fn Sides.surplus(self, document: Document?) -> Int {
+  amount(@left, document) - amount(@right, document)
+}
+
 // Anything negative changes sides, so that the reader sees no minus signs.
+fn Sides.add(edit self, number: Integer, document: Document?) {
+  claim every each: Document? {
+    @surplus(each) == (old self).surplus(each) + if each == document { number.value() } else { 0 }
+  }
+
+  term = Term { number: number.magnitude, document }
+  if number.negative { @right.push(term) } else if not number.is_zero() { @left.push(term) }
+}
+
+fn sides_of(equation: Equation) -> Sides {
+  claim every document: Document {
+    result.surplus(document) == weight_of(equation.weights, document)
+  }
+
+  claim result.surplus(none) == -equation.total.value()
+
+  var sides = Sides {}
+  documents = equation.weights.keys().sorted()
+  for at, document in documents {
+    invariant sides.surplus(none) == 0 and every each: Document {
+      sides.surplus(each)
+        == if documents[..at].has(each) { weight_of(equation.weights, each) } else { 0 }
+    }
+
+    sides.add(equation.weights[document], document)
+  }
+
+  sides.add(equation.total.neg(), none)
+  sides
+}
+
 fn spelled_out(flow: Workflow, equation: Equation) -> Text {
-  var left = List<Text>(), right = List<Text>()
-  for document in equation.weights.keys().sorted() {
-    weight = equation.weights[document]
-    edit side = if weight.negative { right } else { left }
-    side.push(times(weight.magnitude.decimal(), flow.documents[document]))
-  }
+  sides = sides_of(equation)
+  "{sum_of(flow, sides.left)} = {sum_of(flow, sides.right)}"
+}
 
-  if not equation.total.is_zero() {
-    edit side = if equation.total.negative { left } else { right }
-    side.push(equation.total.magnitude.decimal())
-  }
+fn sum_of(flow: Workflow, side: [Term]) -> Text {
+  if side.is_empty() { return "0" }
+  side.map(term => term_of(flow, term)).join(" + ")
+}
 
-  [left, right].map(side => if side.is_empty() { "0" } else { side.join(" + ") }).join(" = ")
+// A name with an equals sign is quoted, or it could pass for the equation's own.
+fn term_of(flow: Workflow, term: Term) -> Text {
+  document = term.document else return term.number.decimal()
+  name = flow.documents[document]
+  times(term.number.decimal(), if name.has('=') { "\"{name}\"" } else { name })
 }
 
 fn times(number: Str, name: Str) -> Text {

@@ -15,6 +15,16 @@ test "negative weights and totals change sides" {
     == "Every step conserves:\n  a + 1 = b\n"
 }
 
+test "an equals sign in a name can't pass for the equation's" {
+  expect conserved_in("start: rate = 2\nend: z\nfix: rate = 2 -> z")
+    == "Every step conserves:\n  \"rate = 2\" + z = 1\n"
+}
+
+test "a side with no terms is 0" {
+  expect conserved_in("start: a\nend: a\nread: b -> b")
+    == "Every step conserves:\n  a = 1\n  b = 0\n"
+}
+
 test "an equation can rule out closing" {
   expect conserved_in("start: a\nend: z\ncopy: a -> 2 x z").lines() == [
     "Every step conserves:",
