@@ -1,23 +1,6 @@
 import ./helpers { SmallSteps, document_count, net_of }
+import ./model { rank }
 import ./workflow
-
-// The rank of a matrix, by elimination modulo a prime that's above any determinant in these tests.
-fn rank(take rows: List<List<Int>>) -> Int {
-  prime = 1_000_000_007
-  var found = 0
-  while rows.pop() is some(pivot) {
-    column = pivot.find_where(cell => cell != 0) else continue
-    found += 1
-    for edit row in rows {
-      factor = row[column]
-      for i in 0..row.size {
-        row[i] = (row[i] * pivot[column] - pivot[i] * factor) % prime
-      }
-    }
-  }
-
-  found
-}
 
 test "the equations are conserved, independent and complete" (steps: SmallSteps) {
   effects = steps.map(step => List.filled_by(document_count, document => {

@@ -1,5 +1,10 @@
 // These tests run the real main on a simulated machine.
 import server/scenarios { CommandResult, run_command, start_command, write_file }
+import ./clerk
+import ./helpers { Papers, SmallSteps, bag_of, document_count, grown_net, net_of }
+import ./model { Model }
+import ./net { Net }
+import ./typist { typed }
 
 const export: [u8] = embed "../examples/export.flow"
 const import_in_japanese: [u8] = embed "../examples/yunyu.flow"
@@ -97,5 +102,57 @@ test "the examples" with scenarios {
 
     run = run_command("faulty")
     expect run.exit_code == 1 and run.stdout.bytes == faulty_report
+  })
+}
+
+// Types a net into the tool, and has a clerk try all that its report says. Returns the report.
+fn tried_by_clerk(net: Net, width: Size, seed: u64) -> Text {
+  run = run_command("", input: typed(net, seed))
+  expect run.stderr == ""
+  clerk.expect_true(run.stdout, run.exit_code, Model(net, width))
+  run.stdout
+}
+
+test "the report on an arbitrary workflow is true" (
+  steps: SmallSteps,
+  start: Papers,
+  end: Papers,
+  seed: u64,
+) with scenarios {
+  net = Net {
+    ..net_of(steps),
+    start: bag_of([0]).plus(bag_of(start.map(paper => Int(paper)))),
+    end: bag_of([1]).plus(bag_of(end.map(paper => Int(paper)))),
+  }
+
+  with_tool(() => { _ = tried_by_clerk(net, document_count, seed) })
+}
+
+test "the report on a nearly sound workflow is true" with scenarios {
+  set_time_limit(120s)
+  with_tool(() => {
+    var reports = List<Text>()
+    for seed in 0..2000 {
+      (net, width) = grown_net(u64(seed))
+      reports.push(tried_by_clerk(net, width, u64(seed)))
+    }
+
+    // Each kind of line has been tried several times.
+    for words in [
+      "\nSOUND",
+      "STUCK",
+      "instead of",
+      "later step without",
+      "Waiting:",
+      "Futile:",
+      " times)",
+      "LEFT BEHIND",
+      "ENDLESS PAPERS",
+      "Warning:",
+      "since no step gives",
+      "don't satisfy",
+    ] {
+      expect reports.count(report => report.contains(words)) >= 5
+    }
   })
 }

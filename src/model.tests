@@ -84,3 +84,21 @@ pub fn Model.can_leave_papers(self, reachable: Set<Counts>) -> Bool {
 }
 
 pub fn Model.all_steps(self) -> List<Size> { List.filled_by(@steps.size, step => Size(step)) }
+
+// The rank of a matrix, by elimination modulo a prime that's above any determinant in these tests.
+pub fn rank(take rows: List<List<Int>>) -> Int {
+  prime = 1_000_000_007
+  var found = 0
+  while rows.pop() is some(pivot) {
+    column = pivot.find_where(cell => cell != 0) else continue
+    found += 1
+    for edit row in rows {
+      factor = row[column]
+      for i in 0..row.size {
+        row[i] = (row[i] * pivot[column] - pivot[i] * factor) % prime
+      }
+    }
+  }
+
+  found
+}
