@@ -1,4 +1,5 @@
 // Decides whether a workflow is sound.
+import ./ceilings { Ceilings }
 import ./confirm
 import ./faults { Fault }
 import ./net { Net }
@@ -34,8 +35,10 @@ pub fn examine(net: Net, max_states: Int? = none) -> Findings {
   Simplified { net: small, history } = simplify(net)
   explored = space.explore(small, max_states)
   found = faults.find(small, explored).map(fault => history.retold(fault))
+  dead_ends = found.filter(fault => fault.kind is :stuck(_, _)).map(fault => fault.holds)
+  ceilings = Ceilings.of(small, explored.ceilings(dead_ends)) else panic("the search missed a move")
   for fault in found {
-    if not confirm.shows_fault(net, fault, small, explored) {
+    if not confirm.shows_fault(net, fault, ceilings) {
       panic("the search found a fault that isn't there")
     }
   }

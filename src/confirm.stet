@@ -1,6 +1,6 @@
 // Confirms what the search found. Only this needs a proof, so the search is free to change.
 import ./bag { Bag, Document }
-import ./ceilings
+import ./ceilings { Ceilings }
 import ./faults { Fault }
 import ./net { Net, Step }
 import ./simplify { keeps_dead_ends }
@@ -8,7 +8,6 @@ import ./soundness {
   Patience, Run, can_finish, can_follow, finishes_within, held, holds_at_least, holds_exactly,
   is_known, is_move, is_run, is_sound, leads_to, leaves_nothing,
 }
-import ./space { Space }
 import ./unsoundness { is_real, is_stuck, never_holds, repeats_forever, restarted }
 
 // Whether these are all the states that a shipment can reach, and each has a clean way to close.
@@ -28,15 +27,14 @@ pub fn shows_soundness(net: Net, states: Set<Bag>, distances: [Size]) -> Bool {
   true
 }
 
-// Whether a fault's route can be followed, and leads to the harm that it describes. The states
-// that were explored in the small net are only a hint.
-pub fn shows_fault(net: Net, fault: Fault, small: Net, explored: Space) -> Bool {
-  proved require keeps_dead_ends(net, small)
+// Whether a fault's route can be followed, and leads to the harm that it describes.
+pub fn shows_fault(net: Net, fault: Fault, ceilings: Ceilings) -> Bool {
+  proved require keeps_dead_ends(net, ceilings.net)
   claim if succeeds and result { is_real(net, fault) }
 
   if replay(net, fault.route) != fault.holds { return false }
   match fault.kind {
-    :stuck(_, futile) => shows_stuck(net, fault.holds, futile, small, explored)
+    :stuck(_, futile) => shows_stuck(net, fault.holds, futile, ceilings)
     :left_behind => net.is_closed(fault.holds) and not net.end.covers(fault.holds)
     :endless(cycle, gain) => {
       not gain.is_empty() and can_repeat(Net { ..net, start: fault.holds }, cycle, gain)
@@ -44,9 +42,9 @@ pub fn shows_fault(net: Net, fault: Fault, small: Net, explored: Space) -> Bool 
   }
 }
 
-// This is checked in the small net, since the original may have far too many states.
-fn shows_stuck(net: Net, holds: Bag, futile: [Size], small: Net, explored: Space) -> Bool {
-  proved require keeps_dead_ends(net, small)
+// The ceilings are those of the simplified net, since the original may have far too many states.
+fn shows_stuck(net: Net, holds: Bag, futile: [Size], ceilings: Ceilings) -> Bool {
+  proved require keeps_dead_ends(net, ceilings.net)
   claim if succeeds and result { is_stuck(restarted(net, holds), futile) }
 
   var goals: List<Bag> = [net.end]
@@ -59,12 +57,9 @@ fn shows_stuck(net: Net, holds: Bag, futile: [Size], small: Net, explored: Space
     if holds.overlaps(step.needs) and not futile.has(index) { goals.push(step.needs) }
   }
 
-  state = explored.states.position(holds) else return false
-  if not small.knows(goals + [holds]) { return false }
-  if not ceilings.rule_out(Net { ..small, start: holds }, goals, explored.ceilings(state)) {
-    return false
-  }
-
+  if not ceilings.knows(holds) or not goals.all(goal => ceilings.knows(goal)) { return false }
+  if not ceilings.rule_out(holds, goals) { return false }
+  spec small = ceilings.net
   prove is_known(small, holds)
   prove every goal in goals { never_holds(restarted(net, holds), goal) } by {
     prove is_known(small, goal)

@@ -33,7 +33,10 @@ test "a route is followed only as far as its documents allow" {
 fn accepts_fault(steps: Str, route: [Size], holds: [Int], kind: Kind) -> Bool {
   net = workflow.parse("start: a\nend: z\n{steps}").net
   small = simplify(net).net
-  shows_fault(net, Fault { route, holds: bag_of(holds), kind }, small, space.explore(small, none))
+  ceilings = Ceilings.of(small, space.explore(small, none).ceilings([small.start]))
+    else panic("the search is right")
+
+  shows_fault(net, Fault { route, holds: bag_of(holds), kind }, ceilings)
 }
 
 test "papers are only left behind by a shipment that has closed with more than it should" {

@@ -1,6 +1,6 @@
 // A workflow as a Petri net. Documents are its places, and a state is a bag of them.
 import ./bag { Bag, Document }
-import ./soundness { is_known, is_move, mentions }
+import ./soundness { is_move, mentions }
 
 pub data Step { needs: Bag, gives: Bag }
 pub data Net { start: Bag, end: Bag, steps: List<Step> }
@@ -18,11 +18,8 @@ pub fn Net.is_closed(self, state: Bag) -> Bool { state.covers(@end) }
 
 pub fn Net.has_leftovers(self, state: Bag) -> Bool { @is_closed(state) and state != @end }
 
-// Whether the net mentions every document in these bags.
-pub fn Net.knows(self, bags: [Bag]) -> Bool {
-  claim if result {
-    every documents in bags { is_known(self, documents) }
-  }
+pub fn Net.documents(self) -> Set<Document> {
+  claim every document in result { mentions(self, document) }
 
   var known = Set<Document>()
   add_documents(edit known, @start)
@@ -34,7 +31,7 @@ pub fn Net.knows(self, bags: [Bag]) -> Bool {
     add_documents(edit known, step.gives)
   }
 
-  bags.all(documents => documents.piles.all(pile => known.has(pile.document)))
+  known
 }
 
 fn add_documents(edit known: Set<Document>, documents: Bag) {

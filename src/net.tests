@@ -16,9 +16,8 @@ test "anything beyond the end documents is left over" {
   expect net.has_leftovers(bag_of([0, 1, 2])) and net.has_leftovers(bag_of([1, 2, 2]))
 }
 
-test "a net knows the documents at its ends and in its steps" {
+test "a net's documents are those at its ends and in its steps" {
   step = Step { needs: bag_of([2]), gives: bag_of([3]) }
   net = Net { start: bag_of([0]), end: bag_of([1]), steps: [step] }
-  expect net.knows([bag_of([0, 1]), bag_of([2, 2, 3]), Bag()])
-  expect not net.knows([bag_of([0]), bag_of([3, 4])])
+  expect net.documents().into_list() == [0, 1, 2, 3]
 }

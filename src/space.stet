@@ -146,26 +146,24 @@ pub fn Space.outlooks(self, is_goal: fn(Bag) -> Bool) -> List<Outlook> {
   })
 }
 
-// A state, and then all that can follow it.
-fn Space.states_ahead(self, from: State) -> Set<State> {
-  graph.reachable([from], state => @moves(state).map(move => move.to))
+// These states, and all that can follow them.
+fn Space.states_ahead(self, starts: [State]) -> Set<State> {
+  graph.reachable(starts, state => @moves(state).map(move => move.to))
 }
 
-// Limits on what a shipment can hold from this state on.
-pub fn Space.ceilings(self, from: State) -> List<Ceiling> {
-  ahead = @states_ahead(from)
+// Limits on what a shipment can hold, once it has been in one of these states.
+pub fn Space.ceilings(self, starts: [Bag]) -> List<Ceiling> {
+  ahead = @states_ahead(starts.map(holds => @states.position(holds) else panic("it's a state")))
   ahead.map(state => Ceiling {
     limit: @holds(state),
-    next: Map.of(@moves(state), move => {
-      (move.step, ahead.position(move.to) else panic("a move leads to a state ahead"))
-    }),
+    next: @moves(state).map(move => ahead.position(move.to) else panic("a move stays ahead")),
   })
 }
 
 // The steps that can happen in a state or after it, in order.
 pub fn Space.steps_ahead(self, from: State) -> List<Size> {
   var steps = Set<Size>()
-  for state in @states_ahead(from) {
+  for state in @states_ahead([from]) {
     for move in @moves(state) { steps.add(move.step) }
   }
 

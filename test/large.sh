@@ -54,3 +54,18 @@ expect_report 1 'creates another original29'
 # A very long route.
 printf 'start: 300000 x a\nend: z\ncopy: a -> 2 x b\nclose: 599999 x b -> z\n' > in
 expect_report 1 'copy (300000 times), close'
+
+# Twenty mistakes lead into two large dead ends, where fourteen papers go back and forth.
+awk 'BEGIN {
+  print "start: order\nend: file\nclose: order -> file"
+  for (i = 0; i < 14; i++) {
+    print "stamp" i ": a" i " + seal -> b" i " + seal\nerase" i ": b" i " + seal -> a" i " + seal"
+  }
+  for (j = 0; j < 20; j++) {
+    papers = ""
+    for (i = 0; i < 14; i++) papers = papers (int(j / 2 ^ i) % 2 ? " + b" : " + a") i
+    print "slip" j ": order -> seal + excuse" j % 2 papers
+  }
+}' > in
+expect_report 1 'explored 32,770 states'
+[ "$(grep -c '^STUCK' out)" = 20 ]

@@ -10,19 +10,30 @@ spec fn has_room(limit: Bag, step: Step, next: Bag) -> Bool {
   }
 }
 
-spec fn stays_under(ceilings: [Ceiling], limit: Bag, step: Step) -> Bool {
-  not limit.covers(step.needs) or any next in ceilings { has_room(limit, step, next.limit) }
+spec fn stays_under(list: [Ceiling], ceiling: Ceiling, step: Step) -> Bool {
+  not ceiling.limit.covers(step.needs) or any next in ceiling.next {
+    next < list.size and has_room(ceiling.limit, step, list[next].limit)
+  }
 }
 
-spec fn is_sealed(net: Net, goals: [Bag], ceilings: [Ceiling], limit: Bag) -> Bool {
-  (every step in net.steps { stays_under(ceilings, limit, step) })
-    and every goal in goals { not limit.covers(goal) }
+spec fn is_sealed(net: Net, list: [Ceiling], ceiling: Ceiling) -> Bool {
+  every step in net.steps { stays_under(list, ceiling, step) }
 }
 
-spec fn are_sealed(net: Net, goals: [Bag], ceilings: [Ceiling]) -> Bool {
-  ceilings.size > 0
-    and ceilings[0].limit.covers(net.start)
-    and every ceiling in ceilings { is_sealed(net, goals, ceilings, ceiling.limit) }
+// Whether a ceiling is too low for each goal, and leads only to those ahead.
+spec fn is_clear(list: [Ceiling], ahead: Set<Size>, goals: [Bag], at: Size) -> Bool {
+  at < list.size
+    and (every next in list[at].next { ahead.has(next) })
+    and every goal in goals { not list[at].limit.covers(goal) }
+}
+
+// The shipment starts under one of the ceilings ahead, and no step leads out from under them.
+spec fn enclose(net: Net, list: [Ceiling], ahead: Set<Size>, first: Size) -> Bool {
+  first < list.size and ahead.has(first) and list[first].limit == net.start and every at in ahead {
+    at < list.size
+      and is_sealed(net, list, list[at])
+      and every next in list[at].next { ahead.has(next) }
+  }
 }
 
 spec fn is_under(net: Net, run: [Step], limit: Bag) -> Bool {
@@ -31,8 +42,8 @@ spec fn is_under(net: Net, run: [Step], limit: Bag) -> Bool {
   }
 }
 
-spec fn ends_under(net: Net, run: [Step], ceilings: [Ceiling]) -> Bool {
-  any ceiling in ceilings { is_under(net, run, ceiling.limit) }
+spec fn ends_under(net: Net, run: [Step], list: [Ceiling], ahead: Set<Size>) -> Bool {
+  any at in 0..list.size { ahead.has(at) and is_under(net, run, list[at].limit) }
 }
 
 proof fn limit_covers(net: Net, run: [Step], limit: Bag, documents: Bag) {
@@ -40,29 +51,43 @@ proof fn limit_covers(net: Net, run: [Step], limit: Bag, documents: Bag) {
   claim limit.covers(documents)
 }
 
-proof fn runs_stay_under(net: Net, goals: [Bag], ceilings: [Ceiling], run: [Step]) {
-  require are_sealed(net, goals, ceilings), is_run(net, run)
-  claim ends_under(net, run, ceilings)
+proof fn runs_stay_under(net: Net, list: [Ceiling], ahead: Set<Size>, first: Size, run: [Step]) {
+  require enclose(net, list, ahead, first), is_run(net, run)
+  claim ends_under(net, run, list, ahead)
 
   if run.last() is some(last) {
     before = run[..run.size - 1]
-    runs_stay_under(net, goals, ceilings, before)
-    prove every ceiling in ceilings {
-      if is_under(net, before, ceiling.limit) { ends_under(net, run, ceilings) }
+    runs_stay_under(net, list, ahead, first, before)
+    prove every at in 0..list.size {
+      if ahead.has(at) and is_under(net, before, list[at].limit) {
+        ends_under(net, run, list, ahead)
+      }
     } by {
-      limit_covers(net, before, ceiling.limit, last.needs)
-      prove stays_under(ceilings, ceiling.limit, last)
-      prove every next in ceilings {
-        if has_room(ceiling.limit, last, next.limit) { is_under(net, run, next.limit) }
+      limit_covers(net, before, list[at].limit, last.needs)
+      prove stays_under(list, list[at], last)
+      prove every next in list[at].next {
+        if next < list.size and has_room(list[at].limit, last, list[next].limit) {
+          ahead.has(next) and is_under(net, run, list[next].limit)
+        }
       }
     }
   } else {
-    prove is_under(net, run, ceilings[0].limit)
+    prove is_under(net, run, list[first].limit)
   }
 }
 
-proof fn sealed_ceilings_hold(net: Net, goals: [Bag], ceilings: [Ceiling]) {
-  require are_sealed(net, goals, ceilings)
+proof fn sealed_ceilings_hold(
+  net: Net,
+  list: [Ceiling],
+  ahead: Set<Size>,
+  goals: [Bag],
+  first: Size,
+) {
+  require enclose(net, list, ahead, first)
+  require every at in ahead {
+    every goal in goals { not list[at].limit.covers(goal) }
+  }
+
   claim every goal in goals { never_holds(net, goal) }
 
   prove every goal in goals {
@@ -70,11 +95,15 @@ proof fn sealed_ceilings_hold(net: Net, goals: [Bag], ceilings: [Ceiling]) {
       if is_run(net, run.steps) { not holds_at_least(net, run.steps, goal) }
     }
   } by {
-    runs_stay_under(net, goals, ceilings, run.steps)
-    prove every ceiling in ceilings {
-      if is_under(net, run.steps, ceiling.limit) and holds_at_least(net, run.steps, goal) { false }
+    runs_stay_under(net, list, ahead, first, run.steps)
+    prove every at in 0..list.size {
+      if ahead.has(at)
+          and is_under(net, run.steps, list[at].limit)
+          and holds_at_least(net, run.steps, goal) {
+        false
+      }
     } by {
-      limit_covers(net, run.steps, ceiling.limit, goal)
+      limit_covers(net, run.steps, list[at].limit, goal)
     }
   }
 }
