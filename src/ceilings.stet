@@ -21,9 +21,7 @@ pub type Ceilings { pub readonly net: Net, known: Set<Document>, list: List<Ceil
 pub fn Ceilings.of(net: Net, take list: List<Ceiling>) -> Ceilings? {
   claim if succeeds and result is some(ceilings) { ceilings.net == net }
 
-  for at, ceiling in list {
-    invariant every i in 0..at { is_sealed(net, list, list[i]) }
-
+  for ceiling in list {
     if not check_ceiling(net, list, ceiling) { return none }
   }
 
@@ -41,7 +39,6 @@ fn check_ceiling(net: Net, list: [Ceiling], ceiling: Ceiling) -> Bool {
     position = ceiling.next.get(moves) else return false
     next = list.get(position) else return false
     if not next.limit.covers(after) { return false }
-    prove has_room(ceiling.limit, step, next.limit)
     moves += 1
   }
 

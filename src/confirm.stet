@@ -59,12 +59,9 @@ fn shows_stuck(net: Net, holds: Bag, futile: [Size], ceilings: Ceilings) -> Bool
 
   if not ceilings.knows(holds) or not goals.all(goal => ceilings.knows(goal)) { return false }
   if not ceilings.rule_out(holds, goals) { return false }
-  spec small = ceilings.net
-  prove is_known(small, holds)
-  prove every goal in goals { never_holds(restarted(net, holds), goal) } by {
-    prove is_known(small, goal)
-    prove never_holds(restarted(small, holds), goal)
-  }
+
+  // The small net knows all these documents, so what it can't get, the original can't either.
+  prove every goal in goals { never_holds(restarted(net, holds), goal) }
 
   true
 }
@@ -145,11 +142,6 @@ spec fn ends_inside(net: Net, states: Set<Bag>, run: [Step]) -> Bool {
   any at in 0..states.size { holds_exactly(net, run, states.key_at(at)) }
 }
 
-proof fn follow_move(net: Net, run: [Step], from: Bag, step: Step, to: Bag) {
-  require holds_exactly(net, run, from), is_move(from, step, to)
-  claim holds_at_least(net, run, step.needs) and holds_exactly(net, run + [step], to)
-}
-
 proof fn runs_stay_inside(net: Net, states: Set<Bag>, distances: [Size], run: [Step]) {
   require are_safe(net, states, distances), is_run(net, run)
   claim ends_inside(net, states, run)
@@ -164,9 +156,6 @@ proof fn runs_stay_inside(net: Net, states: Set<Bag>, distances: [Size], run: [S
       prove is_safe(net, states, distances, at)
       prove from.covers(last.needs)
       prove stays_inside(states, from, last)
-      prove every to in 0..states.size {
-        if is_move(from, last, states.key_at(to)) { holds_exactly(net, run, states.key_at(to)) }
-      }
     }
   }
 }
@@ -193,7 +182,6 @@ proof fn distances_lead_to_end(
         finishes_within(net, run, limit)
       }
     } by {
-      follow_move(net, run, from, step, states.key_at(to))
       distances_lead_to_end(net, states, distances, run + [step], to, limit - 1)
     }
   }

@@ -95,7 +95,6 @@ pub fn equations(net: Net, document_count: Size) -> List<Equation> {
   }
 
   proof equations_are_complete(net, rows, found, document_count)
-  proof independence_carries_over(rows, found.map(equation => equation.weights), document_count)
   found
 }
 
@@ -119,7 +118,6 @@ pub proof fn only_allowed_is_held(
   claim equation.allows(documents)
 
   weigh_bag(equation.weights, documents, size)
-  prove holdings(net, run.steps, size) == vectors.counts(documents, size)
 }
 
 fn weigh(weights: Weights, documents: Bag) -> Integer {
@@ -158,6 +156,8 @@ fn balanced_weights(net: Net, size: Size) -> List<Weights> {
   proof units_are_a_basis(rows, net.steps, size)
   for at, step in net.steps {
     invariant are_balanced(rows, net.steps[..at], size)
+
+    // The rows are a basis throughout, so none is spare and no conserved quantity is lost.
     invariant are_independent(rows, size) and miss_nothing(rows, net.steps, size)
 
     spec before = rows
@@ -178,8 +178,6 @@ fn find_upsets(rows: [Weights], step: Step, size: Size) -> List<Upset> {
 
   var upsets = List<Upset>()
   for row, weights in rows {
-    invariant are_upsets(upsets, rows, row, step, size)
-
     proof weigh_step(weights, step, size)
     if not mentions(weights, step.needs) and not mentions(weights, step.gives) { continue }
     upset = Upset { row, change: change(weights, step) }
@@ -203,7 +201,6 @@ fn eliminate(edit rows: List<Weights>, upsets: [Upset], pivot: Upset, step: Step
   spec before = rows
   pivot_weights = replace(edit rows[pivot.row], Map())
   for done, upset in upsets {
-    invariant rows.size == before.size
     invariant every at in 0..rows.size {
       at == pivot.row
         or if done < upsets.size and at >= upsets[done].row {

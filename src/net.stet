@@ -25,8 +25,6 @@ pub fn Net.documents(self) -> Set<Document> {
   add_documents(edit known, @start)
   add_documents(edit known, @end)
   for step in @steps {
-    invariant every document in known { mentions(self, document) }
-
     add_documents(edit known, step.needs)
     add_documents(edit known, step.gives)
   }

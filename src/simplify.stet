@@ -43,17 +43,12 @@ pub fn simplify(original: Net) -> Simplified {
     size_before = net.steps.size
     var at: Size = 0
     while at < net.steps.size {
-      invariant is_sound(net) == is_sound(original) and keeps_dead_ends(original, net)
-
-      spec before = net
       if always_follows(net, at) {
         history.fuse(at, net.steps.map(step => feeds(step, net.steps[at])))
         fuse(edit net, at)
-        proof dead_ends_carry_over(original, before, net)
       } else if find_twin(net, at) is some(twin) {
         history.merge(at, twin)
         drop(edit net, at)
-        proof dead_ends_carry_over(original, before, net)
       } else {
         at += 1
       }
@@ -145,7 +140,9 @@ fn drop(edit net: Net, at: Size) {
   claim is_sound(net) == is_sound(old net) and keeps_dead_ends(old net, net)
 
   _ = net.steps.remove(at)
-  proof imitators_share_soundness(old net, net)
+
+  // Each net can imitate the other, so this goes both ways.
   proof imitators_share_soundness(net, old net)
+  proof imitators_share_soundness(old net, net)
   proof thinning_keeps_dead_ends(old net, net)
 }

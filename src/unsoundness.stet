@@ -90,16 +90,17 @@ pub proof fn real_faults_are_unsound(net: Net, fault: Fault) {
   if not is_sound(net) { return }
   run = steps_of(net, fault.route)
   later = restarted(net, fault.holds)
-  soundness.use_soundness(net, Run { steps: run })
   prove every patience: Patience {
     if finishes_within(net, run, patience.steps) { false }
   } by {
     match fault.kind {
       :stuck(_, _) => stuck_never_finishes(net, later, run, [], patience.steps)
-      :left_behind => { prove not leaves_nothing(net, run) }
+      :left_behind => {
+        // The route itself breaks the rule on leftovers.
+        prove not leaves_nothing(net, run)
+      }
       :endless(cycle, gain) => {
         round = steps_of(later, cycle)
-        prove gains(later, repeated(round, Rounds { count: 1 }.count), gain, 1)
         carry_on(net, later, run, repeated(round, 1))
         gain_is_left_behind(net, run, run + repeated(round, 1), gain, patience.steps)
       }

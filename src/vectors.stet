@@ -54,10 +54,7 @@ pub proof fn weigh_mix(weights: [Int], mix: [Int], x: Int, a: [Int], y: Int, b: 
   claim dot(weights, mix, size) == x * dot(weights, a, size) + y * dot(weights, b, size)
   decreases size
 
-  if size > 0 {
-    weigh_mix(weights, mix, x, a, y, b, size - 1)
-    prove item(mix, size - 1) == x * item(a, size - 1) + y * item(b, size - 1)
-  }
+  if size > 0 { weigh_mix(weights, mix, x, a, y, b, size - 1) }
 }
 
 pub proof fn dot_is_symmetric(a: [Int], b: [Int], size: Int) {

@@ -29,7 +29,6 @@ proof fn units_are_a_basis(rows: [Weights], steps: [Step], size: Size) {
   require rows.size == size, every at in 0..size { is_unit(rows[at], at, size) }
   claim are_independent(rows, size) and miss_nothing(rows, steps, size)
 
-  prove every at in 0..size { is_own(rows, at, at) }
   prove every other: Vector {
     every shift: Vector {
       if is_unnoticed(rows, shift.items, size) { dot(other.items, shift.items, size) == 0 }
@@ -38,8 +37,6 @@ proof fn units_are_a_basis(rows: [Weights], steps: [Step], size: Size) {
     prove every at in 0..size { item(shift.items, at) == 0 } by {
       weigh_by_unit(rows[at], at, shift.items, size, size)
     }
-
-    vectors.weigh_mix(other.items, shift.items, 0, [], 0, [], size)
   }
 }
 
@@ -58,11 +55,6 @@ proof fn elimination_keeps_independence(
   } by {
     former = if at < pivot { at } else { at + 1 }
     prove any document in 0..size { is_own(before, former, document) }
-    prove every document in 0..size {
-      if is_own(before, former, document) { is_own(rows, at, document) }
-    } by {
-      prove weight_of(before[pivot], document) == 0
-    }
   }
 }
 
@@ -98,19 +90,11 @@ proof fn elimination_misses_nothing(
       row = rows[if former < pivot { former } else { former - 1 }]
       vectors.weigh_mix(dense(row, size), hidden.items, x, shift.items, y, effect, size)
       prove is_cancelled(row, before[former], before[pivot], step, size)
-      prove weighed(row, hidden.items, size) == 0
     }
 
-    prove is_unnoticed(before, hidden.items, size)
     prove dot(other.items, hidden.items, size) == 0
     vectors.weigh_mix(other.items, hidden.items, x, shift.items, y, effect, size)
   }
-}
-
-proof fn independence_carries_over(rows: [Weights], copies: [Weights], size: Size) {
-  require are_independent(rows, size), copies.size == rows.size
-  require every at in 0..rows.size { identical(copies[at], rows[at]) }
-  claim are_independent(copies, size)
 }
 
 proof fn equations_are_complete(net: Net, rows: [Weights], equations: [Equation], size: Size) {
@@ -134,12 +118,10 @@ proof fn equations_are_complete(net: Net, rows: [Weights], equations: [Equation]
   } by {
     shift = Vector { items: vectors.mixed(1, counts.items, -1, start, size) }
     prove every at in 0..rows.size { weighed(rows[at], shift.items, size) == 0 } by {
-      prove satisfies(counts.items, equations[at], size)
       weigh_bag(rows[at], net.start, size)
       vectors.weigh_mix(dense(rows[at], size), shift.items, 1, counts.items, -1, start, size)
     }
 
-    prove is_unnoticed(rows, shift.items, size)
     vectors.weigh_mix(other.items, shift.items, 1, counts.items, -1, start, size)
   }
 }

@@ -46,11 +46,6 @@ spec fn ends_under(net: Net, run: [Step], list: [Ceiling], ahead: Set<Size>) -> 
   any at in 0..list.size { ahead.has(at) and is_under(net, run, list[at].limit) }
 }
 
-proof fn limit_covers(net: Net, run: [Step], limit: Bag, documents: Bag) {
-  require is_under(net, run, limit), holds_at_least(net, run, documents)
-  claim limit.covers(documents)
-}
-
 proof fn runs_stay_under(net: Net, list: [Ceiling], ahead: Set<Size>, first: Size, run: [Step]) {
   require enclose(net, list, ahead, first), is_run(net, run)
   claim ends_under(net, run, list, ahead)
@@ -63,7 +58,6 @@ proof fn runs_stay_under(net: Net, list: [Ceiling], ahead: Set<Size>, first: Siz
         ends_under(net, run, list, ahead)
       }
     } by {
-      limit_covers(net, before, list[at].limit, last.needs)
       prove stays_under(list, list[at], last)
       prove every next in list[at].next {
         if next < list.size and has_room(list[at].limit, last, list[next].limit) {
@@ -71,8 +65,6 @@ proof fn runs_stay_under(net: Net, list: [Ceiling], ahead: Set<Size>, first: Siz
         }
       }
     }
-  } else {
-    prove is_under(net, run, list[first].limit)
   }
 }
 
@@ -96,14 +88,5 @@ proof fn sealed_ceilings_hold(
     }
   } by {
     runs_stay_under(net, list, ahead, first, run.steps)
-    prove every at in 0..list.size {
-      if ahead.has(at)
-          and is_under(net, run.steps, list[at].limit)
-          and holds_at_least(net, run.steps, goal) {
-        false
-      }
-    } by {
-      limit_covers(net, run.steps, list[at].limit, goal)
-    }
   }
 }

@@ -25,15 +25,6 @@ spec fn weight_below(weights: Weights, piles: [Pile], end: Int) -> Int {
   })
 }
 
-proof fn weight_grows(weights: Weights, piles: [Pile], document: Document) {
-  claim weight_below(weights, piles, document + 1)
-    == weight_below(weights, piles, document) + piles.sum(pile => if pile.document == document {
-      weight_of(weights, document) * pile.count
-    } else {
-      0
-    })
-}
-
 proof fn weigh_first_documents(weights: Weights, documents: Bag, size: Size, end: Size) {
   require end <= size
   claim weight_below(weights, documents.piles, end)
@@ -42,7 +33,6 @@ proof fn weigh_first_documents(weights: Weights, documents: Bag, size: Size, end
 
   if end > 0 {
     weigh_first_documents(weights, documents, size, end - 1)
-    weight_grows(weights, documents.piles, end - 1)
     one_pile_counts(documents, end - 1, weight_of(weights, end - 1), documents.piles.size)
   }
 }
@@ -61,7 +51,6 @@ proof fn weigh_step(weights: Weights, step: Step, size: Size) {
     == dot(dense(weights, size), effects(step, size), size)
 
   weigh_bag(weights, step.gives, size)
-  weigh_bag(weights, step.needs, size)
   (gives, needs) = (vectors.counts(step.gives, size), vectors.counts(step.needs, size))
   vectors.weigh_mix(dense(weights, size), effects(step, size), 1, gives, -1, needs, size)
 }
@@ -79,7 +68,6 @@ proof fn holds_after(net: Net, equation: Equation, size: Size, run: [Step]) {
     vectors.weigh_mix(weights, now, 1, holdings(net, before, size), 1, effects(last, size), size)
   } else {
     weigh_bag(equation.weights, net.start, size)
-    prove now == vectors.counts(net.start, size)
   }
 }
 

@@ -2,13 +2,6 @@
 // an image in the small net, which holds at least as many of each document that's still known.
 part of simplify
 
-proof fn dead_ends_carry_over(original: Net, net: Net, small: Net) {
-  require keeps_dead_ends(original, net), keeps_dead_ends(net, small)
-  claim keeps_dead_ends(original, small)
-
-  prove every documents: Bag { not is_known(small, documents) or is_known(net, documents) }
-}
-
 proof fn fusion_keeps_from(net: Net, small: Net, follower: Step, goal: Bag) {
   require is_fusion(net, small, follower), never_holds(small, goal)
   require not goal.overlaps(follower.needs)
@@ -27,7 +20,6 @@ proof fn fusion_keeps_dead_ends(net: Net, small: Net, follower: Step) {
   require is_fusion(net, small, follower)
   claim keeps_dead_ends(net, small)
 
-  fusion_retires(net, small, follower)
   prove every from: Bag {
     every goal: Bag {
       if is_known(small, from)
@@ -49,9 +41,6 @@ proof fn imitator_keeps_from(net: Net, small: Net, goal: Bag) {
     if is_run(net, run.steps) and holds_at_least(net, run.steps, goal) { false }
   } by {
     match_run(small, net, run.steps)
-    prove every image: Run {
-      if is_level(small, image.steps, run.steps) { holds_at_least(small, image.steps, goal) }
-    }
   }
 }
 

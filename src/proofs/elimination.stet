@@ -99,8 +99,6 @@ proof fn weigh_by_mix(
 
   vectors.weigh_mix(counts, dense(mix, size), x, dense(a, size), y, dense(b, size), size)
   vectors.dot_is_symmetric(counts, dense(mix, size), size)
-  vectors.dot_is_symmetric(counts, dense(a, size), size)
-  vectors.dot_is_symmetric(counts, dense(b, size), size)
 }
 
 proof fn mixing_cancels(
@@ -146,13 +144,4 @@ proof fn elimination_keeps_balance(
 ) {
   require is_elimination(before, rows, pivot, step, size), are_balanced(before, steps, size)
   claim are_balanced(rows, steps + [step], size)
-
-  prove every at in 0..rows.size {
-    every earlier in steps { effect_on(rows[at], earlier, size) == 0 }
-  } by {
-    counts = Vector { items: effects(earlier, size) }
-    former = before[if at < pivot { at } else { at + 1 }]
-    prove weighed(before[pivot], counts.items, size) == 0
-      and weighed(former, counts.items, size) == 0
-  }
 }

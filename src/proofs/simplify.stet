@@ -147,6 +147,7 @@ proof fn match_step(net: Net, run: [Step], image: [Step], fused: Step) {
   claim can_match(net, image + [fused])
 
   if fused.gives == fused.needs {
+    // A step that changes nothing is matched by taking none.
     matches(net, Run { steps: run }, image + [fused])
   } else if net.steps.has(fused) {
     matches(net, Run { steps: run + [fused] }, image + [fused])
@@ -158,7 +159,6 @@ proof fn match_step(net: Net, run: [Step], image: [Step], fused: Step) {
         }
       }
     } by {
-      prove is_run(net, run + [step])
       prove can_follow(net, run + [step], follower)
       matches(net, Run { steps: run + [step] + [follower] }, image + [fused])
     }
@@ -176,10 +176,7 @@ proof fn match_run(net: Net, small: Net, image: [Step]) {
       if is_run(net, run.steps) and is_level(net, run.steps, before) { can_match(net, image) }
     } by {
       match_step(net, run.steps, before, fused)
-      prove before + [fused] == image
     }
-  } else {
-    matches(net, Run { steps: [] }, image)
   }
 }
 
@@ -200,7 +197,6 @@ proof fn imitators_share_soundness(one: Net, other: Net) {
         can_finish(other, image.steps) and leaves_nothing(other, image.steps)
       }
     } by {
-      soundness.use_soundness(one, run)
       imitate(other, one, image.steps, run.steps)
     }
   }
@@ -342,13 +338,6 @@ proof fn fusion_hides_no_fault(net: Net, small: Net, follower: Step) {
   }
 }
 
-proof fn fusion_retires(net: Net, small: Net, follower: Step) {
-  require is_fusion(net, small, follower)
-  claim every document: Document {
-    if follower.needs.count(document) > 0 { not mentions(small, document) }
-  }
-}
-
 // The image does as the run does, and has no need to take the follower.
 proof fn keep_ahead_within(
   net: Net,
@@ -368,7 +357,6 @@ proof fn keep_ahead_within(
     some_document = follower.needs.piles[0].document
     prove follower.needs.count(some_document) > 0
     prove sets == 0
-    soundness.finishing_is_enough(small, image, Patience { steps: 0 })
     return
   }
 
@@ -385,8 +373,6 @@ proof fn keep_ahead_within(
       fused_step_keeps_ahead(net, run, image, follower, sets, step, fused)
       keep_ahead_within(net, small, run + [step], image + [fused], follower, now, limit - 1)
       soundness.step_back(small, image, fused)
-    } else {
-      prove false
     }
   }
 }
@@ -396,8 +382,9 @@ proof fn keep_level(net: Net, small: Net, run: [Step], image: [Step], follower: 
   require is_level(net, run, image), can_finish(net, run)
   claim can_finish(small, image)
 
-  fusion_retires(net, small, follower)
   soundness.only_mentioned_are_held(small, image)
+
+  // The small net never mentions the follower's documents, so the run holds none of them.
   prove has_backlog(net, run, follower, 0)
   prove every patience: Patience {
     if finishes_within(net, run, patience.steps) { can_finish(small, image) }

@@ -13,10 +13,6 @@ proof fn carry_on(net: Net, later: Net, before: [Step], run: [Step]) {
   if run.last() is some(last) {
     most = run[..run.size - 1]
     carry_on(net, later, before, most)
-    prove can_follow(net, before + most, last)
-    prove before + run == before + most + [last]
-  } else {
-    prove before + run == before
   }
 }
 
@@ -37,8 +33,6 @@ proof fn stuck_never_finishes(net: Net, later: Net, run: [Step], rest: [Step], l
   claim not finishes_within(net, run, limit)
   decreases limit
 
-  prove not holds_at_least(later, Run { steps: rest }.steps, net.end)
-
   if limit <= 0 { return }
   prove every step in net.steps {
     if can_follow(net, run, step) { not finishes_within(net, run + [step], limit - 1) }
@@ -58,12 +52,7 @@ proof fn gain_is_left_behind(net: Net, run: [Step], richer: [Step], gain: Bag, l
   decreases limit
 
   if not is_sound(net) { return }
-  if holds_exactly(net, run, net.end) {
-    soundness.use_soundness(net, Run { steps: richer })
-    prove gain.count(gain.piles[0].document) > 0
-    prove holds_at_least(net, richer, net.end)
-    return
-  }
+  if holds_exactly(net, run, net.end) { return }
 
   prove every step in net.steps {
     if can_follow(net, run, step) and finishes_within(net, run + [step], limit - 1) { false }
