@@ -32,6 +32,8 @@
   the end documents don't satisfy is pointed out. A name that has a `=` is quoted there.
 - Faults are examples, not a full list: one for each choice that rules out closing, each new
   leftover document and each loop. Of steps that have the same effect, only one is named.
+- A step is `Waiting` if it can never happen, though the shipment has an unfinished paper for it. The
+  line names all that it lacks now, even if a futile step could supply a part of that.
 - A fault that needs a loop's extra papers isn't reported until that loop is mended.
 - Once a loop is found to create papers, the verdict is settled, and the search for other faults
   stops on finding 50,000 more states. Otherwise only `--max-states` limits it.
