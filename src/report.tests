@@ -180,3 +180,24 @@ test "a loop that creates papers doesn't hide a stuck shipment beside it" {
       "  Repeat:  reissue",
     ]
 }
+
+test "two mistakes side by side are each reported, with the step that's left waiting" {
+  expect faults_in([
+    "open: order -> booking + draft",
+    "by air: booking -> waybill",
+    "by sea: booking -> bill",
+    "bill dollars: draft -> dollar invoice",
+    "bill yen: draft -> invoice",
+    "present: bill + invoice -> file",
+  ])
+    == [
+      `STUCK: choosing "by air" instead of "by sea" can make closing impossible.`,
+      "  After:   open, by air, bill yen",
+      "  Holds:   waybill + invoice",
+      `  Waiting: "present" waits forever for bill`,
+      `STUCK: choosing "bill dollars" instead of "bill yen" can make closing impossible.`,
+      "  After:   open, bill dollars, by sea",
+      "  Holds:   bill + dollar invoice",
+      `  Waiting: "present" waits forever for invoice`,
+    ]
+}
