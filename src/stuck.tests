@@ -1,0 +1,39 @@
+import random
+import ./helpers { bag_of, grown_net }
+import ./model { Counts, Model, includes }
+import ./net { Step }
+
+fn can_close(plain: Model, state: Counts) -> Bool {
+  plain.nearby(state).any(later => includes(later, plain.end))
+}
+
+// Each step that can rule out closing is blamed, or else it sets up a choice that is.
+fn expect_no_choice_missed(net: Net, width: Size) {
+  plain = Model(net, width)
+  states = plain.reachable(plain.start) else return
+  hopeful = states.filter(state => can_close(plain, state))
+  var shown = Set<Size>()
+  for fault in find(net, space.explore(net, none)) {
+    if fault.kind is :stuck(some(choice), _) { shown.extend(fault.route[..=choice.at]) }
+  }
+
+  for step in plain.all_steps() {
+    if hopeful.any(state => plain.after(state, step) is some(next) and not hopeful.has(next)) {
+      expect shown.has(step)
+    }
+  }
+}
+
+test "no bad choice is missed when a nearly sound net can lose any two documents" {
+  for seed in 0..500 {
+    var rng = random.new(u64(seed))
+    (grown, width) = grown_net(u64(seed))
+    var steps = grown.steps
+    for _ in 0..2 {
+      steps.push(Step { needs: bag_of([rng.below(width)]), gives: Bag() })
+    }
+
+    rng.shuffle(edit steps)
+    expect_no_choice_missed(Net { ..grown, steps }, width)
+  }
+}
