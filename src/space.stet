@@ -1,5 +1,5 @@
 // Explores the states that a shipment can reach, nearest first.
-import graph { Graph }
+import graph { Edge, Graph }
 import ./bag { Bag }
 import ./ceilings { Ceiling }
 import ./net { Net }
@@ -111,6 +111,8 @@ pub fn Space.is_exact(self, state: State) -> Bool { plenty.is_exact(@holds(state
 pub fn Space.holds(self, state: State) -> read Bag { @states.key_at(state) }
 
 pub fn Space.is_complete(self) -> Bool { @explored_count == @states.size }
+
+pub fn Space.step_of(self, edge: Edge) -> Size { @edge_steps[edge.index] }
 
 pub fn Space.moves(self, from: State) -> List<Move> {
   first = @graph.first_edge(from)

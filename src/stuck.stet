@@ -41,16 +41,22 @@ fn DeadEnds.has(self, state: State) -> Bool {
 
 // An example for each step that can take a shipment from where it could close to where it can't.
 fn DeadEnds.after_fatal_choices(self) -> List<Fault> {
-  var faults = List<Fault>(), shown = Set<(Size, u32)>()
-  for step, fatal in @fatal_moves() {
+  fatal_moves = @fatal_moves()
+  safe_moves = @space.graph.filter_edges((_, edge) => {
+    @space.is_exact(edge.target) and not fatal_moves.has(@space.step_of(edge))
+  })
+
+  // Each step that's blamed, with one that came before it, and the dead end that they led to.
+  var faults = List<Fault>(), shown = Set<(Size, Size, u32)>()
+  for step, fatal in fatal_moves {
     before = @space.route_to(fatal.from)
-    route = before + [fatal] + @way_to_dead_end(fatal.to)
+    route = before + [fatal] + @way_to_dead_end(fatal.to, safe_moves)
     end = route[route.size - 1].to
 
     // Two choices that clash are one fault, whichever is made first.
     label = @components.labels[end]
-    if shown.has((step, label)) { continue }
-    for move in route { shown.add((move.step, label)) }
+    if before.any(move => shown.has((move.step, step, label))) { continue }
+    for move in before { shown.add((step, move.step, label)) }
     choice = Choice { at: before.size, rivals: @rivals(fatal, @closing), rules_out: none }
     faults.push(@fault(route, end, choice))
   }
@@ -83,9 +89,11 @@ fn DeadEnds.rivals(self, chosen: Move, outlooks: [Outlook]) -> List<Size> {
   rivals.map(move => move.step)
 }
 
-fn DeadEnds.way_to_dead_end(self, from: State) -> List<Move> {
+// It keeps to the safe moves if it can, since a second mistake would blur the example.
+fn DeadEnds.way_to_dead_end(self, from: State, safe_moves: Graph) -> List<Move> {
   if @has(from) { return [] }
-  path = @exact_moves.shortest_path(from, state => @has(state))
+  path = safe_moves.shortest_path(from, state => @has(state))
+    else @exact_moves.shortest_path(from, state => @has(state))
     else panic("a stuck state leads to a dead end")
 
   List.filled_by(path.size - 1, i => {
