@@ -164,3 +164,12 @@ test "a mistake is reported with its line" {
 
 expect parse("") fails Invalid { line: none, mistake: :no_start }
 expect parse("start: a") fails Invalid { line: none, mistake: :no_end }
+
+test "a character that can't be seen doesn't make another document" {
+  plain = parse("start: order\nend: 3 x BL\nlose: order -> 葛飾届")
+  expect parse("start: order\nend: 3 x BL\nlose: order\u{200b} -> 葛飾届") == plain
+  expect parse("start: order\nend: 3 x BL\nlose: order -> 葛\u{e0100}飾届") == plain
+
+  // A Japanese keyboard offers the times sign as an emoji, which has a selector after it.
+  expect parse("start: order\nend: BL✖\u{fe0f}3\nlose: order -> 葛飾届") == plain
+}
