@@ -57,7 +57,20 @@ fn Typist.workflow(edit self, net: Net) -> Text {
   ]
 
   for line in others { lines.insert(@rng.below(lines.size + 1), line) }
-  @one_of(["", "\u{feff}"]) + lines.join(@one_of(["\n", "\r\n"])) + @one_of(["", "\n"])
+  pasted = lines.map(line => @pasted(line))
+  @one_of(["", "\u{feff}"]) + pasted.join(@one_of(["\n", "\r\n"])) + @one_of(["", "\n"])
+}
+
+// Text from a web page or a mail can have characters that don't show, at any place.
+fn Typist.pasted(edit self, line: Str) -> Text {
+  unseen = ["\u{ad}", "\u{200b}", "\u{200d}", "\u{2060}", "\u{fe0f}", "\u{feff}", "\u{e0100}"]
+  var text = ""
+  for c in line.chars {
+    if @rng.below(20) == 0 { text.add(@one_of(unseen)) }
+    text.push_char(c)
+  }
+
+  text
 }
 
 // A pile is sometimes typed as several, as in "2 x invoice + invoice".
