@@ -55,16 +55,26 @@ pub fn parse(text: Str) -> Workflow {
 
 // A line ends wherever an editor may show a break, or else a comment could swallow the next step.
 fn lines_of(text: Str) -> List<Text> {
-  var plain = text.trim_prefix("\u{feff}").replace("\r\n", "\n")
+  var plain = text.replace("\r\n", "\n")
   for sign in line_breaks { plain = plain.replace(sign, "\n") }
   plain.lines().map(line => copy line)
 }
 
 // A Japanese keyboard gives full-width signs, digits and spaces, which NFKC makes plain.
 fn normalized(line: Str) -> Text {
-  var plain = unicode.nfkc(line).replace("→", "->")
+  var seen = ""
+  for c in line.chars {
+    if not is_unseen(c) { seen.push_char(c) }
+  }
+
+  var plain = unicode.nfkc(seen).replace("→", "->")
   for sign in times_signs { plain = plain.replace(sign, " x ") }
   unicode.words(plain).join(" ")
+}
+
+// Such as a byte-order mark or a zero-width space. A mark that turns the text around does show.
+fn is_unseen(c: Char) -> Bool {
+  unicode.is_default_ignorable(c) and not c.is_unsafe_to_print()
 }
 
 fn Reader.add_line(edit self, line: Str) {

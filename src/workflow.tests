@@ -143,6 +143,7 @@ test "a mistake is reported with its line" {
     ("s: a -> b*3", :reserved_sign),
     ("s: a -> b # why", :reserved_sign),
     ("s: a -> b\u{1b}[2J", :unprintable),
+    ("s: a -> b\u{202e}c", :unprintable),
     ("s: a -> 3 b", :unclear_count),
     ("s: a -> 3x b", :unclear_count),
     ("s: a -> b x3", :unclear_count),
