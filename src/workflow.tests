@@ -174,3 +174,8 @@ test "a character that can't be seen doesn't make another document" {
   // A Japanese keyboard offers the times sign as an emoji, which has a selector after it.
   expect parse("start: order\nend: BL✖\u{fe0f}3\nlose: order -> 葛飾届") == plain
 }
+
+test "a circled or raised number isn't a plain digit" {
+  expect parse("start: 別紙1①\nend: 別紙11").documents == ["別紙1①", "別紙11"]
+  expect parse("start: BL×10²\nend: z") fails Invalid { line: 1, mistake: :unclear_count }
+}
