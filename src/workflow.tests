@@ -179,3 +179,19 @@ test "a circled or raised number isn't a plain digit" {
   expect parse("start: 別紙1①\nend: 別紙11").documents == ["別紙1①", "別紙11"]
   expect parse("start: BL×10²\nend: z") fails Invalid { line: 1, mistake: :unclear_count }
 }
+
+test "no other sign for a number passes for digits, in a name or in a count" {
+  ranges = unicode.category_ranges("No") else panic("it's a category")
+  for range in ranges.chunks(2) {
+    for code in range[0]..=range[1] {
+      sign = "{Char.of(u32(code)) else panic("it's a character")}"
+      digits = unicode.nfkc(sign)
+      if digits.to_u64() is none { continue }
+      names: List<Text> = ["form 1{sign}", "form 1{digits}"]
+      expect parse("start: {names[0]}\nend: {names[1]}").documents == names
+      for term in ["BL×{sign}", "BL×1{sign}", "{sign}×BL", "1{sign} x BL"].map(each => each) {
+        expect parse("start: {term}\nend: z") fails Invalid { line: 1, mistake: :unclear_count }
+      }
+    }
+  }
+}
