@@ -18,6 +18,7 @@
 
 ## Other rules
 - Names that differ only in case, character width or the size of their spaces are the same.
+- A sign such as `①` or `²` isn't a digit. So `別紙①` and `別紙1` differ, and `BL×③` is refused.
 - Characters that don't show, such as a zero-width space or a variation selector, are ignored.
 - A name can't contain `:` `,` `、` `|` `#` `*` `+`, an arrow or a control character.
 - A near miss for a count, such as `3 invoice`, `3xBL`, `BLx3` or `BL×3通`, is refused, not read as a

@@ -60,14 +60,16 @@ fn lines_of(text: Str) -> List<Text> {
   plain.lines().map(line => copy line)
 }
 
-// A Japanese keyboard gives full-width signs, digits and spaces, which NFKC makes plain.
+// A Japanese keyboard gives full-width signs, digits and spaces, which NFKC makes plain. A number
+// sign is kept from it, or it would run together with the digits beside it.
 fn normalized(line: Str) -> Text {
   var seen = ""
   for c in line.chars {
-    if not is_unseen(c) { seen.push_char(c) }
+    if is_unseen(c) { continue }
+    if is_number_sign(c) { seen.push_char(c) } else { seen.add(unicode.nfkd("{c}")) }
   }
 
-  var plain = unicode.nfkc(seen).replace("→", "->")
+  var plain = unicode.nfc(seen).replace("→", "->")
   for sign in times_signs { plain = plain.replace(sign, " x ") }
   unicode.words(plain).join(" ")
 }
@@ -76,6 +78,9 @@ fn normalized(line: Str) -> Text {
 fn is_unseen(c: Char) -> Bool {
   unicode.is_default_ignorable(c) and not c.is_unsafe_to_print()
 }
+
+// Such as ①, ² or ½.
+fn is_number_sign(c: Char) -> Bool { unicode.category(c) is :other_number }
 
 fn Reader.add_line(edit self, line: Str) {
   if line.is_empty() or line.starts_with("#") { return }
@@ -158,7 +163,9 @@ fn is_times_sign(chars: [Char]) -> Bool {
     or (before == ' ' and is_numeral(far_before) and not begins_word)
 }
 
-fn is_numeral(c: Char) -> Bool { c.is_digit() or "〇一二三四五六七八九十".char_list().has(c) }
+fn is_numeral(c: Char) -> Bool {
+  c.is_digit() or is_number_sign(c) or "〇一二三四五六七八九十".char_list().has(c)
+}
 
 // Signs and fractions count, so that "-1 x invoice" is a bad count and not a name.
 fn is_number(word: Str) -> Bool {
