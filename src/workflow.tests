@@ -195,3 +195,10 @@ test "no other sign for a number passes for digits, in a name or in a count" {
     }
   }
 }
+
+test "a long arrow doesn't leave its tail in a name" {
+  expect parse("start: order\nend: file\nlose: order --> nothing") fails Invalid {
+    line: 3,
+    mistake: :no_arrow,
+  }
+}
