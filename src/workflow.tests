@@ -202,3 +202,20 @@ test "a long arrow doesn't leave its tail in a name" {
     mistake: :no_arrow,
   }
 }
+
+test "an arrow is read or refused, however it's drawn, and never taken for part of a name" {
+  name = each("order", "注文書", "オーダー", "grade A-")
+  tail = each("", "-", "--", "<", "=", "~", "－", "—", "―", "−", "─", "〜", "←", "ー", "<-")
+  gap = each("", " ")
+  arrow = "{tail}{each("->", "→")}{each("", ">", "＞", "→", "-")}"
+
+  // This can't be told from a longer word.
+  if name == "オーダー" and gap == "" and tail == "ー" { return }
+  workflow = parse("start: {name}\nend: z\nship: {name}{gap}{arrow}{gap}z") catch e {
+    expect e == Invalid { line: 3, mistake: :no_arrow }
+    expect (arrow != "->" and arrow != "→") or (name == "grade A-" and gap == "")
+    return
+  }
+
+  expect workflow.documents == [name, "z"]
+}
