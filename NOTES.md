@@ -20,7 +20,10 @@
 - Names that differ only in case, character width or the size of their spaces are the same.
 - A sign such as `①` or `²` isn't a digit. So `別紙①` and `別紙1` differ, and `BL×③` is refused.
 - Characters that don't show, such as a zero-width space or a variation selector, are ignored.
-- A name can't contain `:` `,` `、` `|` `#` `*` `+`, an arrow or a control character.
+- A name can't contain `:` `,` `、` `|` `#` `*`, `->`, `→` or a control character. Only a step's name
+  can contain `+`.
+- An arrow with a stroke attached, such as `-->`, `<->` or `ー→`, is refused. `オーダー→` is read, since
+  that's a long vowel. A name that ends in a dash needs a space before the arrow.
 - A near miss for a count, such as `3 invoice`, `3xBL`, `BLx3` or `BL×3通`, is refused, not read as a
   name. So a document's name can't begin with a number that stands as a word of its own, or have an
   `x` beside a number, as `box3` does. `annex 3`, `box 3` and a plain `x2` are names.

@@ -8,7 +8,7 @@ pub data Workflow { net: Net, documents: List<Text>, step_names: List<Text> }
 
 pub table Mistake | message: Str {
   no_colon        | "expected \"start: ...\", \"end: ...\" or \"step name: needs -> gives\""
-  no_arrow        | "a step needs one arrow, as in \"step name: needs -> gives\""
+  no_arrow        | "a step needs one plain arrow, as in \"step name: needs -> gives\""
   blank_name      | "a name is missing (write \"nothing\" for no documents)"
   reserved_sign   | "a name can't contain : , 、 | # * or an arrow (join documents with +)"
   unprintable     | "a name can't contain control characters"
@@ -87,7 +87,10 @@ fn Reader.add_line(edit self, line: Str) {
   (label, some(rest)) = line.cut(':') else fail Mistake.no_colon
   key = unicode.name_key(label)
   if rest.cut_text("->") is (needs, some(gives)) {
-    if gives.contains("->") { fail Mistake.no_arrow }
+    if gives.contains("->") or ends_in_stroke(needs) or begins_with_stroke(gives) {
+      fail Mistake.no_arrow
+    }
+
     check_name(label.trim())
     if @step_names.put(key, label.trim()) is not none { fail Mistake.repeated }
     step = Step { needs: @read_side(needs), gives: @read_side(gives) }
@@ -102,6 +105,24 @@ fn Reader.add_line(edit self, line: Str) {
     fail Mistake.no_arrow
   }
 }
+
+// The rest of an arrow such as "-->" or "<->" would pass for part of a name. After kana, a "ー" is
+// a long vowel, as in "オーダー".
+fn ends_in_stroke(needs: Str) -> Bool {
+  (stem, vowel) = unicode.split_suffix_where(needs, c => c == 'ー')
+  last = stem.char_list().last() else return not vowel.is_empty()
+  if vowel.is_empty() { is_stroke(last) or last == '<' } else { not is_kana(last) }
+}
+
+fn begins_with_stroke(gives: Str) -> Bool {
+  gives.char_list().first() is some(first) and (is_stroke(first) or first == '>')
+}
+
+fn is_stroke(c: Char) -> Bool {
+  unicode.category(c) is :dash_punctuation or c is '=' | '~' | '−' | '─' | '━' | 'ー' | '←'..='⇿'
+}
+
+fn is_kana(c: Char) -> Bool { unicode.script(c) is :hiragana | :katakana }
 
 fn Reader.read_side(edit self, text: Str) -> Bag {
   if nothing_words.has(unicode.name_key(text)) { Bag() } else { @read_documents(text) }
