@@ -101,3 +101,33 @@ test "sixty parallel documents, each with an amendment loop, take two states" {
   expect findings.verdict is :sound and findings.explored_states == 2
   expect findings.dead_steps.is_empty()
 }
+
+test "documents that the shipment starts with are simplified like any others" {
+  var drafts = List<Text>(), approvals = List<Text>(), text = "end: file\n"
+  for i in 0..25 {
+    drafts.push("draft {i}")
+    approvals.push("approved {i}")
+    text.add("approve {i}: draft {i} -> approved {i}\n")
+  }
+
+  text.add("start: {drafts.join(" + ")}\nclose: {approvals.join(" + ")} -> file")
+  findings = examine(workflow.parse(text).net, 100)
+  expect findings.verdict is :sound and findings.explored_states == 2
+  expect findings.dead_steps.is_empty()
+}
+
+test "an amendment loop is simplified even if the next step needs other documents too" {
+  var orders = List<Text>(), permits = List<Text>(), text = "start: order\nend: file\n"
+  for i in 0..25 {
+    orders.push("lot {i}")
+    permits.push("permit {i}")
+    text.add("prepare {i}: lot {i} -> invoice {i} + packing list {i}\n")
+    text.add("reject {i}: invoice {i} -> notice {i}\namend {i}: notice {i} -> invoice {i}\n")
+    text.add("declare {i}: invoice {i} + packing list {i} -> permit {i}\n")
+  }
+
+  text.add("open: order -> {orders.join(" + ")}\nclose: {permits.join(" + ")} -> file")
+  findings = examine(workflow.parse(text).net, 100)
+  expect findings.verdict is :sound and findings.explored_states == 2
+  expect findings.dead_steps.is_empty()
+}
