@@ -1,3 +1,4 @@
+import ./blocks { block_net }
 import ./workflow
 
 fn steps_left(steps: Str) -> Int {
@@ -18,4 +19,16 @@ test "a sequence that could hide a fault is left alone" {
   expect steps_left("1: a -> b; 2: b -> z; 3: b -> c") == 3
   expect steps_left("1: a -> b; 2: b -> b") == 2
   expect steps_left("1: a -> z; 2: z -> b") == 2
+}
+
+test "those blocks collapse to one step, however they're nested" {
+  for seed in 0..300 {
+    expect simplify(block_net(u64(seed), 1, 3).0).net.steps.size == 1
+  }
+}
+
+test "they do so too if the shipment starts with several branches" {
+  for seed in 0..300 {
+    expect simplify(block_net(u64(seed), 3, 2).0).net.steps.size == 1
+  }
 }
