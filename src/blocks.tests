@@ -4,7 +4,8 @@ import random { Rng }
 import ./bag { Bag }
 import ./net { Net, Step }
 
-// The shipment starts with the documents of this many branches. Returns the number of documents too.
+// The shipment starts with the documents of this many branches. Returns the number of documents
+// too.
 pub fn block_net(seed: u64, branches: Int, depth: Int) -> (Net, Size) {
   var builder = Builder { rng: random.new(seed) }
   end = builder.documents()

@@ -1,6 +1,9 @@
+import random
+import ./blocks { block_net }
 import ./faults { Choice }
 import ./helpers { Papers, SmallSteps, bag_of, document_count, grown_net, net_of }
 import ./model { Model, counts, includes }
+import ./net { Step }
 import ./workflow
 
 // The choice rules its goal out, and each of its rivals could be taken and wouldn't.
@@ -85,6 +88,20 @@ test "nearly sound nets agree with the model" {
   }
 
   expect 500 < sound_count < 1500
+}
+
+test "nested blocks with one slip agree with the model" {
+  set_time_limit(120s)
+  for seed in 0..1000 {
+    var rng = random.new(u64(seed))
+    var (net, width) = block_net(u64(seed), 1 + seed % 2, 1)
+    needs = net.steps[rng.below(net.steps.size)].needs
+    gives = bag_of(List.filled_by(rng.below(3), _ => rng.below(width)))
+    slip = Step { needs: if rng.below(2) == 0 { needs } else { bag_of([rng.below(width)]) }, gives }
+    if rng.below(3) == 0 { _ = net.steps.pop() }
+    net.steps.push(slip)
+    _ = compared_with_model(net, width)
+  }
 }
 
 test "sixty parallel documents, each with an amendment loop, take two states" {

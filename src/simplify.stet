@@ -77,7 +77,7 @@ fn always_follows(net: Net, at: Size) -> Bool {
 
   for index, step in net.steps {
     if index != at and step.needs.overlaps(needs) { return false }
-    if feeds(step, follower) and not gives_one_set(step, follower) { return false }
+    if not has_one_set_or_none(step.gives, needs) { return false }
   }
 
   true
@@ -85,16 +85,11 @@ fn always_follows(net: Net, at: Size) -> Bool {
 
 fn feeds(step: Step, follower: Step) -> Bool { step.gives.overlaps(follower.needs) }
 
-fn gives_one_set(step: Step, follower: Step) -> Bool {
-  claim if result {
-    every document: Document {
-      if follower.needs.count(document) > 0 {
-        step.gives.count(document) == follower.needs.count(document)
-      }
-    }
-  }
+fn has_one_set_or_none(documents: Bag, set: Bag) -> Bool {
+  claim if result { is_one_set_or_none(documents, set) }
 
-  follower.needs.piles.all(pile => step.gives.count_of(pile.document) == pile.count)
+  not set.overlaps(documents)
+    or set.piles.all(pile => documents.count_of(pile.document) == pile.count)
 }
 
 // Makes a step part of each one that feeds it.
@@ -119,20 +114,30 @@ fn fuse(edit net: Net, at: Size) {
   proof fusion_keeps_dead_ends(old net, net, follower)
 }
 
-// Finds a step that makes this one needless. It needs the same documents, and either an earlier
-// one gives the same too, or this one changes nothing. Fusing leaves such steps wherever
+// Finds a step that can happen just when this one can, and makes it needless. Either it's an
+// earlier one that's the same, or this one changes nothing. Fusing leaves such steps wherever
 // alternatives rejoin or an amendment comes full circle.
 fn find_twin(net: Net, at: Size) -> Size? {
   require at < net.steps.size
   claim if result is not none { is_needless(net, at) }
 
   step = net.steps[at]
+  if step.gives != step.needs { return net.steps[..at].find(step) }
   for index, other in net.steps {
-    if index == at or other.needs != step.needs { continue }
-    if step.gives == step.needs or (index < at and other.gives == step.gives) { return index }
+    if index != at and come_together(net, step.needs, other.needs) { return index }
   }
 
   none
+}
+
+// Whether a shipment that holds this part of a set always holds all of it.
+fn come_together(net: Net, part: Bag, set: Bag) -> Bool {
+  if part == set { return true }
+  if part.is_empty() or not set.covers(part) { return false }
+  has_one_set_or_none(net.start, set) and net.steps.all(step => {
+    step.gives == step.needs
+      or (has_one_set_or_none(step.needs, set) and has_one_set_or_none(step.gives, set))
+  })
 }
 
 fn drop(edit net: Net, at: Size) {

@@ -27,6 +27,14 @@ spec fn is_unique(net: Net, at: Int) -> Bool {
   every i in 0..net.steps.size { i == at or net.steps[i] != net.steps[at] }
 }
 
+spec fn is_one_set_or_none(documents: Bag, set: Bag) -> Bool {
+  every document: Document {
+    if set.count(document) > 0 {
+      documents.count(document) == if documents.covers(set) { set.count(document) } else { 0 }
+    }
+  }
+}
+
 // The step takes none of the follower's documents, and gives one complete set of them or none.
 spec fn leaves_set_whole(step: Step, follower: Step) -> Bool {
   every document: Document {
