@@ -48,7 +48,7 @@ pub fn examine(net: Net, max_states: Int? = none) -> Findings {
   }
 
   is_complete = explored.is_complete()
-  used = Set.of(history.covered(explored.used_steps()))
+  used = Set.of(history.used(explored.used_steps()))
   unused = List.filled_by(net.steps.size, step => Size(step)).filter(step => not used.has(step))
   Findings {
     verdict: verdict(small, explored, found),

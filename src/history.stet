@@ -8,7 +8,11 @@ type Origin =
   | sequence(first: Size, second: Size)
   | merged(kept: Size, dropped: Size)  // Whenever one can happen, so can the other.
 
-pub type History { origins: List<Origin>, current: List<Size> }
+pub type History {
+  origins: List<Origin>,
+  current: List<Size>,       // the origin of each step that's left
+  opening: List<Size> = [],  // what leads from the clerk's start to the simplified net's
+}
 
 pub fn History.new(step_count: Size) -> History {
   History {
@@ -16,6 +20,9 @@ pub fn History.new(step_count: Size) -> History {
     current: List.filled_by(step_count, step => Size(step)),
   }
 }
+
+// The start has moved to just after this step.
+pub fn History.begin_with(edit self, step: Size) { @opening.push(@current[step]) }
 
 // The follower has become part of each step that's marked in `is_feeder`.
 pub fn History.fuse(edit self, follower: Size, is_feeder: [Bool]) {
@@ -38,9 +45,14 @@ fn History.set_origin(edit self, step: Size, origin: Origin) {
   @origins.push(origin)
 }
 
-// Original steps that have the same effect as this route.
-fn History.expanded(self, route: [Size]) -> List<Size> {
-  var steps = List<Size>(), pending = route.reversed().map(step => @current[step])
+fn History.origins_of(self, steps: [Size]) -> List<Size> { steps.map(step => @current[step]) }
+
+// The origins of a route from the start, which comes after the opening.
+fn History.after_opening(self, route: [Size]) -> List<Size> { @opening + @origins_of(route) }
+
+// Original steps that have the same effect as these origins, in turn.
+fn History.expanded(self, origins: [Size]) -> List<Size> {
+  var steps = List<Size>(), pending = origins.reversed()
   while pending.pop() is some(at) {
     match @origins[at] {
       :written => steps.push(at)
@@ -52,10 +64,13 @@ fn History.expanded(self, route: [Size]) -> List<Size> {
   steps
 }
 
-// All the original steps that can happen if these can, in order.
-pub fn History.covered(self, steps: [Size]) -> List<Size> {
+// All the original steps that can ever happen, given those of the simplified net that can.
+pub fn History.used(self, steps: [Size]) -> List<Size> { @covered(@after_opening(steps)) }
+
+// All the original steps that can happen if these origins can, in order.
+fn History.covered(self, origins: [Size]) -> List<Size> {
   var is_covered = List.filled(@origins.size, false), written = List<Size>()
-  for step in steps { is_covered[@current[step]] = true }
+  for at in origins { is_covered[at] = true }
 
   // An origin only refers to earlier ones.
   for at, origin in reverse @origins {
@@ -75,14 +90,14 @@ pub fn History.covered(self, steps: [Size]) -> List<Size> {
 // The same fault, in the original net.
 pub fn History.retold(self, fault: Fault) -> Fault {
   Fault {
-    route: @expanded(fault.route),
+    route: @expanded(@after_opening(fault.route)),
     holds: fault.holds,
     kind: match fault.kind {
       :stuck(choice, futile) => {
-        :stuck(choice.map(made => @retold_choice(made, fault.route)), @covered(futile))
+        :stuck(choice.map(made => @retold_choice(made, fault.route)), @covered(@origins_of(futile)))
       }
       :left_behind => :left_behind
-      :endless(cycle, gain) => :endless(@expanded(cycle), gain)
+      :endless(cycle, gain) => :endless(@expanded(@origins_of(cycle)), gain)
     },
   }
 }
@@ -90,8 +105,8 @@ pub fn History.retold(self, fault: Fault) -> Fault {
 // A sequence is chosen by its first step, since the rest always follow.
 fn History.retold_choice(self, choice: Choice, route: [Size]) -> Choice {
   Choice {
-    at: @expanded(route[..choice.at]).size,
-    rivals: choice.rivals.map(rival => @expanded([rival])[0]),
+    at: @expanded(@after_opening(route[..choice.at])).size,
+    rivals: choice.rivals.map(rival => @expanded([@current[rival]])[0]),
     rules_out: choice.rules_out,
   }
 }

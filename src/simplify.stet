@@ -9,7 +9,7 @@ import ./soundness {
 }
 import ./unsoundness { never_holds, restarted }
 
-part proofs/simplify, proofs/dead_ends
+part proofs/simplify, proofs/dead_ends, proofs/head_start
 
 // Documents keep their numbers, so each state of the small net is also a state of the original.
 pub data Simplified { net: Net, history: History }
@@ -44,6 +44,11 @@ pub fn simplify(original: Net) -> Simplified {
     var at: Size = 0
     while at < net.steps.size {
       if always_follows(net, at) {
+        if net.steps[at].needs.overlaps(net.start) {
+          history.begin_with(at)
+          begin_with(edit net, net.steps[at])
+        }
+
         history.fuse(at, net.steps.map(step => feeds(step, net.steps[at])))
         fuse(edit net, at)
       } else if find_twin(net, at) is some(twin) {
@@ -63,7 +68,9 @@ pub fn simplify(original: Net) -> Simplified {
 fn always_follows(net: Net, at: Size) -> Bool {
   require at < net.steps.size
   claim if result {
-    ends_safe_sequence(net, net.steps[at]) and is_unique(net, at)
+    has_sole_use(net, net.steps[at])
+      and is_one_set_or_none(net.start, net.steps[at].needs)
+      and is_unique(net, at)
   }
 
   follower = net.steps[at]
@@ -71,10 +78,10 @@ fn always_follows(net: Net, at: Size) -> Bool {
 
   // A step that only throws papers away has to stay, or closing before it would go unnoticed.
   if needs.is_empty() or follower.gives.is_empty() { return false }
-  if net.start.overlaps(needs) or net.end.overlaps(needs) or feeds(follower, follower) {
-    return false
-  }
+  if net.end.overlaps(needs) or feeds(follower, follower) { return false }
 
+  // A step that takes all the start documents has nothing beside it, so there's nothing to save.
+  if net.start == needs or not has_one_set_or_none(net.start, needs) { return false }
   for index, step in net.steps {
     if index != at and step.needs.overlaps(needs) { return false }
     if not has_one_set_or_none(step.gives, needs) { return false }
@@ -90,6 +97,23 @@ fn has_one_set_or_none(documents: Bag, set: Bag) -> Bool {
 
   not set.overlaps(documents)
     or set.piles.all(pile => documents.count_of(pile.document) == pile.count)
+}
+
+// Moves the start to just after a step.
+fn begin_with(edit net: Net, follower: Step) {
+  proved require has_sole_use(net, follower) and is_one_set_or_none(net.start, follower.needs)
+  proved require follower.needs.overlaps(net.start)
+  claim if succeeds {
+    net.steps == (old net).steps and ends_safe_sequence(net, follower)
+  }
+
+  claim if succeeds {
+    is_sound(net) == is_sound(old net) and keeps_dead_ends(old net, net)
+  }
+
+  net.start = (copy net.start).beyond(follower.needs).plus(follower.gives)
+  proof head_start_hides_no_fault(old net, net, follower)
+  proof head_start_adds_no_fault(old net, net, follower)
 }
 
 // Makes a step part of each one that feeds it.

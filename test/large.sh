@@ -38,6 +38,16 @@ amendable='approveN: draftN -> approvedN;rejectN: draftN -> noticeN;amendN: noti
 branches 1000 "$amendable"
 expect_report 0 'to 1 step, and explored 2 states'
 
+# They do so too if the shipment starts with their drafts.
+sed -e '/^start:/d' -e 's/^open: order ->/start:/' in > started
+mv started in
+expect_report 0 'to 1 step, and explored 2 states'
+
+# Or if the step after each loop needs a second document.
+amendable_pair='fillN: draftN -> formN + listN;rejectN: formN -> noticeN;amendN: noticeN -> formN'
+branches 1000 "$amendable_pair;approveN: formN + listN -> approvedN"
+expect_report 0 'to 1 step, and explored 2 states'
+
 # Branches that share a seal don't, so each combination is explored.
 branches 16 'stampN: draftN + seal -> approvedN + seal'
 expect_report 0 'explored 65,538 states'

@@ -7,18 +7,22 @@ spec fn has_same_ends(net: Net, small: Net) -> Bool {
 }
 
 // What `always_follows` finds out.
-spec fn ends_safe_sequence(net: Net, follower: Step) -> Bool {
+spec fn has_sole_use(net: Net, follower: Step) -> Bool {
   net.steps.has(follower)
     and not follower.needs.is_empty()
     and not follower.gives.is_empty()
     and (every document: Document {
       if follower.needs.count(document) > 0 {
-        net.start.count(document) == 0
-          and net.end.count(document) == 0
-          and follower.gives.count(document) == 0
+        net.end.count(document) == 0 and follower.gives.count(document) == 0
       }
     })
     and every step in net.steps { step == follower or leaves_set_whole(step, follower) }
+}
+
+spec fn ends_safe_sequence(net: Net, follower: Step) -> Bool {
+  has_sole_use(net, follower) and every document: Document {
+    if follower.needs.count(document) > 0 { net.start.count(document) == 0 }
+  }
 }
 
 spec fn is_unique(net: Net, at: Int) -> Bool {
