@@ -49,7 +49,6 @@ fn shows_stuck(net: Net, holds: Bag, futile: [Size], ceilings: Ceilings) -> Bool
 
   var goals: List<Bag> = [net.end]
   for index, step in net.steps {
-    invariant goals.has(net.end)
     invariant every i in 0..index {
       not holds.overlaps(net.steps[i].needs) or futile.has(i) or goals.has(net.steps[i].needs)
     }

@@ -155,6 +155,7 @@ fn balanced_weights(net: Net, size: Size) -> List<Weights> {
 
   proof units_are_a_basis(rows, net.steps, size)
   for at, step in net.steps {
+    // No step that's done upsets a row.
     invariant are_balanced(rows, net.steps[..at], size)
 
     // The rows are a basis throughout, so none is spare and no conserved quantity is lost.

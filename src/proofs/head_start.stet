@@ -40,7 +40,6 @@ proof fn finish_alike(net: Net, run: [Step], other: Net, image: [Step]) {
     }
   } by {
     finish_alike_within(net, run, other, image, patience.steps)
-    soundness.finishing_is_enough(other, image, patience)
   }
 }
 
@@ -71,7 +70,6 @@ proof fn head_start_adds_no_fault(net: Net, later: Net, first: Step) {
   } by {
     run = Run { steps: with_first(first, image.steps) }
     first_can_go_before(net, later, first, image.steps)
-    soundness.use_soundness(net, run)
     finish_alike(net, run.steps, later, image.steps)
   }
 }

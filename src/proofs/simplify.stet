@@ -171,7 +171,6 @@ proof fn match_step(net: Net, run: [Step], image: [Step], fused: Step) {
         }
       }
     } by {
-      prove can_follow(net, run + [step], follower)
       matches(net, Run { steps: run + [step] + [follower] }, image + [fused])
     }
   }
