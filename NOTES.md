@@ -2,7 +2,19 @@
 
 ## Open questions
 - **Does a step that can never happen make a workflow unsound?** The textbook says so, but SPEC.md
-  names only two conditions. Such a step gets a warning, and doesn't change the verdict.
+  names only two conditions. Such a step gets a warning, and doesn't change the verdict. So a typo
+  can hide a fault: with `lose: oder -> nothing`, the run says SOUND and exits with 0. The safer
+  choice is to withhold SOUND while a step needs a document that nothing gives.
+- **Should `船荷証券3通` be a count?** It's read as one document with that name, as are `BL×参` and
+  `invoicex 3`. A step that needs `船荷証券` then never happens, with the risk above. They could be
+  read as counts or refused, but either would break a workflow that uses one as the name of a set.
+  The rule errs the other way for `FAX一式` and `box3`, which are refused unless they have a space.
+- **Will a workflow have many faulty branches side by side?** A stuck shipment is only recognized once
+  all that can follow it is explored. Twenty branches that can each lose their paper have over three
+  billion states, so memory runs out, and `--max-states 1000000` gives UNDECIDED. Ten are quick.
+  Doing better takes another kind of search.
+- **Should `Waiting` name only what can never arrive?** It names all that the step lacks now, even if
+  a futile step could supply a part of that. So a clerk may chase a paper that isn't the problem.
 - **Which documents are originals?** SPEC.md doesn't say, so all are: a loop that keeps creating any
   document is a fault. It always breaks one of the two conditions anyway.
 - **When is a shipment closed?** As soon as it holds the end documents. Anything else that it holds
@@ -36,9 +48,9 @@
 - The equations are a basis, each in lowest terms. Negative terms are moved across the `=`. One that
   the end documents don't satisfy is pointed out. A name that has a `=` is quoted there.
 - Faults are examples, not a full list: one for each choice that rules out closing, each new
-  leftover document and each loop. Of steps that have the same effect, only one is named.
-- A step is `Waiting` if it can never happen, though the shipment has an unfinished paper for it. The
-  line names all that it lacks now, even if a futile step could supply a part of that.
+  leftover document and each loop. Of steps that have the same effect, only one is named. Two
+  choices that only do harm together are one fault.
+- A step is `Waiting` if it can never happen, though the shipment has an unfinished paper for it.
 - A fault that needs a loop's extra papers isn't reported until that loop is mended.
 - Once a loop is found to create papers, the verdict is settled, and the search for other faults
   stops on finding 50,000 more states. Otherwise only `--max-states` limits it.
