@@ -61,6 +61,86 @@ test "a step that can never happen is only a warning" with scenarios {
   })
 }
 
+test "a typo in what a step needs isn't called sound" with scenarios {
+  input = """
+    start: order
+    end: file
+    close: order -> file
+    lose: oder -> nothing
+    """
+  stdout = """
+    The workflow has 3 documents and 2 steps.
+
+    Every step conserves:
+      order + file = 1
+
+    Simplified it to 2 steps, and explored 2 states.
+
+    Warning: "lose" can never happen, since no step gives oder.
+
+    INCOMPLETE: no fault was found, but not every step can happen.
+
+    """
+  with_tool(() => {
+    expect run_command("", input: input) == CommandResult { exit_code: 4, stdout }
+  })
+}
+
+test "a step that never gets enough copies withholds SOUND too" with scenarios {
+  input = """
+    start: order
+    end: file
+    ship: order -> 3 x BL
+    close: 3 x BL -> file
+    reissue: 4 x BL -> order
+    """
+  stdout = """
+    The workflow has 3 documents and 3 steps.
+
+    No quantity is conserved by every step.
+
+    Simplified it to 3 steps, and explored 3 states.
+
+    Warning: "reissue" can never happen.
+
+    INCOMPLETE: no fault was found, but not every step can happen.
+
+    """
+  with_tool(() => {
+    expect run_command("", input: input) == CommandResult { exit_code: 4, stdout }
+  })
+}
+
+test "a fault outranks a step that can never happen" with scenarios {
+  input = """
+    start: order
+    end: file
+    close: order -> file + memo
+    shred: memmo -> nothing
+    """
+  stdout = """
+    The workflow has 4 documents and 2 steps.
+
+    Every step conserves:
+      order + file = 1
+      order + memo = 1
+        The end documents don't satisfy this, so no shipment can close cleanly.
+
+    Simplified it to 2 steps, and explored 2 states.
+
+    LEFT BEHIND: a shipment can close while it still holds memo.
+      After:   close
+
+    Warning: "shred" can never happen, since no step gives memmo.
+
+    NOT SOUND: this paperwork doesn't always finish cleanly.
+
+    """
+  with_tool(() => {
+    expect run_command("", input: input) == CommandResult { exit_code: 1, stdout }
+  })
+}
+
 test "input that can't be used ends with 2" with scenarios {
   with_tool(() => {
     expect run_command("x") == refusal("\"x\": no such file or folder")
