@@ -25,6 +25,10 @@ pub data Findings {
 
 pub fn examine(net: Net, max_states: Int? = none) -> Findings {
   claim if succeeds and result.verdict is :sound { is_sound(net) }
+  claim if succeeds and result.verdict is :sound {
+    result.is_complete and result.dead_steps.is_empty()
+  }
+
   claim if succeeds and result.verdict is :unsound { not is_sound(net) }
   claim if succeeds { (result.verdict is :unsound) == (result.faults.size > 0) }
   claim if succeeds and max_states is none { result.verdict is not :undecided }

@@ -56,7 +56,9 @@ fn compared_with_model(net: Net, width: Size) -> Verdict {
   nearby = plain.nearby(plain.start)
   expect not findings.dead_steps.any(step => plain.can_happen(step, nearby))
   if plain.reachable(plain.start) is some(states) {
-    expect (findings.verdict is :sound) == plain.is_sound(states)
+    is_all_used = plain.all_steps().all(step => plain.can_happen(step, states))
+    expect (findings.verdict is :sound) == (plain.is_sound(states) and is_all_used)
+    expect (findings.verdict is :unsound) != plain.is_sound(states)
     expect findings.faults.any(fault => fault.kind is :stuck(_, _)) == plain.can_get_stuck(states)
     expect findings.faults.any(fault => fault.kind is :left_behind)
       == plain.can_leave_papers(states)

@@ -29,8 +29,15 @@ pub fn expect_true(report: Str, exit_code: Int, plain: Model) {
   }
 
   has_fault = headings.has("STUCK") or headings.has("LEFT BEHIND") or headings.has("ENDLESS PAPERS")
-  expect sections[sections.size - 1][0].cut(':').0 == if has_fault { "NOT SOUND" } else { "SOUND" }
-  expect exit_code == if has_fault { 1 } else { 0 }
+  (verdict, code) = if has_fault {
+    ("NOT SOUND", 1)
+  } else if warned.is_empty() {
+    ("SOUND", 0)
+  } else {
+    ("INCOMPLETE", 4)
+  }
+
+  expect sections[sections.size - 1][0].cut(':').0 == verdict and exit_code == code
   if has_all_states {
     expect has_fault != plain.is_sound(clerk.states)
     expect headings.has("STUCK") == plain.can_get_stuck(clerk.states)
