@@ -1,10 +1,6 @@
 # Notes
 
 ## Open questions
-- **Does a step that can never happen make a workflow unsound?** The textbook says so, but SPEC.md
-  names only two conditions. Such a step gets a warning, and doesn't change the verdict. So a typo
-  can hide a fault: with `lose: oder -> nothing`, the run says SOUND and exits with 0. The safer
-  choice is to withhold SOUND while a step needs a document that nothing gives.
 - **Should `船荷証券3通` be a count?** It's read as one document with that name, as are `BL×参` and
   `invoicex 3`. A step that needs `船荷証券` then never happens, with the risk above. They could be
   read as counts or refused, but either would break a workflow that uses one as the name of a set.
@@ -15,20 +11,21 @@
   Doing better takes another kind of search.
 - **Should `Waiting` name only what can never arrive?** It names all that the step lacks now, even if
   a futile step could supply a part of that. So a clerk may chase a paper that isn't the problem.
-- **Which documents are originals?** SPEC.md doesn't say, so all are: a loop that keeps creating any
-  document is a fault. It always breaks one of the two conditions anyway.
-- **When is a shipment closed?** As soon as it holds the end documents. Anything else that it holds
-  then is left behind, even if a later step could clear it away.
 
 ## Rules that must always hold
-1. If my workflow is called sound, a shipment can always still be closed, whatever has happened.
-2. If my workflow is called sound, no shipment closes with a paper left over.
+1. If my workflow is called SOUND or INCOMPLETE, a shipment can always still be closed, whatever has
+   happened.
+2. If my workflow is called SOUND or INCOMPLETE, no shipment closes with a paper left over.
 3. Every equation that I'm shown has whole-number weights, and no step upsets it.
 4. Every fault that I'm shown is real, and I can reach it by following the steps that are listed.
 5. Simplifying my workflow never changes its verdict.
 6. The check comes to an end, even if my workflow creates papers forever.
+7. If my workflow is called SOUND, each of its steps can happen in some shipment.
 
 ## Other rules
+- Every document is an original, so a loop that keeps creating any document is a fault.
+- A shipment is closed as soon as it holds the end documents. Anything else that it holds then is
+  left behind, even if a later step could clear it away.
 - Names that differ only in case, character width or the size of their spaces are the same.
 - A sign such as `①` or `²` isn't a digit. So `別紙①` and `別紙1` differ, and `BL×③` is refused.
 - Characters that don't show, such as a zero-width space or a variation selector, are ignored.

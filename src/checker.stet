@@ -12,6 +12,7 @@ pub table Verdict | exit_code: u8 {
   sound           | 0
   unsound         | 1
   undecided       | 3
+  incomplete      | 4  // It's sound as typed, but a step that can never happen may hide a fault.
 }
 
 pub data Findings {
@@ -24,11 +25,12 @@ pub data Findings {
 }
 
 pub fn examine(net: Net, max_states: Int? = none) -> Findings {
-  claim if succeeds and result.verdict is :sound { is_sound(net) }
+  claim if succeeds and result.verdict is :sound | :incomplete { is_sound(net) }
   claim if succeeds and result.verdict is :sound {
     result.is_complete and result.dead_steps.is_empty()
   }
 
+  claim if succeeds and result.verdict is :incomplete { not result.dead_steps.is_empty() }
   claim if succeeds and result.verdict is :unsound { not is_sound(net) }
   claim if succeeds { (result.verdict is :unsound) == (result.faults.size > 0) }
   claim if succeeds and max_states is none { result.verdict is not :undecided }
@@ -55,7 +57,7 @@ pub fn examine(net: Net, max_states: Int? = none) -> Findings {
   used = Set.of(history.used(explored.used_steps()))
   unused = List.filled_by(net.steps.size, step => Size(step)).filter(step => not used.has(step))
   Findings {
-    verdict: verdict(small, explored, found),
+    verdict: verdict(small, explored, found, unused),
     faults: found,
     simplified_steps: small.steps.size,
     explored_states: explored.explored_count,
@@ -64,8 +66,8 @@ pub fn examine(net: Net, max_states: Int? = none) -> Findings {
   }
 }
 
-fn verdict(net: Net, explored: Space, found: [Fault]) -> Verdict {
-  claim if succeeds and result is :sound { is_sound(net) }
+fn verdict(net: Net, explored: Space, found: [Fault], unused: [Size]) -> Verdict {
+  claim if succeeds and result is :sound | :incomplete { is_sound(net) }
   claim if succeeds { (result is :unsound) == (found.size > 0) }
   claim if succeeds and explored.is_complete() { result is not :undecided }
 
@@ -76,5 +78,5 @@ fn verdict(net: Net, explored: Space, found: [Fault]) -> Verdict {
     panic("the search missed a fault")
   }
 
-  :sound
+  if unused.is_empty() { :sound } else { :incomplete }
 }

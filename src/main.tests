@@ -52,10 +52,10 @@ test "the exit code gives the verdict" with scenarios {
   })
 }
 
-test "a step that can never happen is only a warning" with scenarios {
+test "each step that can never happen gets a warning" with scenarios {
   with_tool(() => {
     run = run_command("", input: "{one_step}rush: oder -> closed file\nmerge: 2 x order -> order")
-    expect run.exit_code == 0
+    expect run.exit_code == 4
     expect run.stdout.contains("Warning: \"rush\" can never happen, since no step gives oder.\n")
     expect run.stdout.contains("Warning: \"merge\" can never happen.\n")
   })
@@ -220,6 +220,7 @@ test "the report on a nearly sound workflow is true" with scenarios {
     // Each kind of line has been tried several times.
     for words in [
       "\nSOUND",
+      "INCOMPLETE",
       "STUCK",
       "instead of",
       "later step without",

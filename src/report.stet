@@ -108,9 +108,10 @@ pub fn outcome(flow: Workflow, findings: Findings) -> List<Text> {
 }
 
 table conclusion(verdict: Verdict) -> Str {
-  :sound     => "SOUND: closing always stays possible, and leaves nothing behind."
-  :unsound   => "NOT SOUND: this paperwork doesn't always finish cleanly."
-  :undecided => "UNDECIDED: no fault was found before --max-states stopped the search."
+  :sound      => "SOUND: closing always stays possible, and leaves nothing behind."
+  :unsound    => "NOT SOUND: this paperwork doesn't always finish cleanly."
+  :undecided  => "UNDECIDED: no fault was found before --max-states stopped the search."
+  :incomplete => "INCOMPLETE: no fault was found, but not every step can happen."
 }
 
 // A document that has no source is often a misspelling, so it's named.
