@@ -158,6 +158,52 @@ test "input that can't be used ends with 2" with scenarios {
   })
 }
 
+test "a Japanese count isn't taken for one paper" with scenarios {
+  bills = """
+    開始：注文書
+    終了：完了届
+    船積：注文書→船荷証券３通
+    完了：船荷証券３通→完了届
+    """
+  photos = """
+    開始：注文書
+    終了：完了届
+    検品：注文書→写真（二枚）
+    完了：写真（二枚）→完了届
+    """
+  expected =
+    refusal(`line 3: write a count as "3 x invoice", and a name with a number as "40ft list"`)
+  with_tool(() => {
+    expect run_command("", input: bills) == expected
+    expect run_command("", input: photos) == expected
+  })
+}
+
+test "other Japanese names may have numbers, and a step's may end in a count" with scenarios {
+  input = """
+    開始：注文書
+    終了：完了届
+    発行3通：注文書→船荷証券×3＋第2通知＋控え営業2部
+    完了：船荷証券×3＋第2通知＋控え営業2部→完了届
+    """
+  stdout = """
+    The workflow has 5 documents and 2 steps.
+
+    Every step conserves:
+      3 x 注文書 + 3 x 完了届 + 船荷証券 = 3
+      注文書 + 完了届 + 第2通知 = 1
+      注文書 + 完了届 + 控え営業2部 = 1
+
+    Simplified it to 1 step, and explored 2 states.
+
+    SOUND: closing always stays possible, and leaves nothing behind.
+
+    """
+  with_tool(() => {
+    expect run_command("", input: input) == CommandResult { stdout }
+  })
+}
+
 test "a report that nobody receives isn't a verdict" with scenarios {
   with_tool(() => {
     process = start_command("in")
