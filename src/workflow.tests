@@ -121,9 +121,47 @@ test "a near miss for a count is refused" {
     "−1 x BL",
     "BL x-1",
     "2 x BLx3",
+    "FAX一式",
+    "box3",
   )
 
   expect parse("start: {term}\nend: z") fails Invalid { line: 1, mistake: :unclear_count }
+}
+
+test "no number of 通 or 枚 ends a document's name, however it's typed" {
+  (before, after) = each(("BL ", ""), ("手形第", ""), ("写真（", "）"), ("BL (1", " )"), ("", ""))
+  counter = "{each("", " ", "\u{3000}", "\u{200b}")}{each("通", "枚")}"
+  for numeral in "0123456789０１２３４５６７８９〇一二三四五六七八九十".chars {
+    name = "{before}{numeral}{counter}{after}"
+    lines: List<Text> = [
+      "start: {name}",
+      "end: a + {name}",
+      "s: 2 x {name} + a -> z",
+      "s: a -> {name}×2",
+    ]
+
+    for line in lines {
+      expect parse(line) fails Invalid { line: 1, mistake: :unclear_count }
+    }
+
+    expect parse("start: a\nend: z\n{name}: a -> z").step_names.size == 1
+    expect parse("start: 控え{name}入り\nend: z").documents.size == 2
+  }
+}
+
+test "a name that only resembles a Japanese count is kept" {
+  name = each(
+    "営業2部",
+    "第2通知",
+    "普通",
+    "通",
+    "(枚)",
+    "写真(数枚)",
+    "別紙(3)",
+    "別紙①通",
+    "invoicex 3",
+  )
+  expect parse("start: {name}\nend: BL×参").documents == [name, "BL x 参"]
 }
 
 test "an x that's part of a word isn't a count" {
