@@ -1,10 +1,6 @@
 # Notes
 
 ## Open questions
-- **Should `船荷証券3通` be a count?** It's read as one document with that name, as are `BL×参` and
-  `invoicex 3`. A step that needs `船荷証券` then never happens, with the risk above. They could be
-  read as counts or refused, but either would break a workflow that uses one as the name of a set.
-  The rule errs the other way for `FAX一式` and `box3`, which are refused unless they have a space.
 - **Will a workflow have many faulty branches side by side?** A stuck shipment is only recognized once
   all that can follow it is explored. Twenty branches that can each lose their paper have over three
   billion states, so memory runs out, and `--max-states 1000000` gives UNDECIDED. Ten are quick.
@@ -27,7 +23,8 @@
 - A shipment is closed as soon as it holds the end documents. Anything else that it holds then is
   left behind, even if a later step could clear it away.
 - Names that differ only in case, character width or the size of their spaces are the same.
-- A sign such as `①` or `²` isn't a digit. So `別紙①` and `別紙1` differ, and `BL×③` is refused.
+- A sign such as `①` or `²` isn't a digit. So `別紙①` and `別紙1` differ, `別紙①通` is a name,
+  and `BL×③` is refused.
 - Characters that don't show, such as a zero-width space or a variation selector, are ignored.
 - A name can't contain `:` `,` `、` `|` `#` `*`, `->`, `→` or a control character. Only a step's name
   can contain `+`.

@@ -151,7 +151,7 @@ fn split_count(term: Str) -> (Count, Str) {
     else => ("1", term)
   }
 
-  if looks_counted(name) { fail Mistake.unclear_count }
+  if looks_counted(name) or ends_in_counter(name) { fail Mistake.unclear_count }
   number = digits.to_int() else fail Mistake.bad_count
   (Count.of(number) else fail Mistake.bad_count, name)
 }
@@ -184,9 +184,15 @@ fn is_times_sign(chars: [Char]) -> Bool {
     or (before == ' ' and is_numeral(far_before) and not begins_word)
 }
 
-fn is_numeral(c: Char) -> Bool {
-  c.is_digit() or is_number_sign(c) or "〇一二三四五六七八九十".char_list().has(c)
+// Japanese counts papers with 通 or 枚, as in "BL 3通" or "写真(二枚)".
+fn ends_in_counter(name: Str) -> Bool {
+  chars = name.trim_suffix(")").replace(" ", "").char_list()
+  chars is [.., digit, '通' | '枚'] and is_digit(digit)
 }
+
+fn is_numeral(c: Char) -> Bool { is_digit(c) or is_number_sign(c) }
+
+fn is_digit(c: Char) -> Bool { c.is_digit() or "〇一二三四五六七八九十".char_list().has(c) }
 
 // Signs and fractions count, so that "-1 x invoice" is a bad count and not a name.
 fn is_number(word: Str) -> Bool {
