@@ -219,6 +219,79 @@ test "a search that stops early says so" with scenarios {
   })
 }
 
+test "Waiting leaves out a paper that can still arrive" with scenarios {
+  input = """
+    start: order + seal
+    end: file + seal
+    open: order -> booking + draft + credit
+    sea: booking -> 3 x BL
+    air: booking -> AWB
+    stamp: draft + seal -> invoice + seal
+    reject: invoice -> draft
+    present: credit + invoice + 3 x BL -> file
+    """
+  stdout = """
+    The workflow has 9 documents and 6 steps.
+
+    Every step conserves:
+      seal = 1
+      3 x order + 3 x file + 3 x booking + BL + 3 x AWB = 3
+      order + file + draft + invoice = 1
+      order + file + credit = 1
+
+    Simplified it to 5 steps, and explored 7 states.
+
+    STUCK: choosing "air" instead of "sea" can make closing impossible.
+      After:   open, air
+      Holds:   seal + draft + credit + AWB
+      Waiting: "present" waits forever for 3 x BL
+      Futile:  stamp, reject
+
+    NOT SOUND: this paperwork doesn't always finish cleanly.
+
+    """
+  with_tool(() => {
+    expect run_command("", input: input) == CommandResult { exit_code: 1, stdout }
+  })
+}
+
+test "Waiting names papers that can each arrive, but never together" with scenarios {
+  input = """
+    start: order
+    end: file
+    open: order -> credit + draft
+    bill yen: draft -> yen invoice
+    void yen: yen invoice -> draft
+    bill dollars: draft -> dollar invoice
+    void dollars: dollar invoice -> draft
+    present: credit + yen invoice + dollar invoice -> file
+    """
+  stdout = """
+    The workflow has 6 documents and 6 steps.
+
+    Every step conserves:
+      order + file + credit = 1
+      order + 2 x file + draft + yen invoice + dollar invoice = 1
+        The end documents don't satisfy this, so no shipment can close cleanly.
+
+    Simplified it to 6 steps, and explored 4 states.
+
+    STUCK: a shipment comes to a dead end, and can never close.
+      After:   open
+      Holds:   credit + draft
+      Waiting: "present" waits forever for yen invoice + dollar invoice
+      Futile:  bill yen, void yen, bill dollars, void dollars
+
+    Warning: "present" can never happen.
+
+    NOT SOUND: this paperwork doesn't always finish cleanly.
+
+    """
+  with_tool(() => {
+    expect run_command("", input: input) == CommandResult { exit_code: 1, stdout }
+  })
+}
+
 test "the examples" with scenarios {
   with_tool(() => {
     write_file("export", export)
