@@ -158,7 +158,7 @@ fn Clerk.expect_stuck(self, lines: [Str]) {
   for step, (needs, _) in @plain.steps {
     if not futile.has(step)
         and @documents().any(each => needs[each] > 0 and holds[each] > @plain.end[each]) {
-      waits.push((step, minus(needs, holds).map(count => max(count, 0))))
+      waits.push((step, @awaited(needs, holds)))
     }
   }
 
@@ -166,6 +166,17 @@ fn Clerk.expect_stuck(self, lines: [Str]) {
     (name, some(missing)) = text.cut_text("\" waits forever for ") else panic("can't read: {text}")
     (@step(between(name, "\"", "")), @papers(missing))
   })
+}
+
+// What's worth chasing: the missing papers that can never arrive in full, or else all of them.
+fn Clerk.awaited(self, needs: Counts, holds: Counts) -> Counts {
+  missing = minus(needs, holds).map(count => max(count, 0))
+  hopeless = @documents().map(document => {
+    pile = @documents().map(each => if each == document { needs[each] } else { 0 })
+    if @plain.can_come_to_hold(holds, pile) { 0 } else { missing[document] }
+  })
+
+  if hopeless.sum() > 0 { hopeless } else { missing }
 }
 
 // The words name a choice, but not where on the route it's made.

@@ -3,7 +3,7 @@ import server/scenarios { CommandResult, run_command, start_command, write_file 
 import ./clerk
 import ./helpers { Papers, SmallSteps, bag_of, document_count, grown_net, net_of }
 import ./model { Model }
-import ./net { Net }
+import ./net { Net, Step }
 import ./typist { typed }
 
 const export: [u8] = embed "../examples/export.flow"
@@ -355,4 +355,25 @@ test "the report on a nearly sound workflow is true" with scenarios {
       expect reports.count(report => report.contains(words)) >= 5
     }
   })
+}
+
+test "the report is true if closing needs a paper that's lost, and others that come and go" (
+  steps: SmallSteps,
+  others: Papers,
+  seed: u64,
+) with scenarios {
+  (form, cover, file) = (document_count, document_count + 1, document_count + 2)
+  lose = Step { needs: bag_of([form]), gives: bag_of([]) }
+  close = Step {
+    needs: bag_of(others.map(paper => Int(paper)) + [form, cover]),
+    gives: bag_of([file]),
+  }
+
+  net = Net {
+    start: bag_of([0, 1, form, cover]),
+    end: bag_of([file]),
+    steps: net_of(steps).steps + [lose, close],
+  }
+
+  with_tool(() => { _ = tried_by_clerk(net, file + 1, seed) })
 }

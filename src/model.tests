@@ -63,6 +63,25 @@ pub fn Model.nearby(self, from: Counts) -> Set<Counts> {
   seen
 }
 
+// If the states are too many, this works backward, to the least holdings that lead to the goal.
+// There are only so many of those, even if the states are endless.
+pub fn Model.can_come_to_hold(self, from: Counts, goal: Counts) -> Bool {
+  if @reachable(from) is some(later) { return later.any(state => includes(state, goal)) }
+  var enough: List<Counts> = [goal], at = 0
+  while at < enough.size {
+    next = copy enough[at]
+    if includes(from, next) { return true }
+    for (needs, gives) in @steps {
+      before = List.filled_by(next.size, i => needs[i] + max(next[i] - gives[i], 0))
+      if not enough.any(known => includes(before, known)) { enough.push(before) }
+    }
+
+    at += 1
+  }
+
+  false
+}
+
 // Closing stays possible from every reachable state, and leaves nothing behind.
 pub fn Model.is_sound(self, reachable: Set<Counts>) -> Bool {
   reachable.all(state => state == @end or not includes(state, @end))
