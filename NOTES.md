@@ -5,8 +5,6 @@
   all that can follow it is explored. Twenty branches that can each lose their paper have over three
   billion states, so memory runs out, and `--max-states 1000000` gives UNDECIDED. Ten are quick.
   Doing better takes another kind of search.
-- **Should `Waiting` name only what can never arrive?** It names all that the step lacks now, even if
-  a futile step could supply a part of that. So a clerk may chase a paper that isn't the problem.
 
 ## Rules that must always hold
 1. If my workflow is called SOUND or INCOMPLETE, a shipment can always still be closed, whatever has
@@ -17,6 +15,7 @@
 5. Simplifying my workflow never changes its verdict.
 6. The check comes to an end, even if my workflow creates papers forever.
 7. If my workflow is called SOUND, each of its steps can happen in some shipment.
+8. A Waiting line names a paper that can still arrive in full only when each missing paper can.
 
 ## Other rules
 - Every document is an original, so a loop that keeps creating any document is a fault.

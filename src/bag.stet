@@ -21,6 +21,14 @@ pub fn Bag.new() -> Bag {
   Bag {}
 }
 
+pub fn Bag.of(pile: Pile) -> Bag {
+  claim every document: Document {
+    result.count(document) == if document == pile.document { pile.count } else { 0 }
+  }
+
+  Bag { piles: [pile] }
+}
+
 pub fn Bag.is_empty(self) -> Bool { @piles.is_empty() }
 
 // How many of a document the bag has, for claims. Code asks `count_of`.

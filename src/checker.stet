@@ -41,7 +41,7 @@ pub fn examine(net: Net, max_states: Int? = none) -> Findings {
   Simplified { net: small, history } = simplify(net)
   explored = space.explore(small, max_states)
   found = faults.find(small, explored).map(fault => history.retold(fault))
-  dead_ends = found.filter(fault => fault.kind is :stuck(_, _)).map(fault => fault.holds)
+  dead_ends = found.filter(fault => fault.kind is :stuck(_, _, _)).map(fault => fault.holds)
   ceilings = Ceilings.of(small, explored.ceilings(dead_ends)) else panic("the search missed a move")
   for fault in found {
     if not confirm.shows_fault(net, fault, ceilings) {

@@ -29,13 +29,24 @@ fn expect_real(fault: Fault, plain: Model) {
   holds = counts(fault.holds, width)
   expect plain.after_all(plain.start, fault.route) == holds
   match fault.kind {
-    :stuck(choice, futile) => {
+    :stuck(choice, futile, most) => {
       if choice is some(blamed) { expect_to_blame(blamed, fault, plain) }
       later = plain.nearby(holds)
       expect not later.any(state => includes(state, plain.end))
       seen = plain.all_steps().filter(step => plain.can_happen(step, later))
       expect seen.all(step => futile.has(step))
-      if plain.reachable(holds) is not none { expect futile == seen }
+      has_all_states = plain.reachable(holds) is not none
+      if has_all_states { expect futile == seen }
+
+      for (needs, _) in plain.steps {
+        needed = List.filled_by(width, each => Size(each)).filter(each => needs[each] > 0)
+        if needed.all(each => holds[each] == 0) { continue }
+        for document in needed {
+          most_seen = later.map(state => state[document]).max() else panic("there's a state")
+          expect most.count_of(document) >= most_seen
+          if has_all_states { expect most.count_of(document) == most_seen }
+        }
+      }
     }
     :left_behind => { expect includes(holds, plain.end) and holds != plain.end }
     :endless(cycle, gain) => {
@@ -59,7 +70,8 @@ fn compared_with_model(net: Net, width: Size) -> Verdict {
     is_all_used = plain.all_steps().all(step => plain.can_happen(step, states))
     expect (findings.verdict is :sound) == (plain.is_sound(states) and is_all_used)
     expect (findings.verdict is :unsound) != plain.is_sound(states)
-    expect findings.faults.any(fault => fault.kind is :stuck(_, _)) == plain.can_get_stuck(states)
+    expect findings.faults.any(fault => fault.kind is :stuck(_, _, _))
+      == plain.can_get_stuck(states)
     expect findings.faults.any(fault => fault.kind is :left_behind)
       == plain.can_leave_papers(states)
     expect findings.dead_steps

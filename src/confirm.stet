@@ -34,7 +34,7 @@ pub fn shows_fault(net: Net, fault: Fault, ceilings: Ceilings) -> Bool {
 
   if replay(net, fault.route) != fault.holds { return false }
   match fault.kind {
-    :stuck(_, futile) => shows_stuck(net, fault.holds, futile, ceilings)
+    :stuck(_, futile, most) => shows_stuck(net, fault.holds, futile, most, ceilings)
     :left_behind => net.is_closed(fault.holds) and not net.end.covers(fault.holds)
     :endless(cycle, gain) => {
       not gain.is_empty() and can_repeat(Net { ..net, start: fault.holds }, cycle, gain)
@@ -43,17 +43,19 @@ pub fn shows_fault(net: Net, fault: Fault, ceilings: Ceilings) -> Bool {
 }
 
 // The ceilings are those of the simplified net, since the original may have far too many states.
-fn shows_stuck(net: Net, holds: Bag, futile: [Size], ceilings: Ceilings) -> Bool {
+fn shows_stuck(net: Net, holds: Bag, futile: [Size], most: Bag, ceilings: Ceilings) -> Bool {
   proved require keeps_dead_ends(net, ceilings.net)
-  claim if succeeds and result { is_stuck(restarted(net, holds), futile) }
+  claim if succeeds and result { is_stuck(restarted(net, holds), futile, most) }
 
   var goals: List<Bag> = [net.end]
   for index, step in net.steps {
     invariant every i in 0..index {
-      not holds.overlaps(net.steps[i].needs) or futile.has(i) or goals.has(net.steps[i].needs)
+      not holds.overlaps(net.steps[i].needs)
+        or futile.has(i)
+        or has_goals_of(goals, net.steps[i], most)
     }
 
-    if holds.overlaps(step.needs) and not futile.has(index) { goals.push(step.needs) }
+    if holds.overlaps(step.needs) and not futile.has(index) { add_goals(edit goals, step, most) }
   }
 
   if not ceilings.knows(holds) or not goals.all(goal => ceilings.knows(goal)) { return false }
@@ -63,6 +65,23 @@ fn shows_stuck(net: Net, holds: Bag, futile: [Size], ceilings: Ceilings) -> Bool
   prove every goal in goals { never_holds(restarted(net, holds), goal) }
 
   true
+}
+
+spec fn has_goals_of(goals: [Bag], step: Step, most: Bag) -> Bool {
+  goals.has(step.needs) and every pile in step.needs.piles {
+    if most.count(pile.document) < pile.count { goals.has(Bag.of(pile)) }
+  }
+}
+
+// A waiting step never gets its documents together, nor any one of which it needs over the most.
+fn add_goals(edit goals: List<Bag>, step: Step, most: Bag) {
+  claim has_goals_of(goals, step, most)
+  claim every goal in old goals { goals.has(goal) }
+
+  goals.push(step.needs)
+  for pile in step.needs.piles {
+    if most.count_of(pile.document) < pile.count { goals.push(Bag.of(pile)) }
+  }
 }
 
 fn can_repeat(net: Net, cycle: [Size], gain: Bag) -> Bool {

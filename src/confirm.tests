@@ -56,18 +56,31 @@ test "a loop has to give back all that it takes, and gain just what's said" {
   expect not accepts_fault(steps, [2], [2, 2], :endless([0], bag_of([2])))
 }
 
+// It doesn't say of any paper that it can never arrive.
+fn stuck_with(futile: [Size]) -> Kind {
+  var most = Bag()
+  for document in 0..3 { most.add(document, Int.max_value()) }
+  :stuck(none, futile, most)
+}
+
 test "a shipment is only stuck if it can never close, even with papers over" {
-  expect accepts_fault("close: a -> z\nreject: a -> b", [1], [2], :stuck(none, []))
-  expect not accepts_fault("close: a -> z\nreject: a -> b", [], [0], :stuck(none, [0, 1]))
-  expect not accepts_fault("close: a -> z + b", [0], [1, 2], :stuck(none, []))
+  expect accepts_fault("close: a -> z\nreject: a -> b", [1], [2], stuck_with([]))
+  expect not accepts_fault("close: a -> z\nreject: a -> b", [], [0], stuck_with([0, 1]))
+  expect not accepts_fault("close: a -> z + b", [0], [1, 2], stuck_with([]))
 
   copying = "copy: a -> a + b"
-  expect accepts_fault(copying, [], [0], :stuck(none, [0]))
-  expect not accepts_fault("{copying}\nclose: 900 x b -> z", [], [0], :stuck(none, [0, 1]))
+  expect accepts_fault(copying, [], [0], stuck_with([0]))
+  expect not accepts_fault("{copying}\nclose: 900 x b -> z", [], [0], stuck_with([0, 1]))
 }
 
 test "a step that can still happen has to be listed as futile" {
   steps = "copy: a -> a + b\nfile: a + 900 x b -> c"
-  expect accepts_fault(steps, [], [0], :stuck(none, [0, 1]))
-  expect not accepts_fault(steps, [], [0], :stuck(none, [0]))
+  expect accepts_fault(steps, [], [0], stuck_with([0, 1]))
+  expect not accepts_fault(steps, [], [0], stuck_with([0]))
+}
+
+test "a paper that can still arrive in full can't be said not to" {
+  steps = "issue: a -> 2 x b\nvoid: 2 x b -> a\nclose: a + 2 x b -> z"
+  expect accepts_fault(steps, [], [0], :stuck(none, [0, 1], bag_of([0, 2, 2])))
+  expect not accepts_fault(steps, [], [0], :stuck(none, [0, 1], bag_of([0, 2])))
 }

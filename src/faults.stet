@@ -9,8 +9,10 @@ import ./stuck
 pub data Fault { route: List<Size>, holds: Bag, kind: Kind }
 
 pub type Kind =
-  // The shipment can never close. Only the futile steps can still happen.
-  | stuck(choice: Choice?, futile: List<Size>)
+  // The shipment can never close. Only the futile steps can still happen, and `most` has as many of
+  // each document as they can ever bring it. That leaves out the documents that were simplified
+  // away, for which no step waits.
+  | stuck(choice: Choice?, futile: List<Size>, most: Bag)
   // The shipment is closed, and holds more than it should.
   | left_behind
   // The cycle can now be repeated forever, and gains these papers each time.

@@ -93,8 +93,9 @@ pub fn History.retold(self, fault: Fault) -> Fault {
     route: @expanded(@after_opening(fault.route)),
     holds: fault.holds,
     kind: match fault.kind {
-      :stuck(choice, futile) => {
-        :stuck(choice.map(made => @retold_choice(made, fault.route)), @covered(@origins_of(futile)))
+      :stuck(choice, futile, most) => {
+        blamed = choice.map(made => @retold_choice(made, fault.route))
+        :stuck(blamed, @covered(@origins_of(futile)), most)
       }
       :left_behind => :left_behind
       :endless(cycle, gain) => :endless(@expanded(@origins_of(cycle)), gain)

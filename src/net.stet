@@ -1,5 +1,5 @@
 // A workflow as a Petri net. Documents are its places, and a state is a bag of them.
-import ./bag { Bag, Document }
+import ./bag { Bag, Document, Pile }
 import ./soundness { is_move, mentions }
 
 pub data Step { needs: Bag, gives: Bag }
@@ -63,4 +63,17 @@ pub fn Net.waits(self, state: Bag, futile: [Size]) -> List<Wait> {
   }
 
   waits
+}
+
+// The missing papers that are worth chasing, given the most of each that can ever be held. If they
+// can each arrive, the trouble is that they never do together, so that's all of them.
+pub fn Net.awaited(self, wait: Wait, most: Bag) -> List<Pile> {
+  require wait.step < @steps.size
+  claim every pile in result { wait.missing.piles.has(pile) }
+  claim result.is_empty() == wait.missing.is_empty()
+
+  needs = @steps[wait.step].needs
+  hopeless =
+    wait.missing.piles.filter(pile => most.count_of(pile.document) < needs.count_of(pile.document))
+  if hopeless.is_empty() { wait.missing.piles } else { hopeless }
 }

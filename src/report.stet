@@ -1,6 +1,6 @@
 // Puts the results into words.
 import big { Integer, Nat }
-import ./bag { Bag, Document }
+import ./bag { Document, Pile }
 import ./checker { Findings, Verdict }
 import ./conservation { Equation, weight_of }
 import ./faults { Choice, Fault }
@@ -130,11 +130,11 @@ fn dead_step(flow: Workflow, step: Size) -> Text {
 fn explained(flow: Workflow, fault: Fault) -> Text {
   after = detail("After", steps(flow, fault.route))
   match fault.kind {
-    :stuck(choice, futile) => {
+    :stuck(choice, futile, most) => {
       var text = "STUCK: {blame(flow, fault.route, choice)}.\n{after}"
-      text.add(detail("Holds", papers(flow, fault.holds)))
+      text.add(detail("Holds", papers(flow, fault.holds.piles)))
       for wait in flow.net.waits(fault.holds, futile) {
-        missing = papers(flow, wait.missing)
+        missing = papers(flow, flow.net.awaited(wait, most))
         text.add(detail("Waiting", "{quoted(flow, wait.step)} waits forever for {missing}"))
       }
 
@@ -142,12 +142,12 @@ fn explained(flow: Workflow, fault: Fault) -> Text {
       text
     }
     :left_behind => {
-      left = papers(flow, fault.holds.beyond(flow.net.end))
+      left = papers(flow, fault.holds.beyond(flow.net.end).piles)
       "LEFT BEHIND: a shipment can close while it still holds {left}.\n{after}"
     }
     :endless(cycle, gain) => {
       repeat = detail("Repeat", steps(flow, cycle))
-      "ENDLESS PAPERS: each round of a loop creates another {papers(flow, gain)}.\n{after}{repeat}"
+      "ENDLESS PAPERS: each round of a loop creates another {papers(flow, gain.piles)}.\n{after}{repeat}"
     }
   }
 }
@@ -178,7 +178,7 @@ fn steps(flow: Workflow, route: [Size]) -> Text {
   runs.join(", ")
 }
 
-fn papers(flow: Workflow, documents: Bag) -> Text {
-  if documents.is_empty() { return "nothing" }
-  documents.piles.map(pile => times("{pile.count}", flow.documents[pile.document])).join(" + ")
+fn papers(flow: Workflow, piles: [Pile]) -> Text {
+  if piles.is_empty() { return "nothing" }
+  piles.map(pile => times("{pile.count}", flow.documents[pile.document])).join(" + ")
 }

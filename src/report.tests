@@ -173,7 +173,7 @@ test "a loop that creates papers doesn't hide a stuck shipment beside it" {
       `STUCK: choosing "by air" instead of "by sea" can make closing impossible.`,
       "  After:   open, by air",
       "  Holds:   invoice + waybill",
-      `  Waiting: "present" waits forever for bill + 2 x certificate`,
+      `  Waiting: "present" waits forever for bill`,
       "  Futile:  reissue",
       "ENDLESS PAPERS: each round of a loop creates another certificate.",
       "  After:   open",
@@ -200,4 +200,16 @@ test "two mistakes side by side are each reported, with the step that's left wai
       "  Holds:   bill + dollar invoice",
       `  Waiting: "present" waits forever for invoice`,
     ]
+}
+
+test "a paper is awaited if more can arrive but never enough, and its count is what's missing now" {
+  lines = faults_in([
+    "open: order -> credit + draft + bill",
+    "issue: credit + draft -> credit + bill + invoice",
+    "void: bill + invoice -> draft",
+    "present: credit + 3 x bill + invoice -> file",
+  ])
+
+  expect lines.has("  Holds:   credit + draft + bill")
+  expect lines.has(`  Waiting: "present" waits forever for 2 x bill`)
 }

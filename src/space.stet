@@ -172,6 +172,17 @@ pub fn Space.steps_ahead(self, from: State) -> List<Size> {
   steps.into_list().sorted()
 }
 
+// The most of each document that's held in a state or after it, though maybe never together.
+pub fn Space.most_ahead(self, from: State) -> Bag {
+  var most = Bag()
+  for state in @states_ahead([from]) {
+    holds = @holds(state)
+    if not most.covers(holds) { most = most.beyond(holds).plus(holds) }
+  }
+
+  most
+}
+
 // The steps that were seen to happen.
 pub fn Space.used_steps(self) -> List<Size> { Set.of(@edge_steps).into_list() }
 

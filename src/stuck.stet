@@ -145,6 +145,6 @@ fn DeadEnds.fault(self, route: [Move], end: State, choice: Choice?) -> Fault {
   Fault {
     route: route.map(move => move.step),
     holds: @space.holds(end),
-    kind: :stuck(choice, @space.steps_ahead(end)),
+    kind: :stuck(choice, @space.steps_ahead(end), @space.most_ahead(end)),
   }
 }

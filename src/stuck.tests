@@ -14,7 +14,7 @@ fn expect_no_choice_missed(net: Net, width: Size) {
   hopeful = states.filter(state => can_close(plain, state))
   var shown = Set<Size>()
   for fault in find(net, space.explore(net, none)) {
-    if fault.kind is :stuck(some(choice), _) { shown.extend(fault.route[..=choice.at]) }
+    if fault.kind is :stuck(some(choice), _, _) { shown.extend(fault.route[..=choice.at]) }
   }
 
   for step in plain.all_steps() {

@@ -22,10 +22,17 @@ pub spec fn never_holds(net: Net, documents: Bag) -> Bool {
   }
 }
 
+// Whether a shipment never gets what a step needs, nor even one pile of it that's above the most.
+pub spec fn waits_forever(net: Net, step: Step, most: Bag) -> Bool {
+  never_holds(net, step.needs) and every pile in step.needs.piles {
+    if most.count(pile.document) < pile.count { never_holds(net, Bag.of(pile)) }
+  }
+}
+
 // Whether a shipment can never close, nor take a step that it has a document for, but a futile one.
-pub spec fn is_stuck(net: Net, futile: [Size]) -> Bool {
+pub spec fn is_stuck(net: Net, futile: [Size], most: Bag) -> Bool {
   never_holds(net, net.end) and every index, step in net.steps {
-    if net.start.overlaps(step.needs) and not futile.has(index) { never_holds(net, step.needs) }
+    if net.start.overlaps(step.needs) and not futile.has(index) { waits_forever(net, step, most) }
   }
 }
 
@@ -51,7 +58,7 @@ pub spec fn repeats_forever(net: Net, cycle: [Size], gain: Bag) -> Bool {
 
 pub spec fn is_real(net: Net, fault: Fault) -> Bool {
   leads_to(net, fault.route, fault.holds) and match fault.kind {
-    :stuck(_, futile) => is_stuck(restarted(net, fault.holds), futile)
+    :stuck(_, futile, most) => is_stuck(restarted(net, fault.holds), futile, most)
     :left_behind => fault.holds.covers(net.end) and not net.end.covers(fault.holds)
     :endless(cycle, gain) => {
       gain.piles.size > 0 and repeats_forever(restarted(net, fault.holds), cycle, gain)
@@ -76,10 +83,48 @@ pub proof fn one_round_is_enough(net: Net, cycle: [Size], gain: Bag) {
 // A step that's said to wait forever never gets its documents together.
 pub proof fn waiting_is_forever(net: Net, fault: Fault) {
   require is_real(net, fault)
-  claim if fault.kind is :stuck(_, futile) {
+  claim if fault.kind is :stuck(_, futile, _) {
     every wait in net.waits(fault.holds, futile) {
       never_holds(restarted(net, fault.holds), net.steps[wait.step].needs)
     }
+  }
+}
+
+// Whether no steps at all can bring a shipment as many of one document as this step needs.
+spec fn never_arrives(net: Net, step: Step, document: Document) -> Bool {
+  every run: Run {
+    if is_run(net, run.steps) { held(net, run.steps, document) < step.needs.count(document) }
+  }
+}
+
+proof fn short_piles_never_arrive(net: Net, step: Step, most: Bag) {
+  require waits_forever(net, step, most)
+  claim every document: Document {
+    if most.count(document) < step.needs.count(document) { never_arrives(net, step, document) }
+  }
+}
+
+// If a Waiting line leaves a missing paper out, those that it names can never arrive in full.
+pub proof fn awaited_never_arrive(net: Net, fault: Fault) {
+  require is_real(net, fault)
+  claim if fault.kind is :stuck(_, futile, most) {
+    every wait in net.waits(fault.holds, futile) {
+      net.awaited(wait, most) == wait.missing.piles or every pile in net.awaited(wait, most) {
+        never_arrives(restarted(net, fault.holds), net.steps[wait.step], pile.document)
+      }
+    }
+  }
+
+  :stuck(_, futile, most) = fault.kind else return
+  later = restarted(net, fault.holds)
+  prove every wait in net.waits(fault.holds, futile) {
+    every document: Document {
+      if most.count(document) < net.steps[wait.step].needs.count(document) {
+        never_arrives(later, net.steps[wait.step], document)
+      }
+    }
+  } by {
+    short_piles_never_arrive(later, net.steps[wait.step], most)
   }
 }
 
@@ -94,7 +139,7 @@ pub proof fn real_faults_are_unsound(net: Net, fault: Fault) {
     if finishes_within(net, run, patience.steps) { false }
   } by {
     match fault.kind {
-      :stuck(_, _) => stuck_never_finishes(net, later, run, [], patience.steps)
+      :stuck(_, _, _) => stuck_never_finishes(net, later, run, [], patience.steps)
       :left_behind => {
         // The route itself breaks the rule on leftovers.
         prove not leaves_nothing(net, run)
