@@ -34,3 +34,23 @@ forms "$losable" > in
 # The limit comes first, so that a search that doesn't stop fails before it fills the memory.
 expect_loss_blamed --max-states 200000
 expect_loss_blamed
+
+# Shuffles the lines, with $1 as the seed.
+shuffled() {
+  awk -v seed="$1" '{ seed = (seed * 75 + 74) % 65537; print seed, $0 }' | sort -n | cut -d ' ' -f 2-
+}
+
+# An amendment loop may leave from the form or the permit, and come back to either.
+seed=0
+for from in form permit; do
+  for to in form permit; do
+    seed=$((seed + 1))
+    forms "$losable;reject N: $from N -> notice N;amend N: notice N -> $to N" | shuffled $seed > in
+    expect_loss_blamed --max-states 200000
+  done
+done
+
+# This loop has two ways out, so none of it is simplified.
+amendable='reject N: form N -> notice N;amend N: notice N -> form N;waive N: notice N -> permit N'
+forms "$amendable;$losable" > in
+expect_loss_blamed --max-states 200000
