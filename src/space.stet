@@ -40,28 +40,42 @@ const states_after_pump = 50_000
 pub fn explore(net: Net, max_states: Int?) -> Space {
   claim if succeeds and max_states is none { result.is_complete() or result.pumps.size > 0 }
 
+  var search = Search(net)
+  search.go_on(net, max_states)
+  search.finish()
+}
+
+// An exploration that can pause. Its graph only has nodes for the states that are explored.
+pub type Search { space: Space, max_size: Int = Int.max_value() }
+
+pub fn Search.new(net: Net) -> Search {
   plenty.check_exact(net.start)
-  var space = Space { states: Set.of([net.start]) }
-  var max_size = Int.max_value()
-  while space.graph.node_count < space.states.size {
-    invariant space.graph.node_count <= space.states.size
-    invariant if max_states is none and space.pumps.is_empty() {
-      space.explored_count == space.graph.node_count and max_size == Int.max_value()
+  Search { space: Space { states: Set.of([net.start]) } }
+}
+
+// Whether what has been explored is enough for a verdict.
+pub fn Search.is_settled(self) -> Bool { @space.is_complete() or not @space.pumps.is_empty() }
+
+// The limit includes the states that were explored before.
+pub fn Search.go_on(edit self, net: Net, max_states: Int?) {
+  claim if succeeds and max_states is none { @is_settled() }
+
+  while not @space.is_complete() {
+    if max_states is some(limit) and @space.explored_count >= limit { return }
+    if not @space.pumps.is_empty() {
+      @max_size = min(@max_size, @space.states.size + states_after_pump)
+      if @space.states.size > @max_size { return }
     }
 
-    is_at_limit = max_states is some(limit) and space.explored_count >= limit
-    if not is_at_limit and space.states.size <= max_size {
-      space.add_moves(net, space.explored_count)
-      space.explored_count += 1
-      if not space.pumps.is_empty() {
-        max_size = min(max_size, space.states.size + states_after_pump)
-      }
-    }
-
-    space.graph.end_node()
+    @space.add_moves(net, @space.explored_count)
+    @space.explored_count += 1
+    @space.graph.end_node()
   }
+}
 
-  space
+pub fn Search.finish(take self) -> Space {
+  for _ in @space.explored_count..@space.states.size { @space.graph.end_node() }
+  @space
 }
 
 fn Space.add_moves(edit self, net: Net, from: State) {

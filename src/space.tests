@@ -1,4 +1,5 @@
 import ./bag { TooMany }
+import ./helpers { SmallSteps, net_of }
 import ./workflow
 
 fn net_in(steps: Str) -> Net { workflow.parse("start: a\nend: z\n{steps}").net }
@@ -22,6 +23,16 @@ test "nothing is concluded about what lies past the limit" {
   space = explore(net, 2)
   expect not space.is_complete() and space.explored_count == 2
   expect space.outlooks(holds => holds == net.end) == [Outlook.unknown, :impossible, :unknown]
+}
+
+test "a pause doesn't change what's explored" (steps: SmallSteps, pause: u8) {
+  net = net_of(steps)
+  var search = Search(net)
+  search.go_on(net, pause % 10)
+  search.go_on(net, 300)
+  (paused, straight) = (search.finish(), explore(net, 300))
+  expect paused.states.keys() == straight.states.keys() and paused.pumps == straight.pumps
+  for state in 0..paused.states.size { expect paused.moves(state) == straight.moves(state) }
 }
 
 test "a loop that creates papers is found, however long it is" {
