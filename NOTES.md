@@ -1,17 +1,17 @@
 # Notes
 
 ## Open questions
-- **Will a workflow have many faulty branches side by side?** A stuck shipment is only recognized once
-  all that can follow it is explored. Twenty branches that can each lose their paper have over three
-  billion states, so memory runs out, and `--max-states 1000000` gives UNDECIDED. Ten are quick.
-  Doing better takes another kind of search.
+- **May a workflow of over 100,000 states that could be explored in seconds lose some faults?** The
+  search stops there if the scout finds a stuck shipment, since it can't tell how much is left. So
+  warnings and other faults may only show once that one is mended.
 
 ## Rules that must always hold
 1. If my workflow is called SOUND or INCOMPLETE, a shipment can always still be closed, whatever has
    happened.
 2. If my workflow is called SOUND or INCOMPLETE, no shipment closes with a paper left over.
 3. Every equation that I'm shown has whole-number weights, and no step upsets it.
-4. Every fault that I'm shown is real, and I can reach it by following the steps that are listed.
+4. Every fault that I'm shown is real, however early the search stopped, and I can reach it by
+   following the steps that are listed.
 5. Simplifying my workflow never changes its verdict.
 6. The check comes to an end, even if my workflow creates papers forever.
 7. If my workflow is called SOUND, each of its steps can happen in some shipment.
@@ -46,6 +46,11 @@
 - A step is `Waiting` if it can never happen, though the shipment has an unfinished paper for it.
 - A fault that needs a loop's extra papers isn't reported until that loop is mended.
 - Once a loop is found to create papers, the verdict is settled, and the search for other faults
-  stops on finding 50,000 more states. Otherwise only `--max-states` limits it.
+  stops on finding 50,000 more states.
+- Otherwise a search that needs over 100,000 states stops there if the scout finds a stuck shipment.
+  The report has the scout's faults, and the leftovers seen so far. If the scout finds none, only
+  `--max-states` limits the search.
+- The scout isn't used with a `--max-states` of 100,000 or less. It looks at about 100,000 states at
+  most, which count neither toward that limit nor in the report.
 - A search that stopped early says so, never gives SOUND, and warns of no impossible steps.
 - A report that can't be written, even to a closed pipe, ends the run with 2.

@@ -3,9 +3,10 @@ import ./ceilings { Ceilings }
 import ./confirm
 import ./faults { Fault }
 import ./net { Net }
-import ./simplify { Simplified, simplify }
+import ./scout { Sighting }
+import ./simplify { Simplified, keeps_dead_ends, simplify }
 import ./soundness { is_sound }
-import ./space { Space }
+import ./space { Search, Space }
 import ./unsoundness { is_real }
 
 pub table Verdict | exit_code: u8 {
@@ -24,7 +25,14 @@ pub data Findings {
   dead_steps: List<Size>,  // These can never happen. It's empty unless the search is complete.
 }
 
-pub fn examine(net: Net, max_states: Int? = none) -> Findings {
+// A workflow that takes no more states than this is never cut short by the scout.
+const states_before_scouting = 100_000
+
+pub fn examine(
+  net: Net,
+  max_states: Int? = none,
+  scout_after: Int = states_before_scouting,
+) -> Findings {
   claim if succeeds and result.verdict is :sound | :incomplete { is_sound(net) }
   claim if succeeds and result.verdict is :sound {
     result.is_complete and result.dead_steps.is_empty()
@@ -39,15 +47,20 @@ pub fn examine(net: Net, max_states: Int? = none) -> Findings {
   }
 
   Simplified { net: small, history } = simplify(net)
-  explored = space.explore(small, max_states)
-  found = faults.find(small, explored).map(fault => history.retold(fault))
-  dead_ends = found.filter(fault => fault.kind is :stuck(_, _, _)).map(fault => fault.holds)
-  ceilings = Ceilings.of(small, explored.ceilings(dead_ends)) else panic("the search missed a move")
-  for fault in found {
-    if not confirm.shows_fault(net, fault, ceilings) {
-      panic("the search found a fault that isn't there")
-    }
+  (explored, sightings) = explore_or_scout(small, max_states, scout_after)
+  var found = List<Fault>()
+  for sighting in sightings {
+    found += confirmed(net, small, [history.retold(sighting.fault)], sighting.ahead)
   }
+
+  // A search that the scout cut short could show the same stuck shipments again, with less to say.
+  others = if sightings.is_empty() {
+    faults.find(small, explored)
+  } else {
+    faults.leftovers(small, explored)
+  }
+
+  found += confirmed(net, small, others.map(fault => history.retold(fault)), explored)
 
   prove if found.size > 0 { not is_sound(net) } by {
     unsoundness.real_faults_are_unsound(net, found[0])
@@ -64,6 +77,41 @@ pub fn examine(net: Net, max_states: Int? = none) -> Findings {
     is_complete,
     dead_steps: if is_complete { unused } else { [] },
   }
+}
+
+// A long search pauses once for the scout, and ends there if that finds a stuck shipment.
+fn explore_or_scout(net: Net, max_states: Int?, scout_after: Int) -> (Space, List<Sighting>) {
+  claim if succeeds and max_states is none {
+    result.0.is_complete() or result.0.pumps.size > 0 or result.1.size > 0
+  }
+
+  var search = Search(net), sightings = List<Sighting>()
+  if max_states is not some(limit) or limit > scout_after {
+    search.go_on(net, scout_after)
+    if not search.is_settled() { sightings = scout.find(net) }
+  }
+
+  if sightings.is_empty() { search.go_on(net, max_states) }
+  (search.finish(), sightings)
+}
+
+// Returns the faults, once they have passed the proved check. The space is one of the small net,
+// and has to have all that can follow each stuck shipment.
+fn confirmed(net: Net, small: Net, take found: List<Fault>, explored: Space) -> List<Fault> {
+  proved require keeps_dead_ends(net, small)
+  claim if succeeds {
+    result == old found and every fault in result { is_real(net, fault) }
+  }
+
+  dead_ends = found.filter(fault => fault.kind is :stuck(_, _, _)).map(fault => fault.holds)
+  ceilings = Ceilings.of(small, explored.ceilings(dead_ends)) else panic("the search missed a move")
+  for fault in found {
+    if not confirm.shows_fault(net, fault, ceilings) {
+      panic("the search found a fault that isn't there")
+    }
+  }
+
+  found
 }
 
 fn verdict(net: Net, explored: Space, found: [Fault], unused: [Size]) -> Verdict {

@@ -78,6 +78,14 @@ fn compared_with_model(net: Net, width: Size) -> Verdict {
       == plain.all_steps().filter(step => not plain.can_happen(step, states))
   }
 
+  // The scout may cut the faults short, but has to give real ones and the same verdict.
+  scouted = examine(net, scout_after: 2)
+  expect scouted.verdict == findings.verdict
+  if scouted != findings {
+    expect not scouted.is_complete and scouted.faults[0].kind is :stuck(_, _, _)
+    for fault in scouted.faults { expect_real(fault, plain) }
+  }
+
   // A limit may withhold the verdict, but not change it.
   expect [findings.verdict, :undecided].has(examine(net, 3).verdict)
   findings.verdict
@@ -102,6 +110,23 @@ test "nearly sound nets agree with the model" {
   }
 
   expect 500 < sound_count < 1500
+}
+
+test "what the scout finds is real, when a nearly sound net can lose any two documents" {
+  var scouted_count = 0
+  for seed in 0..500 {
+    var rng = random.new(u64(seed))
+    var (net, width) = grown_net(u64(seed))
+    for _ in 0..2 {
+      net.steps.push(Step { needs: bag_of([rng.below(width)]), gives: bag_of([]) })
+    }
+
+    findings = examine(net, scout_after: 0)
+    for fault in findings.faults { expect_real(fault, Model(net, width)) }
+    if findings.explored_states == 0 { scouted_count += 1 }
+  }
+
+  expect scouted_count > 250
 }
 
 test "nested blocks with one slip agree with the model" {
@@ -161,4 +186,29 @@ test "an amendment loop is simplified even if the next step needs other document
   findings = examine(workflow.parse(text).net, 100)
   expect findings.verdict is :sound and findings.explored_states == 2
   expect findings.dead_steps.is_empty()
+}
+
+test "the scout only cuts short a search that needs more states, and keeps its leftovers" {
+  net = workflow.parse("""
+    start: order
+    end: file
+    rush: order -> file + memo
+    open: order -> form + draft
+    grant: form -> permit
+    lose: form -> nothing
+    bill: draft -> invoice
+    shred: draft -> nothing
+    close: permit + invoice -> file
+    """).net
+
+  whole = examine(net)
+  expect whole.is_complete and whole.explored_states == 12
+  expect examine(net, scout_after: 12) == whole
+
+  cut = examine(net, scout_after: 11)
+  expect not cut.is_complete and cut.explored_states == 11 and cut.faults == whole.faults
+
+  // It isn't sent out once the user's limit is reached.
+  expect examine(net, 2, scout_after: 2) == examine(net, 2)
+  expect examine(net, 3, scout_after: 2).faults == whole.faults
 }

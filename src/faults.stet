@@ -33,7 +33,7 @@ fn steps_to(space: Space, state: State) -> List<Size> {
 }
 
 // Each example has a leftover document that the earlier ones don't.
-fn leftovers(net: Net, space: Space) -> List<Fault> {
+pub fn leftovers(net: Net, space: Space) -> List<Fault> {
   var faults = List<Fault>(), shown = Set<Document>()
   for state in 0..space.states.size {
     holds = space.holds(state)

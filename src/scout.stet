@@ -19,8 +19,6 @@ type Scout { net: read Net, optimist: read Optimist, states_left: Int }
 // Some steps, and what a shipment holds after them.
 data Walk { route: List<Size>, holds: Bag }
 
-fn Walk.then(self, rest: Walk) -> Walk { Walk { route: @route + rest.route, holds: rest.holds } }
-
 pub fn find(net: Net, max_states: Int = states_in_all) -> List<Sighting> {
   optimist = Optimist(net)
   var scout = Scout { net, optimist, states_left: max_states }, sightings = List<Sighting>()
@@ -79,8 +77,9 @@ fn Scout.rivals(edit self, chosen: Size, holds: Bag) -> List<Size> {
 // Takes those of the steps that can still happen.
 fn Scout.carried_on(self, take walk: Walk, steps: [Size]) -> Walk {
   for step in steps {
-    walk.holds = plenty.after(@net.steps[step], walk.holds) else continue
+    next = plenty.after(@net.steps[step], walk.holds) else continue
     walk.route.push(step)
+    walk.holds = next
   }
 
   walk
@@ -88,7 +87,11 @@ fn Scout.carried_on(self, take walk: Walk, steps: [Size]) -> Walk {
 
 // Takes a hopeless shipment on to where the fewest steps are open, and explores all that's left.
 fn Scout.dead_end_after(edit self, take walk: Walk, choice: Choice?) -> Sighting? {
-  while @walk_to_fewer_steps(walk.holds) is some(rest) { walk = walk.then(rest) }
+  while @walk_to_fewer_steps(walk.holds) is some(rest) {
+    walk.route += rest.route
+    walk.holds = rest.holds
+  }
+
   ahead = space.explore(Net { ..@net, start: walk.holds }, min(states_per_walk, @states_left))
   @states_left -= ahead.explored_count
   if not ahead.is_complete() { return none }

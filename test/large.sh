@@ -61,6 +61,18 @@ branches 30 "$amendable + originalN"
 expect_report 1 'creates another original29'
 [ "$(grep -c '^ENDLESS PAPERS' out)" = 30 ]
 
+# A search of 100,000 states is finished, and one that needs a state more ends with the scout.
+one_by_one() {
+  printf 'start: N x a\nend: z\ncopy: a -> b\nclose: N x b -> z\nrush: N x a -> z\nlose: N x a -> c\n' |
+    sed "s/N/$1/" > in
+  expect_report 1 'explored 100,000 states'
+}
+
+one_by_one 99997
+[ "$(grep -c '^The search stopped early' out)" = 0 ]
+one_by_one 99998
+[ "$(grep -c '^The search stopped early' out)" = 1 ]
+
 # A very long route.
 printf 'start: 300000 x a\nend: z\ncopy: a -> 2 x b\nclose: 599999 x b -> z\n' > in
 expect_report 1 'copy (300000 times), close'
