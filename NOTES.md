@@ -1,9 +1,7 @@
 # Notes
 
 ## Open questions
-- **May a workflow of over 100,000 states that could be explored in seconds lose some faults?** The
-  search stops there if the scout finds a stuck shipment, since it can't tell how much is left. So
-  warnings and other faults may only show once that one is mended.
+None.
 
 ## Rules that must always hold
 1. If my workflow is called SOUND or INCOMPLETE, a shipment can always still be closed, whatever has
@@ -52,5 +50,6 @@
   `--max-states` limits the search.
 - The scout isn't used with a `--max-states` of 100,000 or less. It looks at about 100,000 states at
   most, which count neither toward that limit nor in the report.
-- A search that stopped early says so, never gives SOUND, and warns of no impossible steps.
+- A search that stopped early says so, never gives SOUND or INCOMPLETE, and warns of no impossible
+  steps.
 - A report that can't be written, even to a closed pipe, ends the run with 2.
