@@ -4,8 +4,8 @@
 None.
 
 ## Rules that must always hold
-1. If my workflow is called SOUND or INCOMPLETE, a shipment can always still be closed, whatever has
-   happened.
+1. If my workflow is called SOUND or INCOMPLETE, a shipment can always still reach one of my
+   endings, whatever has happened.
 2. If my workflow is called SOUND or INCOMPLETE, no shipment closes with a paper left over.
 3. Every equation that I'm shown has whole-number weights, and no step upsets it.
 4. Every fault that I'm shown is real, however early the search stopped, and I can reach it by
@@ -14,11 +14,16 @@ None.
 6. The check comes to an end, even if my workflow creates papers forever.
 7. If my workflow is called SOUND, each of its steps can happen in some shipment.
 8. A Waiting line names a paper that can still arrive in full only when each missing paper can.
+9. If my workflow is called SOUND, each named ending is reached by the steps listed for it.
+10. `Lost by` names just the steps, as I typed them, that can put that ending out of reach.
 
 ## Other rules
 - Every document is an original, so a loop that keeps creating any document is a fault.
-- A shipment is closed as soon as it holds the end documents. Anything else that it holds then is
-  left behind, even if a later step could clear it away.
+- A shipment is closed as soon as it holds all of any ending's documents. Unless it then holds
+  exactly those of some ending, the rest is left behind, even if a later step could clear it away or
+  turn it into the rest of a larger ending.
+- LEFT BEHIND names the ending that leaves the fewest papers, counting copies, and on a tie the
+  first typed.
 - Names that differ only in case, character width or the size of their spaces are the same.
 - A sign such as `①` or `²` isn't a digit. So `別紙①` and `別紙1` differ, `別紙①通` is a name,
   and `BL×③` is refused.
@@ -32,16 +37,25 @@ None.
   `x` beside a number, as `box3` does. `annex 3`, `box 3` and a plain `x2` are names.
 - `✕` and `✖` are read as `×`.
 - Any of Unicode's line breaks ends a line, and so a comment. That includes a lone CR.
-- No two steps have the same name. `start` and `end` appear once each, and can't be `nothing`.
-- Steps can go on after closing, and may use end documents, as they do a shared seal.
+- No two steps have the same name. There's one `start`, and either one plain `end` or one or more
+  named endings. None of those can be `nothing`.
+- An ending's name follows the rules for a step's, and may be a step's too. No two endings have the
+  same name, or the same documents and counts. Of two lines that clash, the later is refused.
+- Steps can go on after closing, even to another ending, and may use an ending's documents, as they
+  do a shared seal.
 - A count is at least 1. If a shipment could hold 2^63 − 1 of one document, the run may end with an
   error instead of a verdict. Weights in equations have no limit.
-- The equations are a basis, each in lowest terms. Negative terms are moved across the `=`. One that
-  the end documents don't satisfy is pointed out. A name that has a `=` is quoted there.
-- Faults are examples, not a full list: one for each choice that rules out closing, each new
-  leftover document and each loop. Of steps that have the same effect, only one is named. Two
-  choices that only do harm together are one fault.
-- A step is `Waiting` if it can never happen, though the shipment has an unfinished paper for it.
+- The equations are a basis, each in lowest terms. Negative terms are moved across the `=`. Each
+  ending that doesn't satisfy one is pointed out under it. A name that has a `=` is quoted there.
+- Faults are examples, not a full list: one for each choice that rules out closing, each new pair
+  of ending and leftover document, and each loop. Of steps that have the same effect, a fault names
+  only one. Two choices that only do harm together are one fault.
+- A step is `Waiting` if it can never happen, though the shipment has an unfinished paper for it. A
+  paper is finished only in as many copies as every ending has.
+- Named endings get their paragraphs, or their warnings if they can't be reached, only when the
+  search finishes with no fault. Such a warning comes after those about steps, and makes the verdict
+  INCOMPLETE. The last line speaks of endings only if no step has a warning.
+- Endings, and the steps after `Lost by`, are listed in typed order.
 - A fault that needs a loop's extra papers isn't reported until that loop is mended.
 - Once a loop is found to create papers, the verdict is settled, and the search for other faults
   stops on finding 50,000 more states.
