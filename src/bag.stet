@@ -31,6 +31,9 @@ pub fn Bag.of(pile: Pile) -> Bag {
 
 pub fn Bag.is_empty(self) -> Bool { @piles.is_empty() }
 
+// How many papers there are in all, which may be too many for an Int.
+pub fn Bag.copies(self) -> i128 { @piles.sum(pile => i128(pile.count)) }
+
 // How many of a document the bag has, for claims. Code asks `count_of`.
 pub spec fn Bag.count(self, document: Document) -> Int {
   claim 0 <= result <= Int.max_value()

@@ -11,7 +11,7 @@ pub fn block_net(seed: u64, branches: Int, depth: Int) -> (Net, Size) {
   end = builder.documents()
   start = builder.parallel(branches, end, depth)
   builder.rng.shuffle(edit builder.steps)
-  (Net { start, end, steps: builder.steps }, builder.width)
+  (Net { start, ends: [end], steps: builder.steps }, builder.width)
 }
 
 type Builder { rng: Rng, steps: List<Step> = [], width: Size = 0 }

@@ -5,7 +5,7 @@ import ./workflow
 // The documents are numbered a = 0, z = 1 and b = 2.
 fn keeps_from_closing(steps: Str, ceilings: [Ceiling]) -> Bool {
   net = workflow.parse("start: a\nend: z\n{steps}").net
-  Ceilings.of(net, copy ceilings)?.rule_out(net.start, [net.end]) else false
+  Ceilings.of(net, copy ceilings)?.rule_out(net.start, net.ends) else false
 }
 
 fn ceiling(limit: Bag, next: [Size]) -> Ceiling { Ceiling { limit, next } }
@@ -42,7 +42,7 @@ test "the search gives ceilings that are accepted" {
   ceilings =
     Ceilings.of(net, space.explore(net, none).ceilings([net.start])) else panic("they're accepted")
 
-  expect ceilings.rule_out(net.start, [net.end, bag_of([0, 3])])
-  expect not ceilings.rule_out(net.start, [net.end, bag_of([2, 3])])
+  expect ceilings.rule_out(net.start, [net.ends[0], bag_of([0, 3])])
+  expect not ceilings.rule_out(net.start, [net.ends[0], bag_of([2, 3])])
   expect ceilings.knows(bag_of([0, 1, 2, 3])) and not ceilings.knows(bag_of([3, 4]))
 }

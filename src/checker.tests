@@ -1,8 +1,8 @@
 import random
 import ./blocks { block_net }
 import ./faults { Choice }
-import ./helpers { Papers, SmallSteps, bag_of, document_count, grown_net, net_of }
-import ./model { Model, counts, includes }
+import ./helpers { Papers, SmallSteps, bag_of, document_count, forked_net, grown_net, net_of }
+import ./model { Model, counts }
 import ./net { Step }
 import ./workflow
 
@@ -19,7 +19,7 @@ fn expect_to_blame(choice: Choice, fault: Fault, plain: Model) {
       expect plain.steps.any(((needs, _)) => needs[document] > most) or is_rival
       expect most > fault.holds.count_of(document) or not is_rival
     } else {
-      expect later.any(state => includes(state, plain.end)) == is_rival
+      expect later.any(state => plain.is_closed(state)) == is_rival
     }
   }
 }
@@ -32,7 +32,7 @@ fn expect_real(fault: Fault, plain: Model) {
     :stuck(choice, futile, most) => {
       if choice is some(blamed) { expect_to_blame(blamed, fault, plain) }
       later = plain.nearby(holds)
-      expect not later.any(state => includes(state, plain.end))
+      expect not later.any(state => plain.is_closed(state))
       seen = plain.all_steps().filter(step => plain.can_happen(step, later))
       expect seen.all(step => futile.has(step))
       has_all_states = plain.reachable(holds) is not none
@@ -48,7 +48,7 @@ fn expect_real(fault: Fault, plain: Model) {
         }
       }
     }
-    :left_behind => { expect includes(holds, plain.end) and holds != plain.end }
+    :left_behind => { expect plain.is_closed(holds) and not plain.ends.has(holds) }
     :endless(cycle, gain) => {
       gained = counts(gain, width)
       expect gained.sum() > 0
@@ -95,7 +95,7 @@ test "arbitrary nets agree with the model" (steps: SmallSteps, start: Papers, en
   net = Net {
     ..net_of(steps),
     start: bag_of([0]).plus(bag_of(start.map(paper => Int(paper)))),
-    end: bag_of([1]).plus(bag_of(end.map(paper => Int(paper)))),
+    ends: [bag_of([1]).plus(bag_of(end.map(paper => Int(paper))))],
   }
 
   _ = compared_with_model(net_of(steps), document_count)
@@ -110,6 +110,17 @@ test "nearly sound nets agree with the model" {
   }
 
   expect 500 < sound_count < 1500
+}
+
+test "nearly sound nets with several endings agree with the model" {
+  set_time_limit(120s)
+  var sound_count = 0
+  for seed in 0..2000 {
+    (net, width) = forked_net(u64(seed))
+    if compared_with_model(net, width) is :sound { sound_count += 1 }
+  }
+
+  expect 200 < sound_count < 1500
 }
 
 test "what the scout finds is real, when a nearly sound net can lose any two documents" {

@@ -107,7 +107,7 @@ fn Clerk.follow(self, route: [Size]) -> Counts {
 
 fn Clerk.mentioned_count(self) -> Int {
   @documents().count(each => {
-    @plain.start[each] + @plain.end[each] > 0
+    @plain.start[each] + @plain.ends.sum(end => end[each]) > 0
       or @plain.steps.any(((needs, gives)) => needs[each] + gives[each] > 0)
   })
 }
@@ -128,7 +128,7 @@ fn Clerk.expect_equations(self, lines: [Str]) {
     expect effects.all(effect => @weigh(weights, effect) == 0)
 
     is_pointed_out = lines.get(at + 1)?.contains("don't satisfy this") else false
-    expect is_pointed_out == (@weigh(weights, @plain.end) != total)
+    expect is_pointed_out == (@weigh(weights, @plain.ends[0]) != total)
     rows.push(weights)
   }
 
@@ -145,7 +145,7 @@ fn Clerk.expect_stuck(self, lines: [Str]) {
   holds = @follow(route)
   expect details(lines, "Holds").map(text => @papers(text)) == [holds]
   later = @plain.nearby(holds)
-  expect not later.any(state => includes(state, @plain.end))
+  expect not later.any(state => @plain.is_closed(state))
   @expect_blame(between(lines[0], "STUCK: ", "."), route)
 
   futile = @steps(lines, "Futile")
@@ -157,7 +157,7 @@ fn Clerk.expect_stuck(self, lines: [Str]) {
   var waits = List<(Size, Counts)>()
   for step, (needs, _) in @plain.steps {
     if not futile.has(step)
-        and @documents().any(each => needs[each] > 0 and holds[each] > @plain.end[each]) {
+        and @documents().any(each => needs[each] > 0 and holds[each] > @finished_copies(each)) {
       waits.push((step, @awaited(needs, holds)))
     }
   }
@@ -166,6 +166,10 @@ fn Clerk.expect_stuck(self, lines: [Str]) {
     (name, some(missing)) = text.cut_text("\" waits forever for ") else panic("can't read: {text}")
     (@step(between(name, "\"", "")), @papers(missing))
   })
+}
+
+fn Clerk.finished_copies(self, document: Size) -> Int {
+  @plain.ends.map(end => end[document]).min() else panic("there's an ending")
 }
 
 // What's worth chasing: the missing papers that can never arrive in full, or else all of them.
@@ -191,10 +195,11 @@ fn Clerk.expect_blame(self, blame: Str, route: [Size]) {
   rivals = List.filled_by(names.size / 2 - 1, i => @step(names[2 * i + 3]))
   goals = if blame.cut_text(" leaves a later step without ").1 is some(name) {
     lacking = @document(name)
-    @plain.steps.map(((needs, _)) => @documents()
-      .map(each => if each == lacking { needs[each] } else { 0 }))
+    @plain.steps.map(((needs, _)) => {
+      List.filled(1, @documents().map(each => if each == lacking { needs[each] } else { 0 }))
+    })
   } else {
-    [@plain.end].map(goal => goal)
+    List.filled(1, @plain.ends)
   }
 
   var is_fair = false
@@ -212,16 +217,17 @@ fn Clerk.expect_blame(self, blame: Str, route: [Size]) {
   expect is_fair
 }
 
-// Whether a step can be taken, and keeps the goal in reach. It's none if the model can't tell.
-fn Clerk.leads_to(self, state: Counts, step: Size, goal: Counts) -> Bool? {
+// Whether a step can be taken, and keeps the goal in reach, which is to hold any one of these.
+// It's none if the model can't tell.
+fn Clerk.leads_to(self, state: Counts, step: Size, goal: [Counts]) -> Bool? {
   next = @plain.after(state, step) else return false
-  if @plain.nearby(next).any(later => includes(later, goal)) { return true }
+  if @plain.nearby(next).any(later => goal.any(each => includes(later, each))) { return true }
   if @plain.reachable(next) is none { none } else { false }
 }
 
 fn Clerk.expect_left_behind(self, lines: [Str]) {
   left = @papers(between(lines[0], "LEFT BEHIND: a shipment can close while it still holds ", "."))
-  expect left.sum() > 0 and minus(@follow(@steps(lines, "After")), left) == @plain.end
+  expect left.sum() > 0 and minus(@follow(@steps(lines, "After")), left) == @plain.ends[0]
 }
 
 fn Clerk.expect_endless(self, lines: [Str]) {

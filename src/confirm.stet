@@ -35,7 +35,7 @@ pub fn shows_fault(net: Net, fault: Fault, ceilings: Ceilings) -> Bool {
   if replay(net, fault.route) != fault.holds { return false }
   match fault.kind {
     :stuck(_, futile, most) => shows_stuck(net, fault.holds, futile, most, ceilings)
-    :left_behind => net.is_closed(fault.holds) and not net.end.covers(fault.holds)
+    :left_behind => net.has_leftovers(fault.holds)
     :endless(cycle, gain) => {
       not gain.is_empty() and can_repeat(Net { ..net, start: fault.holds }, cycle, gain)
     }
@@ -47,7 +47,7 @@ fn shows_stuck(net: Net, holds: Bag, futile: [Size], most: Bag, ceilings: Ceilin
   proved require keeps_dead_ends(net, ceilings.net)
   claim if succeeds and result { is_stuck(restarted(net, holds), futile, most) }
 
-  var goals: List<Bag> = [net.end]
+  var goals = copy net.ends
   for index, step in net.steps {
     invariant every i in 0..index {
       not holds.overlaps(net.steps[i].needs)
@@ -125,8 +125,8 @@ spec fn is_safe(net: Net, states: Set<Bag>, distances: [Size], at: Int) -> Bool 
 
   state = states.key_at(at)
   (every step in net.steps { stays_inside(states, state, step) })
-    and (state == net.end
-      or (not state.covers(net.end)
+    and (net.ends.has(state)
+      or ((every end in net.ends { not state.covers(end) })
         and any step in net.steps { gets_nearer(states, distances, at, step) }))
 }
 
@@ -147,7 +147,7 @@ fn check_state(net: Net, states: Set<Bag>, distances: [Size], at: Size) -> Bool 
     if distances[to] < distances[at] { has_way_on = true }
   }
 
-  state == net.end or (has_way_on and not net.is_closed(state))
+  net.ends.has(state) or (has_way_on and not net.is_closed(state))
 }
 
 spec fn are_safe(net: Net, states: Set<Bag>, distances: [Size]) -> Bool {
@@ -193,7 +193,7 @@ proof fn distances_lead_to_end(
 
   from = states.key_at(at)
   prove is_safe(net, states, distances, at)
-  if from != net.end
+  if not net.ends.has(from)
       and net.steps.first_where(step => gets_nearer(states, distances, at, step)) is some(step) {
     prove every to in 0..states.size {
       if distances[to] < distances[at] and is_move(from, step, states.key_at(to)) {

@@ -26,7 +26,7 @@ test "a wrong account of the states is refused" {
 
 test "a route is followed only as far as its documents allow" {
   net = workflow.parse("start: a\nend: z\nclose: a -> z\nreject: a -> b\namend: b -> a").net
-  expect replay(net, []) == net.start and replay(net, [1, 2, 0]) == net.end
+  expect replay(net, []) == net.start and replay(net, [1, 2, 0]) == net.ends[0]
   expect replay(net, [1, 0]) is none and replay(net, [3]) is none
 }
 

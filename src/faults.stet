@@ -13,7 +13,7 @@ pub type Kind =
   // each document as they can ever bring it. That leaves out the documents that were simplified
   // away, for which no step waits.
   | stuck(choice: Choice?, futile: List<Size>, most: Bag)
-  // The shipment is closed, and holds more than it should.
+  // The shipment is closed, but is at no ending exactly.
   | left_behind
   // The cycle can now be repeated forever, and gains these papers each time.
   | endless(cycle: List<Size>, gain: Bag)
@@ -32,14 +32,15 @@ fn steps_to(space: Space, state: State) -> List<Size> {
   space.route_to(state).map(move => move.step)
 }
 
-// Each example has a leftover document that the earlier ones don't.
+// Each example has a leftover document that the earlier ones for its ending don't.
 pub fn leftovers(net: Net, space: Space) -> List<Fault> {
-  var faults = List<Fault>(), shown = Set<Document>()
+  var faults = List<Fault>(), shown = Set<(Size, Document)>()
   for state in 0..space.states.size {
     holds = space.holds(state)
     if not net.has_leftovers(holds) or not space.is_exact(state) { continue }
-    left = holds.beyond(net.end).piles.map(pile => pile.document)
-    if left.all(document => shown.has(document)) { continue }
+    end = net.closed_as(holds) else panic("only a closed shipment has leftovers")
+    left = holds.beyond(net.ends[end]).piles.map(pile => (end, pile.document))
+    if left.all(pair => shown.has(pair)) { continue }
     shown.extend(left)
     faults.push(Fault { route: steps_to(space, state), holds, kind: :left_behind })
   }

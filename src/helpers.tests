@@ -20,7 +20,7 @@ pub type SmallSteps = List<SmallStep> where it.size <= 7
 pub fn net_of(steps: [SmallStep]) -> Net {
   Net {
     start: bag_of([0]),
-    end: bag_of([1]),
+    ends: [bag_of([1])],
     steps: steps.map(step => Step {
       needs: bag_of(step.needs.map(paper => Int(paper))),
       gives: bag_of(step.gives.map(paper => Int(paper))),
@@ -76,5 +76,35 @@ pub fn grown_net(seed: u64) -> (Net, Size) {
   }
 
   rng.shuffle(edit steps)
-  (Net { start: bag_of([0]), end: bag_of([1]), steps }, width)
+  (Net { start: bag_of([0]), ends: [bag_of([1])], steps }, width)
+}
+
+// A grown net with up to three more endings. The way to each forks off beside a step, or after an
+// earlier ending, and may have a twin, an amendment loop or a way back.
+pub fn forked_net(seed: u64) -> (Net, Size) {
+  var (net, width) = grown_net(seed)
+  var rng = random.new(~seed)
+  for _ in 0..=rng.below(3) {
+    (request, notice, result) = (bag_of([width]), bag_of([width + 1]), bag_of([width + 2]))
+    width += 3
+    forks = net.steps.map(step => step.needs) + net.ends
+    fork = forks[rng.below(forks.size)]
+    extras: List<(Bag, Bag)> = match rng.below(6) {
+      0 => [(fork, request)]
+      1 => [(fork, notice), (notice, request)]
+      2 => [(fork, notice), (notice, fork)]
+      3 => [(result, fork)]
+      else => []
+    }
+
+    for (needs, gives) in extras + [(fork, request), (request, result)] {
+      net.steps.push(Step { needs, gives })
+    }
+
+    net.ends.push(result)
+  }
+
+  rng.shuffle(edit net.steps)
+  rng.shuffle(edit net.ends)
+  (net, width)
 }

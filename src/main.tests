@@ -321,7 +321,7 @@ test "the report on an arbitrary workflow is true" (
   net = Net {
     ..net_of(steps),
     start: bag_of([0]).plus(bag_of(start.map(paper => Int(paper)))),
-    end: bag_of([1]).plus(bag_of(end.map(paper => Int(paper)))),
+    ends: [bag_of([1]).plus(bag_of(end.map(paper => Int(paper))))],
   }
 
   with_tool(() => { _ = tried_by_clerk(net, document_count, seed) })
@@ -371,7 +371,7 @@ test "the report is true if closing needs a paper that's lost, and others that c
 
   net = Net {
     start: bag_of([0, 1, form, cover]),
-    end: bag_of([file]),
+    ends: [bag_of([file])],
     steps: net_of(steps).steps + [lose, close],
   }
 

@@ -4,7 +4,7 @@ import ./net { Net }
 
 pub type Counts = List<Int>
 
-pub data Model { start: Counts, end: Counts, steps: List<(Counts, Counts)> }
+pub data Model { start: Counts, ends: List<Counts>, steps: List<(Counts, Counts)> }
 
 pub fn counts(documents: Bag, width: Size) -> Counts {
   var all = List.filled(width, 0)
@@ -15,7 +15,7 @@ pub fn counts(documents: Bag, width: Size) -> Counts {
 pub fn Model.new(net: Net, width: Size) -> Model {
   Model {
     start: counts(net.start, width),
-    end: counts(net.end, width),
+    ends: net.ends.map(end => counts(end, width)),
     steps: net.steps.map(step => (counts(step.needs, width), counts(step.gives, width))),
   }
 }
@@ -82,10 +82,14 @@ pub fn Model.can_come_to_hold(self, from: Counts, goal: Counts) -> Bool {
   false
 }
 
-// Closing stays possible from every reachable state, and leaves nothing behind.
+pub fn Model.is_closed(self, state: Counts) -> Bool { @ends.any(end => includes(state, end)) }
+
+// Some ending can always still be reached, and every closed shipment is at one exactly.
 pub fn Model.is_sound(self, reachable: Set<Counts>) -> Bool {
-  reachable.all(state => state == @end or not includes(state, @end))
-    and reachable.all(state => @reachable(state) is some(later) and later.has(@end))
+  reachable.all(state => @ends.has(state) or not @is_closed(state))
+    and reachable.all(
+      state => @reachable(state) is some(later) and @ends.any(end => later.has(end))
+    )
 }
 
 pub fn Model.can_happen(self, step: Size, states: Set<Counts>) -> Bool {
@@ -94,12 +98,12 @@ pub fn Model.can_happen(self, step: Size, states: Set<Counts>) -> Bool {
 
 pub fn Model.can_get_stuck(self, reachable: Set<Counts>) -> Bool {
   reachable.any(state => {
-    @reachable(state) is some(later) and not later.any(each => includes(each, @end))
+    @reachable(state) is some(later) and not later.any(each => @is_closed(each))
   })
 }
 
 pub fn Model.can_leave_papers(self, reachable: Set<Counts>) -> Bool {
-  reachable.any(state => includes(state, @end) and state != @end)
+  reachable.any(state => @is_closed(state) and not @ends.has(state))
 }
 
 pub fn Model.all_steps(self) -> List<Size> { List.filled_by(@steps.size, step => Size(step)) }

@@ -3,7 +3,7 @@ import ./bag { Bag, Document, Pile }
 import ./soundness { is_move, mentions }
 
 pub data Step { needs: Bag, gives: Bag }
-pub data Net { start: Bag, end: Bag, steps: List<Step> }
+pub data Net { start: Bag, ends: List<Bag>, steps: List<Step> }
 
 // The state after this step, or none if a document that it needs is missing.
 pub fn Step.after(self, state: Bag) -> Bag? {
@@ -14,16 +14,36 @@ pub fn Step.after(self, state: Bag) -> Bag? {
   state.beyond(@needs).plus(@gives)
 }
 
-pub fn Net.is_closed(self, state: Bag) -> Bool { state.covers(@end) }
+pub fn Net.is_closed(self, state: Bag) -> Bool { @ends.any(end => state.covers(end)) }
 
-pub fn Net.has_leftovers(self, state: Bag) -> Bool { @is_closed(state) and state != @end }
+pub fn Net.has_leftovers(self, state: Bag) -> Bool { @is_closed(state) and not @ends.has(state) }
+
+// Of the endings that a shipment holds, the first of those that leave the fewest papers over.
+pub fn Net.closed_as(self, state: Bag) -> Size? {
+  claim (result is not none) == @is_closed(state)
+  claim if result is some(at) {
+    at < @ends.size and state.covers(@ends[at]) and every index, end in @ends {
+      if state.covers(end) {
+        end.copies() < @ends[at].copies() or (end.copies() == @ends[at].copies() and index >= at)
+      }
+    }
+  }
+
+  var best: Size? = none
+  for index, end in @ends {
+    if not state.covers(end) { continue }
+    if best is not some(at) or end.copies() > @ends[at].copies() { best = index }
+  }
+
+  best
+}
 
 pub fn Net.documents(self) -> Set<Document> {
   claim every document in result { mentions(self, document) }
 
   var known = Set<Document>()
   add_documents(edit known, @start)
-  add_documents(edit known, @end)
+  for end in @ends { add_documents(edit known, end) }
   for step in @steps {
     add_documents(edit known, step.needs)
     add_documents(edit known, step.gives)
@@ -41,7 +61,7 @@ fn add_documents(edit known: Set<Document>, documents: Bag) {
 pub data Wait { step: Size, missing: Bag }
 
 // The steps that have some of their documents but lack others, apart from the futile ones, which
-// can still happen. Having an end document doesn't count, since that's where it belongs.
+// can still happen. The copies that every ending has don't count, since that's where they belong.
 pub fn Net.waits(self, state: Bag, futile: [Size]) -> List<Wait> {
   claim every wait in result {
     @steps.get(wait.step) is some(step)
@@ -53,11 +73,12 @@ pub fn Net.waits(self, state: Bag, futile: [Size]) -> List<Wait> {
       }
   }
 
-  unfinished = state.beyond(@end)
+  unfinished = @ends.map(end => state.beyond(end))
   var waits = List<Wait>()
   for step, each in @steps {
     missing = each.needs.beyond(state)
-    if unfinished.overlaps(each.needs) and not missing.is_empty() and not futile.has(step) {
+    has_paper = unfinished.any(papers => papers.overlaps(each.needs))
+    if has_paper and not missing.is_empty() and not futile.has(step) {
       waits.push(Wait { step, missing })
     }
   }

@@ -5,7 +5,7 @@ import ./workflow
 // The documents are numbered a = 0, z = 1 and b = 2.
 fn distance_to_close(steps: Str, holds: [Int]) -> Size? {
   net = workflow.parse("start: a\nend: z\n{steps}").net
-  Optimist(net).distance(bag_of(holds), net.end)
+  Optimist(net).distance(bag_of(holds), net.ends[0])
 }
 
 test "a step that two branches depend on is counted once" {

@@ -16,7 +16,7 @@ pub fn conserved(flow: Workflow, equations: [Equation]) -> Text {
   var text = "Every step conserves:\n"
   for equation in equations {
     text.add("  {spelled_out(flow, equation)}\n")
-    if not equation.allows(flow.net.end) {
+    if not equation.allows(flow.net.ends[0]) {
       text.add("    The end documents don't satisfy this, so no shipment can close cleanly.\n")
     }
   }
@@ -142,7 +142,8 @@ fn explained(flow: Workflow, fault: Fault) -> Text {
       text
     }
     :left_behind => {
-      left = papers(flow, fault.holds.beyond(flow.net.end).piles)
+      end = flow.net.closed_as(fault.holds) else panic("only a closed shipment has leftovers")
+      left = papers(flow, fault.holds.beyond(flow.net.ends[end]).piles)
       "LEFT BEHIND: a shipment can close while it still holds {left}.\n{after}"
     }
     :endless(cycle, gain) => {

@@ -37,17 +37,20 @@ pub fn find(net: Net, max_states: Int = states_in_all) -> List<Sighting> {
 // Whether a step uses up a document that's wanted elsewhere. No other can rule out closing.
 fn is_contested(net: Net, step: Size) -> Bool {
   used_up = net.steps[step].needs.beyond(net.steps[step].gives)
-  net.end.overlaps(used_up) or net.steps.count(each => each.needs.overlaps(used_up)) > 1
+  net.ends.any(end => end.overlaps(used_up))
+    or net.steps.count(each => each.needs.overlaps(used_up)) > 1
 }
 
-fn Scout.is_hopeless(self, holds: Bag) -> Bool { @optimist.distance(holds, @net.end) is none }
+fn Scout.is_hopeless(self, holds: Bag) -> Bool {
+  @net.ends.all(end => @optimist.distance(holds, end) is none)
+}
 
 // An example in which a shipment could have closed, until it took this step.
 fn Scout.blame(edit self, step: Size) -> Sighting? {
   before = try @walk_to(@net.start, @net.steps[step].needs)
   holds = try plenty.after(@net.steps[step], before.holds)
   if not @is_hopeless(holds) { return none }
-  good_way = try @walk_to(before.holds, @net.end)
+  good_way = try @walk_to_close(before.holds)
   choice = Choice { at: before.route.size, rivals: @rivals(step, before.holds), rules_out: none }
 
   // The other work goes on as it should have, since a second mistake would blur the example. But
@@ -68,7 +71,7 @@ fn Scout.rivals(edit self, chosen: Size, holds: Bag) -> List<Size> {
   for step in 0..@net.steps.size {
     if not @net.steps[step].needs.overlaps(@net.steps[chosen].needs) { continue }
     next = plenty.after(@net.steps[step], holds) else continue
-    if @walk_to(next, @net.end) is not none { rivals.push(step) }
+    if @walk_to_close(next) is not none { rivals.push(step) }
   }
 
   rivals
@@ -107,6 +110,15 @@ fn Scout.dead_end_after(edit self, take walk: Walk, choice: Choice?) -> Sighting
 fn Scout.walk_to(edit self, from: Bag, goal: Bag) -> Walk? {
   optimist = @optimist
   @walk_below(from, 1, holds => optimist.distance(holds, goal))
+}
+
+// Each ending gets its own walk, since one that only looks near would lead a shared walk astray.
+fn Scout.walk_to_close(edit self, from: Bag) -> Walk? {
+  for end in 0..@net.ends.size {
+    if @walk_to(from, @net.ends[end]) is some(walk) { return walk }
+  }
+
+  none
 }
 
 fn Scout.walk_to_fewer_steps(edit self, from: Bag) -> Walk? {

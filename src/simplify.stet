@@ -5,7 +5,8 @@ import ./history { History }
 import ./net { Net, Step }
 import ./soundness {
   Patience, Run, can_finish, can_follow, effect, finishes_within, held, holds_at_least,
-  holds_exactly, is_move, is_run, is_known, is_sound, leaves_nothing, mentions,
+  holds_exactly, is_at_end, is_closed, is_move, is_run, is_known, is_sound, leaves_nothing,
+  mentions,
 }
 import ./unsoundness { never_holds, restarted }
 
@@ -78,7 +79,7 @@ fn always_follows(net: Net, at: Size) -> Bool {
 
   // A step that only throws papers away has to stay, or closing before it would go unnoticed.
   if needs.is_empty() or follower.gives.is_empty() { return false }
-  if net.end.overlaps(needs) or feeds(follower, follower) { return false }
+  if net.ends.any(end => end.overlaps(needs)) or feeds(follower, follower) { return false }
 
   // A step that takes all the start documents has nothing beside it, so there's nothing to save.
   if net.start == needs or not has_one_set_or_none(net.start, needs) { return false }

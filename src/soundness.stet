@@ -44,10 +44,18 @@ pub spec fn is_run(net: Net, run: [Step]) -> Bool {
   is_run(net, before) and can_follow(net, before, last)
 }
 
+pub spec fn is_closed(net: Net, run: [Step]) -> Bool {
+  any end in net.ends { holds_at_least(net, run, end) }
+}
+
+pub spec fn is_at_end(net: Net, run: [Step]) -> Bool {
+  any end in net.ends { holds_exactly(net, run, end) }
+}
+
 pub spec fn finishes_within(net: Net, run: [Step], limit: Int) -> Bool {
   decreases limit
 
-  if holds_exactly(net, run, net.end) { return true }
+  if is_at_end(net, run) { return true }
   if limit <= 0 { return false }
   any step in net.steps {
     can_follow(net, run, step) and finishes_within(net, run + [step], limit - 1)
@@ -61,10 +69,10 @@ pub spec fn can_finish(net: Net, run: [Step]) -> Bool {
 }
 
 pub spec fn leaves_nothing(net: Net, run: [Step]) -> Bool {
-  if holds_at_least(net, run, net.end) { holds_exactly(net, run, net.end) } else { true }
+  if is_closed(net, run) { is_at_end(net, run) } else { true }
 }
 
-// Whatever has happened, closing is still possible, and if it has closed, nothing is left behind.
+// Whatever has happened, some ending can still be reached, and a closed shipment is at one exactly.
 pub spec fn is_sound(net: Net) -> Bool {
   every run: Run {
     if is_run(net, run.steps) {
@@ -97,13 +105,15 @@ pub proof fn use_soundness(net: Net, run: Run) {
 }
 
 // The harms that a clerk fears, stated without the definitions of finishing: a sound workflow never
-// grinds to a halt before its end, and never closes with one paper too many.
-pub proof fn sound_workflows_do_no_harm(net: Net, run: Run, document: Document) {
+// grinds to a halt before an ending, and never closes with one paper too many.
+pub proof fn sound_workflows_do_no_harm(net: Net, run: Run) {
   require is_sound(net), is_run(net, run.steps)
-  claim holds_exactly(net, run.steps, net.end)
+  claim (any end in net.ends { holds_exactly(net, run.steps, end) })
     or any step in net.steps { holds_at_least(net, run.steps, step.needs) }
-  claim if holds_at_least(net, run.steps, net.end) {
-    held(net, run.steps, document) <= net.end.count(document)
+  claim if is_closed(net, run.steps) {
+    any end in net.ends {
+      every document: Document { held(net, run.steps, document) == end.count(document) }
+    }
   }
 }
 
@@ -121,9 +131,11 @@ pub spec fn leads_to(net: Net, route: [Size], documents: Bag) -> Bool {
 }
 
 pub spec fn mentions(net: Net, document: Document) -> Bool {
-  net.start.count(document) > 0 or net.end.count(document) > 0 or any step in net.steps {
-    step.needs.count(document) > 0 or step.gives.count(document) > 0
-  }
+  net.start.count(document) > 0
+    or (any end in net.ends { end.count(document) > 0 })
+    or any step in net.steps {
+      step.needs.count(document) > 0 or step.gives.count(document) > 0
+    }
 }
 
 pub spec fn is_known(net: Net, documents: Bag) -> Bool {

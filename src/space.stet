@@ -200,13 +200,16 @@ pub fn Space.most_ahead(self, from: State) -> Bag {
 // The steps that were seen to happen.
 pub fn Space.used_steps(self) -> List<Size> { Set.of(@edge_steps).into_list() }
 
-// The fewest steps from each state to the goal, or none if some state can't reach it.
-pub fn Space.distances_to(self, goal: Bag) -> List<Size>? {
+// The fewest steps from each state to a goal, or none if some state can't reach any.
+pub fn Space.distances_to(self, goals: [Bag]) -> List<Size>? {
   backward = @graph.reversed()
-  first: State = try @states.position(goal)
   var distances = List<Size?>.filled(@states.size, none), queue = Deque<(State, Size)>()
-  distances[first] = 0
-  queue.push_back((first, 0))
+  for goal in goals {
+    first: State = @states.position(goal) else continue
+    distances[first] = 0
+    queue.push_back((first, 0))
+  }
+
   while queue.pop_front() is some((state, distance)) {
     for earlier in backward.successors(state) {
       if distances[earlier] is not none { continue }

@@ -12,9 +12,10 @@ test "parallel work is explored in every order" {
   expect space.is_complete() and space.states.size == 6 and space.pumps.is_empty()
   expect space.moves(1).map(move => move.step) == [1, 2]
   expect space.route_to(5).map(move => move.step) == [0, 1, 2, 3]
-  expect space.outlooks(holds => holds == net.end).all(outlook => outlook is :possible)
-  expect space.distances_to(net.end) == [4, 3, 2, 2, 1, 0]
-  expect space.distances_to(net.start) is none
+  expect space.outlooks(holds => net.ends.has(holds)).all(outlook => outlook is :possible)
+  expect space.distances_to(net.ends) == [4, 3, 2, 2, 1, 0]
+  expect space.distances_to([net.start]) is none
+  expect space.distances_to([net.start, Bag(), net.ends[0]]) == [0, 3, 2, 2, 1, 0]
   expect space.used_steps() == [0, 1, 2, 3]
 }
 
@@ -22,7 +23,7 @@ test "nothing is concluded about what lies past the limit" {
   net = net_in("drop: a -> y\n{diamond}")
   space = explore(net, 2)
   expect not space.is_complete() and space.explored_count == 2
-  expect space.outlooks(holds => holds == net.end) == [Outlook.unknown, :impossible, :unknown]
+  expect space.outlooks(holds => net.ends.has(holds)) == [Outlook.unknown, :impossible, :unknown]
 }
 
 test "a pause doesn't change what's explored" (steps: SmallSteps, pause: u8) {

@@ -1,10 +1,10 @@
 import random
 import ./helpers { bag_of, grown_net }
-import ./model { Counts, Model, includes }
+import ./model { Counts, Model }
 import ./net { Step }
 
 fn can_close(plain: Model, state: Counts) -> Bool {
-  plain.nearby(state).any(later => includes(later, plain.end))
+  plain.nearby(state).any(later => plain.is_closed(later))
 }
 
 // Each step that can rule out closing is blamed, or else it sets up a choice that is.

@@ -51,7 +51,7 @@ fn Typist.workflow(edit self, net: Net) -> Text {
 
   others: List<Text> = [
     "{@spaced(["start", "Start", "開始"])}{@spaced([":", "："])}{@side(net.start)}",
-    "{@spaced(["end", "END", "終了"])}{@spaced([":", "："])}{@side(net.end)}",
+    "{@spaced(["end", "END", "終了"])}{@spaced([":", "："])}{@side(net.ends[0])}",
     "{@spaced(["#", "＃"])}cancel: order -> 3xBL",
     @spaced([""]),
   ]

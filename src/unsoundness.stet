@@ -5,7 +5,7 @@ import ./faults { Fault }
 import ./net { Net, Step }
 import ./soundness {
   Patience, Run, can_finish, can_follow, effect, finishes_within, held, holds_at_least,
-  holds_exactly, is_run, is_sound, leads_to, leaves_nothing, steps_of,
+  holds_exactly, is_at_end, is_run, is_sound, leads_to, leaves_nothing, steps_of,
 }
 
 part proofs/unsoundness
@@ -22,6 +22,10 @@ pub spec fn never_holds(net: Net, documents: Bag) -> Bool {
   }
 }
 
+pub spec fn never_closes(net: Net) -> Bool {
+  every end in net.ends { never_holds(net, end) }
+}
+
 // Whether a shipment never gets what a step needs, nor even one pile of it that's above the most.
 pub spec fn waits_forever(net: Net, step: Step, most: Bag) -> Bool {
   never_holds(net, step.needs) and every pile in step.needs.piles {
@@ -31,7 +35,7 @@ pub spec fn waits_forever(net: Net, step: Step, most: Bag) -> Bool {
 
 // Whether a shipment can never close, nor take a step that it has a document for, but a futile one.
 pub spec fn is_stuck(net: Net, futile: [Size], most: Bag) -> Bool {
-  never_holds(net, net.end) and every index, step in net.steps {
+  never_closes(net) and every index, step in net.steps {
     if net.start.overlaps(step.needs) and not futile.has(index) { waits_forever(net, step, most) }
   }
 }
@@ -59,7 +63,9 @@ pub spec fn repeats_forever(net: Net, cycle: [Size], gain: Bag) -> Bool {
 pub spec fn is_real(net: Net, fault: Fault) -> Bool {
   leads_to(net, fault.route, fault.holds) and match fault.kind {
     :stuck(_, futile, most) => is_stuck(restarted(net, fault.holds), futile, most)
-    :left_behind => fault.holds.covers(net.end) and not net.end.covers(fault.holds)
+    :left_behind => {
+      not net.ends.has(fault.holds) and any end in net.ends { fault.holds.covers(end) }
+    }
     :endless(cycle, gain) => {
       gain.piles.size > 0 and repeats_forever(restarted(net, fault.holds), cycle, gain)
     }

@@ -47,7 +47,7 @@ pub fn parse(text: Str) -> Workflow {
   start = reader.start else fail Invalid { line: none, mistake: :no_start }
   end = reader.end else fail Invalid { line: none, mistake: :no_end }
   Workflow {
-    net: Net { start, end, steps: reader.steps },
+    net: Net { start, ends: [end], steps: reader.steps },
     documents: reader.documents.values(),
     step_names: reader.step_names.values(),
   }

@@ -13,7 +13,7 @@ test "reads the start, the end and the steps" {
 
   expect workflow.documents == ["order", "bill of lading", "invoice"]
   expect workflow.step_names == ["ship", "shred"]
-  expect workflow.net.start == bag_of([0]) and workflow.net.end == bag_of([1, 1])
+  expect workflow.net.start == bag_of([0]) and workflow.net.ends == [bag_of([1, 1])]
   expect workflow.net.steps[0] == Step { needs: bag_of([0]), gives: bag_of([1, 1, 2, 2]) }
   expect workflow.net.steps[1] == Step { needs: bag_of([2]), gives: Bag() }
 }
@@ -49,7 +49,7 @@ test "a workflow is read as it was meant, however it's typed" (
 ) {
   meant = Net {
     start: bag_from(start),
-    end: bag_from(end),
+    ends: [bag_from(end)],
     steps: steps.map(((needs, gives)) => Step { needs: bag_from(needs), gives: bag_from(gives) }),
   }
 
@@ -63,7 +63,7 @@ test "a workflow is read as it was meant, however it's typed" (
   expect workflow.step_names == List.filled_by(steps.size, step => step_name(step))
   expect workflow.net.steps.size == steps.size
   expect_side(workflow, workflow.net.start, meant.start)
-  expect_side(workflow, workflow.net.end, meant.end)
+  expect_side(workflow, workflow.net.ends[0], meant.ends[0])
   var kinds = Set.of(start.keys() + end.keys())
   for index, step in workflow.net.steps {
     expect_side(workflow, step.needs, meant.steps[index].needs)

@@ -4,7 +4,7 @@ part of simplify
 
 spec fn is_head_start(net: Net, later: Net, first: Step) -> Bool {
   later.steps == net.steps
-    and later.end == net.end
+    and later.ends == net.ends
     and has_sole_use(net, first)
     and is_move(net.start, first, later.start)
 }
@@ -14,12 +14,12 @@ spec fn hold_alike(net: Net, run: [Step], other: Net, image: [Step]) -> Bool {
 }
 
 proof fn finish_alike_within(net: Net, run: [Step], other: Net, image: [Step], limit: Int) {
-  require other.steps == net.steps, other.end == net.end, hold_alike(net, run, other, image)
+  require other.steps == net.steps, other.ends == net.ends, hold_alike(net, run, other, image)
   require finishes_within(net, run, limit)
   claim finishes_within(other, image, limit)
   decreases limit
 
-  if holds_exactly(net, run, net.end) { return }
+  if is_at_end(net, run) { return }
   prove every step in net.steps {
     if can_follow(net, run, step) and finishes_within(net, run + [step], limit - 1) {
       finishes_within(other, image, limit)
@@ -30,7 +30,7 @@ proof fn finish_alike_within(net: Net, run: [Step], other: Net, image: [Step], l
 }
 
 proof fn finish_alike(net: Net, run: [Step], other: Net, image: [Step]) {
-  require other.steps == net.steps, other.end == net.end, hold_alike(net, run, other, image)
+  require other.steps == net.steps, other.ends == net.ends, hold_alike(net, run, other, image)
   require can_finish(net, run)
   claim can_finish(other, image)
 
@@ -116,9 +116,7 @@ proof fn head_start_hides_no_fault(net: Net, later: Net, first: Step) {
       // If the run had closed, its image would have with this left over.
       given = first.gives.piles[0].document
       prove first.gives.count(given) > 0
-      prove if holds_at_least(net, run.steps, net.end) {
-        holds_at_least(later, image.steps, later.end)
-      }
+      prove if is_closed(net, run.steps) { is_closed(later, image.steps) }
     }
   }
 }

@@ -3,7 +3,7 @@
 part of simplify
 
 spec fn has_same_ends(net: Net, small: Net) -> Bool {
-  small.start == net.start and small.end == net.end
+  small.start == net.start and small.ends == net.ends
 }
 
 // What `always_follows` finds out.
@@ -13,7 +13,7 @@ spec fn has_sole_use(net: Net, follower: Step) -> Bool {
     and not follower.gives.is_empty()
     and (every document: Document {
       if follower.needs.count(document) > 0 {
-        net.end.count(document) == 0 and follower.gives.count(document) == 0
+        follower.gives.count(document) == 0 and every end in net.ends { end.count(document) == 0 }
       }
     })
     and every step in net.steps { step == follower or leaves_set_whole(step, follower) }
@@ -105,7 +105,7 @@ proof fn imitate_within(net: Net, small: Net, run: [Step], image: [Step], limit:
   claim can_finish(net, run)
   decreases limit
 
-  if holds_exactly(small, image, small.end) { return }
+  if is_at_end(small, image) { return }
 
   prove every fused in small.steps {
     if can_follow(small, image, fused) and finishes_within(small, image + [fused], limit - 1) {
@@ -324,8 +324,8 @@ proof fn backlog_is_noticed(
   require has_backlog(net, run, follower, sets), is_ahead(net, run, image, follower, sets)
   claim leaves_nothing(net, run)
 
-  if holds_at_least(net, run, net.end) {
-    prove holds_at_least(small, image, small.end)
+  if is_closed(net, run) {
+    prove is_closed(small, image)
     given = follower.gives.piles[0].document
     prove follower.gives.count(given) > 0
   }
@@ -364,7 +364,7 @@ proof fn keep_ahead_within(
   claim can_finish(small, image)
   decreases limit
 
-  if holds_exactly(net, run, net.end) {
+  if is_at_end(net, run) {
     some_document = follower.needs.piles[0].document
     prove follower.needs.count(some_document) > 0
     prove sets == 0

@@ -28,7 +28,7 @@ proof fn rounds_add_up(net: Net, cycle: [Step], gain: Bag, rounds: Int) {
 }
 
 proof fn stuck_never_finishes(net: Net, later: Net, run: [Step], rest: [Step], limit: Int) {
-  require later.steps == net.steps, never_holds(later, net.end), is_run(later, rest)
+  require later.steps == net.steps, later.ends == net.ends, never_closes(later), is_run(later, rest)
   require every document: Document { held(later, rest, document) == held(net, run, document) }
   claim not finishes_within(net, run, limit)
   decreases limit
@@ -52,7 +52,7 @@ proof fn gain_is_left_behind(net: Net, run: [Step], richer: [Step], gain: Bag, l
   decreases limit
 
   if not is_sound(net) { return }
-  if holds_exactly(net, run, net.end) { return }
+  if is_at_end(net, run) { return }
 
   prove every step in net.steps {
     if can_follow(net, run, step) and finishes_within(net, run + [step], limit - 1) { false }
