@@ -1,7 +1,10 @@
 import random
 import ./blocks { block_net }
 import ./faults { Choice }
-import ./helpers { Papers, SmallSteps, bag_of, document_count, forked_net, grown_net, net_of }
+import ./helpers {
+  Papers, SmallEnds, SmallSteps, bag_of, document_count, forked_net, grown_net, net_of,
+  with_more_ends,
+}
 import ./model { Model, counts }
 import ./net { Step }
 import ./workflow
@@ -100,6 +103,29 @@ test "arbitrary nets agree with the model" (steps: SmallSteps, start: Papers, en
 
   _ = compared_with_model(net_of(steps), document_count)
   _ = compared_with_model(net, document_count)
+}
+
+test "arbitrary nets with several endings agree with the model" (
+  steps: SmallSteps,
+  ends: SmallEnds,
+) {
+  _ = compared_with_model(with_more_ends(net_of(steps), ends), document_count)
+}
+
+test "simplifying doesn't hide a paper that's left over on the way to a larger ending" {
+  (order, receipt, request, credit) = (bag_of([0]), bag_of([1]), bag_of([2]), bag_of([3]))
+  net = Net {
+    start: each(order, receipt.plus(request)),
+    ends: [receipt, receipt.plus(credit)],
+    steps: [
+      Step { needs: order, gives: receipt.plus(request) },
+      Step { needs: request, gives: credit },
+    ],
+  }
+
+  expect examine(net).faults is [fault]
+    and fault.kind is :left_behind
+    and fault.holds == receipt.plus(request)
 }
 
 test "nearly sound nets agree with the model" {

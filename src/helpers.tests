@@ -17,6 +17,19 @@ pub type Papers = List<Paper> where it.size <= 3
 pub data SmallStep { needs: Papers, gives: Papers }
 pub type SmallSteps = List<SmallStep> where it.size <= 7
 
+pub type SmallEnds = List<Papers> where it.size <= 3
+
+// The same net, with those of these endings that a workflow could have as well.
+pub fn with_more_ends(take net: Net, ends: [Papers]) -> Net {
+  for papers in ends {
+    if not papers.is_empty() {
+      net.ends.push_unique(bag_of(papers.map(paper => Int(paper))))
+    }
+  }
+
+  net
+}
+
 pub fn net_of(steps: [SmallStep]) -> Net {
   Net {
     start: bag_of([0]),
@@ -80,7 +93,8 @@ pub fn grown_net(seed: u64) -> (Net, Size) {
 }
 
 // A grown net with up to three more endings. The way to each forks off beside a step, or after an
-// earlier ending, and may have a twin, an amendment loop or a way back.
+// earlier ending, and may have a twin, an amendment loop or a way back. It may include all of an
+// earlier ending, whose documents then arrive with its own or before them.
 pub fn forked_net(seed: u64) -> (Net, Size) {
   var (net, width) = grown_net(seed)
   var rng = random.new(~seed)
@@ -89,19 +103,22 @@ pub fn forked_net(seed: u64) -> (Net, Size) {
     width += 3
     forks = net.steps.map(step => step.needs) + net.ends
     fork = forks[rng.below(forks.size)]
+    earlier = if rng.below(3) == 0 { copy net.ends[rng.below(net.ends.size)] } else { Bag() }
+    early = if rng.below(3) == 0 { copy earlier } else { Bag() }
+    (begun, end) = (request.plus(early), result.plus(earlier))
     extras: List<(Bag, Bag)> = match rng.below(6) {
-      0 => [(fork, request)]
-      1 => [(fork, notice), (notice, request)]
+      0 => [(fork, begun)]
+      1 => [(fork, notice), (notice, begun)]
       2 => [(fork, notice), (notice, fork)]
-      3 => [(result, fork)]
+      3 => [(end, fork)]
       else => []
     }
 
-    for (needs, gives) in extras + [(fork, request), (request, result)] {
+    for (needs, gives) in extras + [(fork, begun), (request, end.beyond(early))] {
       net.steps.push(Step { needs, gives })
     }
 
-    net.ends.push(result)
+    net.ends.push(end)
   }
 
   rng.shuffle(edit net.steps)

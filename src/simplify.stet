@@ -88,7 +88,17 @@ fn always_follows(net: Net, at: Size) -> Bool {
     if not has_one_set_or_none(step.gives, needs) { return false }
   }
 
-  true
+  // Closing before it would also go unnoticed if the step made that into a larger ending.
+  not fit_between_ends(net, follower.gives)
+}
+
+// Whether one ending has all of another's documents, and these too.
+fn fit_between_ends(net: Net, documents: Bag) -> Bool {
+  claim result or fit_no_gap(net.ends, documents)
+
+  net.ends.any(large => {
+    large.covers(documents) and net.is_closed(large.beyond(documents))
+  })
 }
 
 fn feeds(step: Step, follower: Step) -> Bool { step.gives.overlaps(follower.needs) }

@@ -6,11 +6,24 @@ spec fn has_same_ends(net: Net, small: Net) -> Bool {
   small.start == net.start and small.ends == net.ends
 }
 
+spec fn fit_in_gap(small: Bag, large: Bag, documents: Bag) -> Bool {
+  every document: Document {
+    small.count(document) + documents.count(document) <= large.count(document)
+  }
+}
+
+spec fn fit_no_gap(ends: [Bag], documents: Bag) -> Bool {
+  every small in ends {
+    every large in ends { not fit_in_gap(small, large, documents) }
+  }
+}
+
 // What `always_follows` finds out.
 spec fn has_sole_use(net: Net, follower: Step) -> Bool {
   net.steps.has(follower)
     and not follower.needs.is_empty()
     and not follower.gives.is_empty()
+    and fit_no_gap(net.ends, follower.gives)
     and (every document: Document {
       if follower.needs.count(document) > 0 {
         follower.gives.count(document) == 0 and every end in net.ends { end.count(document) == 0 }
