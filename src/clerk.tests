@@ -1,7 +1,7 @@
 // Reads a report as README.md tells a clerk to, and tries each thing that it says on the model.
 // It sees only the printed words, and expects the names that the typist gives.
 import ./model { Counts, Model, includes, rank }
-import ./typist { document_name, step_name }
+import ./typist { document_name, end_name, step_name }
 
 type Clerk { plain: Model, states: Set<Counts>, has_all_states: Bool }
 
@@ -13,13 +13,13 @@ pub fn expect_true(report: Str, exit_code: Int, plain: Model) {
   clerk.expect_equations(sections[1])
   expect sections[2][0].starts_with("Simplified it to ")
 
-  var headings = Set<Text>(), warned = List<Size>()
+  var headings = Set<Text>(), warned = List<Size>(), leftovers = Set<(Size, Size)>()
   for lines in sections[3..sections.size - 1] {
     heading = lines[0].cut(':').0
     headings.add(heading)
     match heading {
       "STUCK" => clerk.expect_stuck(lines)
-      "LEFT BEHIND" => clerk.expect_left_behind(lines)
+      "LEFT BEHIND" => clerk.expect_left_behind(lines, edit leftovers)
       "ENDLESS PAPERS" => clerk.expect_endless(lines)
       "Warning" => warned = lines.map(line => clerk.warned_step(line))
       else => {
@@ -66,6 +66,13 @@ fn Clerk.document(self, name: Str) -> Size {
 fn Clerk.step(self, name: Str) -> Size {
   @plain.all_steps().first_where(each => step_name(each) == name)
     else panic("no step is called {name}")
+}
+
+fn Clerk.has_named_ends(self) -> Bool { @plain.ends.size > 1 }
+
+fn Clerk.end(self, quoted: Str) -> Size {
+  @plain.all_ends().first_where(each => "\"{end_name(each)}\"" == quoted)
+    else panic("no ending is called {quoted}")
 }
 
 // Reads "3 x invoice + order + 2" as a count for each document, and a plain number.
@@ -127,13 +134,26 @@ fn Clerk.expect_equations(self, lines: [Str]) {
     expect @states.all(state => @weigh(weights, state) == total)
     expect effects.all(effect => @weigh(weights, effect) == 0)
 
-    is_pointed_out = lines.get(at + 1)?.contains("don't satisfy this") else false
-    expect is_pointed_out == (@weigh(weights, @plain.ends[0]) != total)
+    rest = lines[at + 1..]
+    remarks = rest[..rest.find_where(next => next.contains(" = ")) else rest.size]
+    failing = @plain.all_ends().filter(end => @weigh(weights, @plain.ends[end]) != total)
+    expect remarks.map(remark => @ruled_out_end(remark.trim())) == failing
     rows.push(weights)
   }
 
   expect rows.size == rank(rows) and rows.size == @mentioned_count() - rank(effects)
   expect rows.is_empty() == lines[0].starts_with("No quantity")
+}
+
+fn Clerk.ruled_out_end(self, remark: Str) -> Size {
+  if @has_named_ends() {
+    return @end(
+      between(remark, "The ending ", " doesn't satisfy this, so no shipment can reach it.")
+    )
+  }
+
+  expect remark == "The end documents don't satisfy this, so no shipment can close cleanly."
+  0
 }
 
 fn Clerk.weigh(self, weights: Counts, counts: Counts) -> Int {
@@ -225,9 +245,23 @@ fn Clerk.leads_to(self, state: Counts, step: Size, goal: [Counts]) -> Bool? {
   if @plain.reachable(next) is none { none } else { false }
 }
 
-fn Clerk.expect_left_behind(self, lines: [Str]) {
-  left = @papers(between(lines[0], "LEFT BEHIND: a shipment can close while it still holds ", "."))
-  expect left.sum() > 0 and minus(@follow(@steps(lines, "After")), left) == @plain.ends[0]
+// Each pair of ending and leftover document is added to those shown, and one has to be new.
+fn Clerk.expect_left_behind(self, lines: [Str], edit shown: Set<(Size, Size)>) {
+  words = between(lines[0], "LEFT BEHIND: a shipment can close", ".")
+  (how, some(papers)) = words.cut_text(" while it still holds ") else panic("can't read: {words}")
+  expect how.is_empty() != @has_named_ends()
+  end = if how.is_empty() { 0 } else { @end(between(how, " as ", "")) }
+  (holds, left) = (@follow(@steps(lines, "After")), @papers(papers))
+  expect not @plain.ends.has(holds) and minus(holds, left) == @plain.ends[end]
+  for index, other in @plain.ends {
+    if includes(holds, other) {
+      expect (left.sum(), end) <= (minus(holds, other).sum(), index)
+    }
+  }
+
+  pairs = @documents().filter(each => left[each] > 0).map(each => (Size(end), each))
+  expect not pairs.all(pair => shown.has(pair))
+  shown.extend(pairs)
 }
 
 fn Clerk.expect_endless(self, lines: [Str]) {

@@ -1,7 +1,10 @@
 // These tests run the real main on a simulated machine.
 import server/scenarios { CommandResult, run_command, start_command, write_file }
 import ./clerk
-import ./helpers { Papers, SmallSteps, bag_of, document_count, grown_net, net_of }
+import ./helpers {
+  Papers, SmallEnds, SmallSteps, bag_of, document_count, forked_net, grown_net, net_of,
+  with_more_ends,
+}
 import ./model { Model }
 import ./net { Net, Step }
 import ./typist { typed }
@@ -292,6 +295,135 @@ test "Waiting names papers that can each arrive, but never together" with scenar
   })
 }
 
+test "the same leftover is shown for each ending" with scenarios {
+  input = """
+    start: contract
+    end paid: receipt
+    end cancelled: void notice
+    open: contract -> booking + invoice
+    collect: booking -> receipt
+    cancel: booking -> void notice
+    """
+  stdout = """
+    The workflow has 5 documents and 3 steps.
+
+    Every step conserves:
+      contract + receipt + void notice + booking = 1
+      contract + invoice = 1
+        The ending "paid" doesn't satisfy this, so no shipment can reach it.
+        The ending "cancelled" doesn't satisfy this, so no shipment can reach it.
+
+    Simplified it to 3 steps, and explored 4 states.
+
+    LEFT BEHIND: a shipment can close as "paid" while it still holds invoice.
+      After:   open, collect
+
+    LEFT BEHIND: a shipment can close as "cancelled" while it still holds invoice.
+      After:   open, cancel
+
+    NOT SOUND: this paperwork doesn't always finish cleanly.
+
+    """
+  with_tool(() => {
+    expect run_command("", input: input) == CommandResult { exit_code: 1, stdout }
+  })
+}
+
+test "a shipment that holds several endings closes as the first that leaves the fewest papers"
+    with scenarios {
+  input = """
+    start: contract
+    end paid: receipt
+    end claimed: 2 x claim form
+    end cancelled: void notice + refund slip
+    settle: contract -> receipt + 2 x claim form + void notice + refund slip
+    """
+  stdout = """
+    The workflow has 5 documents and 1 step.
+
+    Every step conserves:
+      contract + receipt = 1
+        The ending "claimed" doesn't satisfy this, so no shipment can reach it.
+        The ending "cancelled" doesn't satisfy this, so no shipment can reach it.
+      2 x contract + claim form = 2
+        The ending "paid" doesn't satisfy this, so no shipment can reach it.
+        The ending "cancelled" doesn't satisfy this, so no shipment can reach it.
+      contract + void notice = 1
+        The ending "paid" doesn't satisfy this, so no shipment can reach it.
+        The ending "claimed" doesn't satisfy this, so no shipment can reach it.
+      contract + refund slip = 1
+        The ending "paid" doesn't satisfy this, so no shipment can reach it.
+        The ending "claimed" doesn't satisfy this, so no shipment can reach it.
+
+    Simplified it to 1 step, and explored 2 states.
+
+    LEFT BEHIND: a shipment can close as "claimed" while it still holds receipt + void notice + refund slip.
+      After:   settle
+
+    NOT SOUND: this paperwork doesn't always finish cleanly.
+
+    """
+  with_tool(() => {
+    expect run_command("", input: input) == CommandResult { exit_code: 1, stdout }
+  })
+}
+
+test "a paper that only some endings have can keep a step waiting" with scenarios {
+  input = """
+    start: contract + seal
+    end paid: receipt + seal
+    end cancelled: void notice + invoice + seal
+    open: contract + seal -> booking + invoice + seal
+    sea: booking -> 3 x BL
+    air: booking -> AWB
+    cancel: booking -> void notice
+    present: invoice + 3 x BL -> receipt
+    """
+  stdout = """
+    The workflow has 8 documents and 5 steps.
+
+    Every step conserves:
+      seal = 1
+      contract + receipt + invoice = 1
+      3 x contract + 3 x receipt + 3 x void notice + 3 x booking + BL + 3 x AWB = 3
+
+    Simplified it to 5 steps, and explored 6 states.
+
+    STUCK: choosing "air" instead of "sea" or "cancel" can make closing impossible.
+      After:   open, air
+      Holds:   seal + invoice + AWB
+      Waiting: "present" waits forever for 3 x BL
+
+    NOT SOUND: this paperwork doesn't always finish cleanly.
+
+    """
+  with_tool(() => {
+    expect run_command("", input: input) == CommandResult { exit_code: 1, stdout }
+  })
+}
+
+test "endings that clash are refused" with scenarios {
+  mixed = """
+    start: contract
+    end cancelled: void notice
+    cancel: contract -> void notice
+    end: receipt
+    collect: contract -> receipt
+    """
+  same = """
+    start: contract
+    end paid: receipt + 2 x BL
+    end settled: BL + Receipt + BL
+    collect: contract -> receipt + 2 x BL
+    """
+  with_tool(() => {
+    expect run_command("", input: mixed)
+      == refusal(`line 4: a workflow has either one plain "end:" or named endings, but not both`)
+    expect run_command("", input: same)
+      == refusal("line 3: an earlier ending has the same documents and counts")
+  })
+}
+
 test "the examples" with scenarios {
   with_tool(() => {
     write_file("export", export)
@@ -376,4 +508,31 @@ test "the report is true if closing needs a paper that's lost, and others that c
   }
 
   with_tool(() => { _ = tried_by_clerk(net, file + 1, seed) })
+}
+
+test "the report on an arbitrary workflow with several endings is true" (
+  steps: SmallSteps,
+  ends: SmallEnds,
+  seed: u64,
+) with scenarios {
+  with_tool(() => {
+    _ = tried_by_clerk(with_more_ends(net_of(steps), ends), document_count, seed)
+  })
+}
+
+test "the report on a nearly sound workflow with several endings is true" with scenarios {
+  set_time_limit(120s)
+  with_tool(() => {
+    var reports = List<Text>()
+    for seed in 0..1000 {
+      (net, width) = forked_net(u64(seed))
+      reports.push(tried_by_clerk(net, width, u64(seed)))
+    }
+
+    for words in [
+      "\nSOUND", "STUCK", "Waiting:", "LEFT BEHIND", "ENDLESS PAPERS", "doesn't satisfy",
+    ] {
+      expect reports.count(report => report.contains(words)) >= 5
+    }
+  })
 }

@@ -108,6 +108,8 @@ pub fn Model.can_leave_papers(self, reachable: Set<Counts>) -> Bool {
 
 pub fn Model.all_steps(self) -> List<Size> { List.filled_by(@steps.size, step => Size(step)) }
 
+pub fn Model.all_ends(self) -> List<Size> { List.filled_by(@ends.size, end => Size(end)) }
+
 // The rank of a matrix, by elimination modulo a prime that's above any determinant in these tests.
 pub fn rank(take rows: List<List<Int>>) -> Int {
   prime = 1_000_000_007

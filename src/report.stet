@@ -16,12 +16,20 @@ pub fn conserved(flow: Workflow, equations: [Equation]) -> Text {
   var text = "Every step conserves:\n"
   for equation in equations {
     text.add("  {spelled_out(flow, equation)}\n")
-    if not equation.allows(flow.net.ends[0]) {
-      text.add("    The end documents don't satisfy this, so no shipment can close cleanly.\n")
+    for end, documents in flow.net.ends {
+      if not equation.allows(documents) { text.add("    {ruled_out(flow, end)}\n") }
     }
   }
 
   text
+}
+
+fn ruled_out(flow: Workflow, end: Size) -> Text {
+  if flow.end_names.get(end) is some(name) {
+    "The ending \"{name}\" doesn't satisfy this, so no shipment can reach it."
+  } else {
+    "The end documents don't satisfy this, so no shipment can close cleanly."
+  }
 }
 
 // So many of a document, or a plain number if there's none.
@@ -144,7 +152,8 @@ fn explained(flow: Workflow, fault: Fault) -> Text {
     :left_behind => {
       end = flow.net.closed_as(fault.holds) else panic("only a closed shipment has leftovers")
       left = papers(flow, fault.holds.beyond(flow.net.ends[end]).piles)
-      "LEFT BEHIND: a shipment can close while it still holds {left}.\n{after}"
+      how = if flow.end_names.get(end) is some(name) { " as \"{name}\"" } else { "" }
+      "LEFT BEHIND: a shipment can close{how} while it still holds {left}.\n{after}"
     }
     :endless(cycle, gain) => {
       repeat = detail("Repeat", steps(flow, cycle))

@@ -27,7 +27,10 @@ pub fn document_name(document: Size) -> Text {
 
 pub fn step_name(step: Size) -> Text { "step {step}" }
 
-// The steps keep their order, but the documents may be met in any.
+pub fn end_name(end: Size) -> Text { "way {end}" }
+
+// The steps and endings keep their order, but the documents may be met in any. The endings are
+// named if there are several.
 pub fn typed(net: Net, seed: u64) -> Text {
   var typist = Typist { rng: random.new(seed) }
   typist.workflow(net)
@@ -49,9 +52,17 @@ fn Typist.workflow(edit self, net: Net) -> Text {
     lines.push("{step_name(index)}{@spaced([":", "："])}{sides}")
   }
 
+  var at = 0
+  for index, end in net.ends {
+    name = if net.ends.size > 1 { "{@spaced([" ", "\u{3000}"])}{end_name(index)}" } else { "" }
+    label = "{@spaced(["end", "END", "終了"])}{name}"
+    at += @rng.below(lines.size + 1 - at)
+    lines.insert(at, "{label}{@spaced([":", "："])}{@side(end)}")
+    at += 1
+  }
+
   others: List<Text> = [
     "{@spaced(["start", "Start", "開始"])}{@spaced([":", "："])}{@side(net.start)}",
-    "{@spaced(["end", "END", "終了"])}{@spaced([":", "："])}{@side(net.ends[0])}",
     "{@spaced(["#", "＃"])}cancel: order -> 3xBL",
     @spaced([""]),
   ]

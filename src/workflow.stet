@@ -3,8 +3,8 @@ import unicode
 import ./bag { Bag, Count, Document }
 import ./net { Net, Step }
 
-// A net, with the names of its documents and steps.
-pub data Workflow { net: Net, documents: List<Text>, step_names: List<Text> }
+// A net, with the names of its documents, steps and endings. A plain "end:" has none.
+pub data Workflow { net: Net, documents: List<Text>, step_names: List<Text>, end_names: List<Text> }
 
 pub table Mistake | message: Str {
   no_colon        | "expected \"start: ...\", \"end: ...\" or \"step name: needs -> gives\""
@@ -16,6 +16,8 @@ pub table Mistake | message: Str {
   bad_count       | "a count has to be from 1 to 9,223,372,036,854,775,807"
   misplaced_empty | "\"nothing\" can only be one whole side of a step"
   repeated        | "an earlier line has the same name before its colon"
+  mixed_ends      | "a workflow has either one plain \"end:\" or named endings, but not both"
+  same_end        | "an earlier ending has the same documents and counts"
   no_start        | "there's no \"start:\" line"
   no_end          | "there's no \"end:\" line"
 }
@@ -35,7 +37,8 @@ type Reader {
   step_names: Map<Text, Text> = Map(),
   steps: List<Step> = [],
   start: Bag? = none,
-  end: Bag? = none,
+  end_names: Map<Text, Text> = Map(),
+  ends: List<Bag> = [],
 }
 
 pub fn parse(text: Str) -> Workflow {
@@ -45,11 +48,12 @@ pub fn parse(text: Str) -> Workflow {
   }
 
   start = reader.start else fail Invalid { line: none, mistake: :no_start }
-  end = reader.end else fail Invalid { line: none, mistake: :no_end }
+  if reader.ends.is_empty() { fail Invalid { line: none, mistake: :no_end } }
   Workflow {
-    net: Net { start, ends: [end], steps: reader.steps },
+    net: Net { start, ends: reader.ends, steps: reader.steps },
     documents: reader.documents.values(),
     step_names: reader.step_names.values(),
+    end_names: reader.end_names.values(),
   }
 }
 
@@ -99,11 +103,23 @@ fn Reader.add_line(edit self, line: Str) {
     if @start is not none { fail Mistake.repeated }
     @start = @read_documents(rest)
   } else if end_words.has(key) {
-    if @end is not none { fail Mistake.repeated }
-    @end = @read_documents(rest)
+    if not @end_names.is_empty() { fail Mistake.mixed_ends }
+    if not @ends.is_empty() { fail Mistake.repeated }
+    @add_end(rest)
+  } else if label.trim().cut(' ') is (word, some(name)) and end_words.has(unicode.name_key(word)) {
+    if @ends.size > @end_names.size { fail Mistake.mixed_ends }
+    check_name(name)
+    if @end_names.put(unicode.name_key(name), name) is not none { fail Mistake.repeated }
+    @add_end(rest)
   } else {
     fail Mistake.no_arrow
   }
+}
+
+fn Reader.add_end(edit self, text: Str) {
+  end = @read_documents(text)
+  if @ends.has(end) { fail Mistake.same_end }
+  @ends.push(end)
 }
 
 // The rest of an arrow such as "-->" or "<->" would pass for part of a name. After kana, a "ー" is

@@ -1,5 +1,5 @@
 import ./helpers { bag_of }
-import ./typist { document_name, step_name, typed }
+import ./typist { document_name, end_name, step_name, typed }
 
 test "reads the start, the end and the steps" {
   workflow = parse("""
@@ -29,6 +29,8 @@ type Kind = Int where 0 <= it < 15
 // Each document that's on one side of a line, and its count, which may be as large as any.
 type Side = Map<Kind, Count> where it.size <= 4
 
+type OtherEnds = List<Side> where it.size <= 2
+
 fn bag_from(side: Side) -> Bag {
   var documents = Bag()
   for kind, count in side { documents.add(kind, count) }
@@ -44,27 +46,37 @@ fn expect_side(workflow: Workflow, found: Bag, meant: Bag) {
 test "a workflow is read as it was meant, however it's typed" (
   start: Side,
   end: Side,
+  other_ends: OtherEnds,
   steps: List<(Side, Side)>,
   seed: u64,
 ) {
+  ends = [end] + other_ends
   meant = Net {
     start: bag_from(start),
-    ends: [bag_from(end)],
+    ends: ends.map(each => bag_from(each)),
     steps: steps.map(((needs, gives)) => Step { needs: bag_from(needs), gives: bag_from(gives) }),
   }
 
   text = typed(meant, seed)
-  if start.is_empty() or end.is_empty() {
-    expect parse(text) fails Invalid { mistake: :misplaced_empty, .. }
+  var mistakes = List<Mistake>()
+  if start.is_empty() or ends.any(each => each.is_empty()) { mistakes.push(:misplaced_empty) }
+  if meant.ends.any(each => not each.is_empty() and meant.ends.count(other => other == each) > 1) {
+    mistakes.push(:same_end)
+  }
+
+  workflow = parse(text) catch e {
+    expect mistakes.has(e.mistake)
     return
   }
 
-  workflow = parse(text)
+  expect mistakes.is_empty() and workflow.net.ends.size == ends.size
+  expect workflow.end_names
+    == List.filled_by(if ends.size > 1 { ends.size } else { 0 }, each => end_name(each))
   expect workflow.step_names == List.filled_by(steps.size, step => step_name(step))
   expect workflow.net.steps.size == steps.size
   expect_side(workflow, workflow.net.start, meant.start)
-  expect_side(workflow, workflow.net.ends[0], meant.ends[0])
-  var kinds = Set.of(start.keys() + end.keys())
+  for index, each in workflow.net.ends { expect_side(workflow, each, meant.ends[index]) }
+  var kinds = Set.of(start.keys() + ends.flat_map(each => each.keys()))
   for index, step in workflow.net.steps {
     expect_side(workflow, step.needs, meant.steps[index].needs)
     expect_side(workflow, step.gives, meant.steps[index].gives)
@@ -199,6 +211,40 @@ test "a mistake is reported with its line" {
 
   (line, mistake) = cases[each(0..cases.size)]
   expect parse("start: a\nfirst: a -> b\n{line}") fails Invalid { line: 3, mistake }
+}
+
+test "an ending may be named like a step, and a line with an arrow is still a step" {
+  workflow = parse("""
+    start: a
+    End  Paid + 3通 : b
+    終了　end：b×2
+    paid + 3通: a -> b
+    end voyage: b -> a
+    """)
+
+  expect workflow.end_names == ["Paid + 3通", "end"]
+  expect workflow.net.ends == [bag_of([1]), bag_of([1, 1])]
+  expect workflow.step_names == ["paid + 3通", "end voyage"]
+}
+
+test "a mistake in the endings is reported with the later line" {
+  cases: List<(Str, Str, Mistake)> = [
+    ("end: b", "end paid: c", :mixed_ends),
+    ("end paid: b", "終了：c", :mixed_ends),
+    ("end: b", "end: c", :repeated),
+    ("end paid: b", "終了　ＰＡＩＤ：c", :repeated),
+    ("end paid: a + 2 x b", "end settled: b + A + b", :same_end),
+    ("end paid: b", "end lost: nothing", :misplaced_empty),
+    ("end paid: b", "終了　紛失：なし", :misplaced_empty),
+    ("end paid: b", "end lost:", :blank_name),
+    ("end paid: b", "end lost, stolen: c", :reserved_sign),
+    ("end paid: b", "end lost\u{1b}: c", :unprintable),
+    ("end paid: b", "終了取消：c", :no_arrow),
+    ("end paid: b", "ending lost: c", :no_arrow),
+  ]
+
+  (first, second, mistake) = cases[each(0..cases.size)]
+  expect parse("start: a\n{first}\n{second}") fails Invalid { line: 3, mistake }
 }
 
 expect parse("") fails Invalid { line: none, mistake: :no_start }
