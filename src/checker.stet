@@ -1,11 +1,13 @@
 // Decides whether a workflow is sound.
 import ./ceilings { Ceilings }
 import ./confirm
+import ./endings { Ending }
 import ./faults { Fault }
+import ./history { History }
 import ./net { Net }
 import ./scout { Sighting }
 import ./simplify { Simplified, keeps_dead_ends, simplify }
-import ./soundness { is_sound }
+import ./soundness { is_sound, leads_to }
 import ./space { Search, Space }
 import ./unsoundness { is_real }
 
@@ -13,7 +15,7 @@ pub table Verdict | exit_code: u8 {
   sound           | 0
   unsound         | 1
   undecided       | 3
-  incomplete      | 4  // It's sound as typed, but a step that can never happen may hide a fault.
+  incomplete      | 4  // It's sound as typed, but an impossible step or ending may hide a fault.
 }
 
 pub data Findings {
@@ -23,6 +25,10 @@ pub data Findings {
   explored_states: Int,
   is_complete: Bool,
   dead_steps: List<Size>,  // These can never happen. It's empty unless the search is complete.
+
+  // For each ending, how to reach it, or none if no shipment can. It's empty unless the endings are
+  // named, and the search finished with no fault.
+  endings: List<Ending?>,
 }
 
 // A workflow that takes no more states than this is never cut short by the scout.
@@ -32,13 +38,25 @@ pub fn examine(
   net: Net,
   max_states: Int? = none,
   scout_after: Int = states_before_scouting,
+  has_named_ends: Bool = false,
 ) -> Findings {
   claim if succeeds and result.verdict is :sound | :incomplete { is_sound(net) }
   claim if succeeds and result.verdict is :sound {
-    result.is_complete and result.dead_steps.is_empty()
+    result.is_complete and result.dead_steps.is_empty() and not result.endings.has(none)
   }
 
-  claim if succeeds and result.verdict is :incomplete { not result.dead_steps.is_empty() }
+  claim if succeeds and result.verdict is :incomplete {
+    not result.dead_steps.is_empty() or result.endings.has(none)
+  }
+
+  claim if succeeds {
+    if has_named_ends and result.verdict is :sound | :incomplete {
+      have_real_routes(net, result.endings)
+    } else {
+      result.endings.is_empty()
+    }
+  }
+
   claim if succeeds and result.verdict is :unsound { not is_sound(net) }
   claim if succeeds { (result.verdict is :unsound) == (result.faults.size > 0) }
   claim if succeeds and max_states is none { result.verdict is not :undecided }
@@ -69,13 +87,18 @@ pub fn examine(
   is_complete = explored.is_complete()
   used = Set.of(history.used(explored.used_steps()))
   unused = List.filled_by(net.steps.size, step => Size(step)).filter(step => not used.has(step))
+
+  // A route can be far longer than the workflow, so none is worked out for a plain end.
+  shows_endings = has_named_ends and is_complete and found.is_empty()
+  traced = if shows_endings { confirmed_endings(net, explored, history) } else { List<Ending?>() }
   Findings {
-    verdict: verdict(small, explored, found, unused),
+    verdict: verdict(small, explored, found, not unused.is_empty() or traced.has(none)),
     faults: found,
     simplified_steps: small.steps.size,
     explored_states: explored.explored_count,
     is_complete,
     dead_steps: if is_complete { unused } else { [] },
+    endings: traced,
   }
 }
 
@@ -114,7 +137,28 @@ fn confirmed(net: Net, small: Net, take found: List<Fault>, explored: Space) -> 
   found
 }
 
-fn verdict(net: Net, explored: Space, found: [Fault], unused: [Size]) -> Verdict {
+pub spec fn have_real_routes(net: Net, traced: [Ending?]) -> Bool {
+  traced.size == net.ends.size and every index, end in net.ends {
+    if traced[index] is some(ending) { leads_to(net, ending.route, end) }
+  }
+}
+
+// Finds the endings in the small net's space, and tries their routes on the original.
+fn confirmed_endings(net: Net, explored: Space, history: History) -> List<Ending?> {
+  claim if succeeds { have_real_routes(net, result) }
+
+  traced =
+    net.ends.map(end => endings.find(explored, end).map(ending => history.retold_ending(ending)))
+  for index, end in net.ends {
+    if traced[index] is some(ending) and confirm.replay(net, ending.route) != end {
+      panic("the search found a route that misses its ending")
+    }
+  }
+
+  traced
+}
+
+fn verdict(net: Net, explored: Space, found: [Fault], has_warning: Bool) -> Verdict {
   claim if succeeds and result is :sound | :incomplete { is_sound(net) }
   claim if succeeds { (result is :unsound) == (found.size > 0) }
   claim if succeeds and explored.is_complete() { result is not :undecided }
@@ -126,5 +170,5 @@ fn verdict(net: Net, explored: Space, found: [Fault], unused: [Size]) -> Verdict
     panic("the search missed a fault")
   }
 
-  if unused.is_empty() { :sound } else { :incomplete }
+  if has_warning { :incomplete } else { :sound }
 }

@@ -225,6 +225,16 @@ test "an amendment loop is simplified even if the next step needs other document
   expect findings.dead_steps.is_empty()
 }
 
+test "a plain end gets its verdict even if the route there is too long to list" {
+  var text = "start: a0\nend: {2.pow(50)} x a50\n"
+  for i in reverse 0..50 {
+    text.add("left {i}: b{i} -> a{i + 1}\nright {i}: c{i} -> a{i + 1}\n")
+    text.add("split {i}: a{i} -> b{i} + c{i}\n")
+  }
+
+  expect examine(workflow.parse(text).net).verdict is :sound
+}
+
 test "the scout only cuts short a search that needs more states, and keeps its leftovers" {
   net = workflow.parse("""
     start: order

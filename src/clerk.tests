@@ -14,6 +14,7 @@ pub fn expect_true(report: Str, exit_code: Int, plain: Model) {
   expect sections[2][0].starts_with("Simplified it to ")
 
   var headings = Set<Text>(), warned = List<Size>(), leftovers = Set<(Size, Size)>()
+  var reached = List<Size>(), unreached = List<Size>()
   for lines in sections[3..sections.size - 1] {
     heading = lines[0].cut(':').0
     headings.add(heading)
@@ -21,7 +22,14 @@ pub fn expect_true(report: Str, exit_code: Int, plain: Model) {
       "STUCK" => clerk.expect_stuck(lines)
       "LEFT BEHIND" => clerk.expect_left_behind(lines, edit leftovers)
       "ENDLESS PAPERS" => clerk.expect_endless(lines)
-      "Warning" => warned = lines.map(line => clerk.warned_step(line))
+      "ENDING" => reached.push(clerk.reached_end(lines))
+      "Warning" => {
+        about_steps = lines.count(line => line.contains("can never happen"))
+        warned = lines[..about_steps].map(line => clerk.warned_step(line))
+        unreached = lines[about_steps..].map(line => {
+          clerk.end(between(line, "Warning: no shipment can reach the ending ", "."))
+        })
+      }
       else => {
         expect heading.starts_with("The search stopped early") and not has_all_states
       }
@@ -31,18 +39,24 @@ pub fn expect_true(report: Str, exit_code: Int, plain: Model) {
   has_fault = headings.has("STUCK") or headings.has("LEFT BEHIND") or headings.has("ENDLESS PAPERS")
   (verdict, code) = if has_fault {
     ("NOT SOUND", 1)
-  } else if warned.is_empty() {
+  } else if warned.is_empty() and unreached.is_empty() {
     ("SOUND", 0)
   } else {
     ("INCOMPLETE", 4)
   }
 
   expect sections[sections.size - 1][0].cut(':').0 == verdict and exit_code == code
+  expect report.ends_with("not every ending can be reached.\n")
+    == (warned.is_empty() and not unreached.is_empty())
+  listed = plain.all_ends().filter(_ => clerk.has_named_ends() and not has_fault)
+  expect (reached + unreached).sorted() == listed
   if has_all_states {
     expect has_fault != plain.is_sound(clerk.states)
     expect headings.has("STUCK") == plain.can_get_stuck(clerk.states)
     expect headings.has("LEFT BEHIND") == plain.can_leave_papers(clerk.states)
     expect warned == plain.all_steps().filter(step => not plain.can_happen(step, clerk.states))
+    expect reached == listed.filter(end => clerk.states.has(plain.ends[end]))
+    expect unreached.is_sorted()
   }
 }
 
@@ -270,6 +284,12 @@ fn Clerk.expect_endless(self, lines: [Str]) {
   expect gain.sum() > 0
   expect minus(@follow(route + cycle), @follow(route)) == gain
   expect minus(@follow(route + cycle + cycle), @follow(route + cycle)) == gain
+}
+
+fn Clerk.reached_end(self, lines: [Str]) -> Size {
+  end = @end(between(lines[0], "ENDING: a shipment can close as ", "."))
+  expect @follow(@steps(lines, "After")) == @plain.ends[end]
+  end
 }
 
 fn Clerk.warned_step(self, line: Str) -> Size {

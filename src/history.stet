@@ -1,5 +1,6 @@
 // Remembers which of the clerk's steps each step of a simplified net stands for, so that findings
 // can be told in the clerk's terms.
+import ./endings { Ending }
 import ./faults { Choice, Fault }
 
 // The numbers are positions in `origins`. Sharing them keeps this small when one step follows many.
@@ -85,6 +86,11 @@ fn History.covered(self, origins: [Size]) -> List<Size> {
   }
 
   written.reversed()
+}
+
+// The same ending, in the original net.
+pub fn History.retold_ending(self, ending: Ending) -> Ending {
+  Ending { route: @expanded(@after_opening(ending.route)) }
 }
 
 // The same fault, in the original net.

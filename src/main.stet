@@ -31,7 +31,8 @@ fn main() -> u8 {
     return give_up("{where_at}{e.mistake.message}")
   }
 
-  findings = checker.examine(flow.net, options.max_states) catch _ {
+  has_named_ends = not flow.end_names.is_empty()
+  findings = checker.examine(flow.net, options.max_states, has_named_ends: has_named_ends) catch _ {
     return give_up("a shipment can hold more copies of a document than can be counted")
   }
 

@@ -424,6 +424,40 @@ test "endings that clash are refused" with scenarios {
   })
 }
 
+test "an ending's warning follows those about steps, which keep the last line" with scenarios {
+  input = "start: a\nend claimed: c\nend kept: a\nend lost: b\n"
+  kept = "ENDING: a shipment can close as \"kept\".\n  After:   (the start)\n\n"
+  warnings = """
+    Warning: no shipment can reach the ending "claimed".
+    Warning: no shipment can reach the ending "lost".
+
+    INCOMPLETE: no fault was found, but not every
+    """
+  with_tool(() => {
+    run = run_command("", input: input)
+    expect run.exit_code == 4 and run.stdout.ends_with("{kept}{warnings} ending can be reached.\n")
+
+    both = run_command("", input: "{input}claim: 2 x a -> c")
+    about_step = "Warning: \"claim\" can never happen.\n"
+    expect both.exit_code == 4
+    expect both.stdout.ends_with("{kept}{about_step}{warnings} step can happen.\n")
+  })
+}
+
+test "a lone named ending is reported too, but only if the search finishes" with scenarios {
+  input = "start: order\nend paid: receipt\ncollect: order -> receipt\n"
+  with_tool(() => {
+    run = run_command("", input: input)
+    expect run.exit_code == 0
+    expect run.stdout.contains(
+      "\n\nENDING: a shipment can close as \"paid\".\n  After:   collect\n\nSOUND"
+    )
+
+    stopped = run_command("--max-states 1", input: "{input}end lost: notice")
+    expect stopped.exit_code == 3 and stopped.stdout.contains("1 state.\n\nUNDECIDED")
+  })
+}
+
 test "the examples" with scenarios {
   with_tool(() => {
     write_file("export", export)
@@ -530,7 +564,14 @@ test "the report on a nearly sound workflow with several endings is true" with s
     }
 
     for words in [
-      "\nSOUND", "STUCK", "Waiting:", "LEFT BEHIND", "ENDLESS PAPERS", "doesn't satisfy",
+      "\nSOUND",
+      "STUCK",
+      "Waiting:",
+      "LEFT BEHIND",
+      "ENDLESS PAPERS",
+      "doesn't satisfy",
+      "ENDING",
+      "can reach the ending",
     ] {
       expect reports.count(report => report.contains(words)) >= 5
     }

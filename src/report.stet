@@ -3,6 +3,7 @@ import big { Integer, Nat }
 import ./bag { Document, Pile }
 import ./checker { Findings, Verdict }
 import ./conservation { Equation, weight_of }
+import ./endings { Ending }
 import ./faults { Choice, Fault }
 import ./workflow { Workflow }
 
@@ -108,18 +109,30 @@ pub fn outcome(flow: Workflow, findings: Findings) -> List<Text> {
     sections.push("The search stopped early, so mending these may bring more faults to light.\n")
   }
 
-  if not findings.dead_steps.is_empty() {
-    sections.push(findings.dead_steps.map(step => dead_step(flow, step)).join(""))
+  var warnings = findings.dead_steps.map(step => dead_step(flow, step))
+  for end, traced in findings.endings {
+    name = flow.end_names[end]
+    if traced is some(ending) {
+      sections.push(reachable_end(flow, name, ending))
+    } else {
+      warnings.push("Warning: no shipment can reach the ending \"{name}\".\n")
+    }
   }
 
-  sections + ["{conclusion(findings.verdict)}\n"]
+  if not warnings.is_empty() { sections.push(warnings.join("")) }
+  sections + ["{conclusion(findings.verdict, not findings.dead_steps.is_empty())}\n"]
 }
 
-table conclusion(verdict: Verdict) -> Str {
-  :sound      => "SOUND: closing always stays possible, and leaves nothing behind."
-  :unsound    => "NOT SOUND: this paperwork doesn't always finish cleanly."
-  :undecided  => "UNDECIDED: no fault was found before --max-states stopped the search."
-  :incomplete => "INCOMPLETE: no fault was found, but not every step can happen."
+table conclusion(verdict: Verdict, has_dead_step: Bool) -> Str {
+  :sound      | _     => "SOUND: closing always stays possible, and leaves nothing behind."
+  :unsound    | _     => "NOT SOUND: this paperwork doesn't always finish cleanly."
+  :undecided  | _     => "UNDECIDED: no fault was found before --max-states stopped the search."
+  :incomplete | true  => "INCOMPLETE: no fault was found, but not every step can happen."
+  :incomplete | false => "INCOMPLETE: no fault was found, but not every ending can be reached."
+}
+
+fn reachable_end(flow: Workflow, name: Str, ending: Ending) -> Text {
+  "ENDING: a shipment can close as \"{name}\".\n{detail("After", steps(flow, ending.route))}"
 }
 
 // A document that has no source is often a misspelling, so it's named.
