@@ -5,7 +5,7 @@ import ./helpers {
   Papers, SmallEnds, SmallSteps, bag_of, document_count, forked_net, grown_net, net_of,
   with_more_ends,
 }
-import ./model { Model, counts }
+import ./model { Counts, Model, counts }
 import ./net { Step }
 import ./workflow
 
@@ -60,9 +60,17 @@ fn expect_real(fault: Fault, plain: Model) {
   }
 }
 
+fn expect_traced(traced: Ending?, end: Counts, plain: Model, states: Set<Counts>) {
+  expect (traced is not none) == states.has(end)
+  ending = traced else return
+  expect plain.after_all(plain.start, ending.route) == end
+  expect ending.lost_by == plain.losing_steps(end, states)
+}
+
 // Returns the verdict, once all that was found has been compared with the model.
 fn compared_with_model(net: Net, width: Size) -> Verdict {
-  findings = examine(net)
+  has_named_ends = net.ends.size > 1
+  findings = examine(net, has_named_ends: has_named_ends)
   expect findings.verdict != :undecided
 
   plain = Model(net, width)
@@ -71,6 +79,8 @@ fn compared_with_model(net: Net, width: Size) -> Verdict {
   expect not findings.dead_steps.any(step => plain.can_happen(step, nearby))
   if plain.reachable(plain.start) is some(states) {
     is_all_used = plain.all_steps().all(step => plain.can_happen(step, states))
+      and plain.ends.all(end => states.has(end))
+    for end, traced in findings.endings { expect_traced(traced, plain.ends[end], plain, states) }
     expect (findings.verdict is :sound) == (plain.is_sound(states) and is_all_used)
     expect (findings.verdict is :unsound) != plain.is_sound(states)
     expect findings.faults.any(fault => fault.kind is :stuck(_, _, _))
@@ -82,7 +92,7 @@ fn compared_with_model(net: Net, width: Size) -> Verdict {
   }
 
   // The scout may cut the faults short, but has to give real ones and the same verdict.
-  scouted = examine(net, scout_after: 2)
+  scouted = examine(net, scout_after: 2, has_named_ends: has_named_ends)
   expect scouted.verdict == findings.verdict
   if scouted != findings {
     expect not scouted.is_complete and scouted.faults[0].kind is :stuck(_, _, _)
@@ -90,7 +100,7 @@ fn compared_with_model(net: Net, width: Size) -> Verdict {
   }
 
   // A limit may withhold the verdict, but not change it.
-  expect [findings.verdict, :undecided].has(examine(net, 3).verdict)
+  expect [findings.verdict, :undecided].has(examine(net, 3, has_named_ends: has_named_ends).verdict)
   findings.verdict
 }
 
@@ -177,6 +187,22 @@ test "nested blocks with one slip agree with the model" {
     if rng.below(3) == 0 { _ = net.steps.pop() }
     net.steps.push(slip)
     _ = compared_with_model(net, width)
+  }
+}
+
+test "nested blocks beside a choice of endings agree with the model" {
+  set_time_limit(120s)
+  for seed in 0..200 {
+    var rng = random.new(u64(seed))
+    var (net, width) = block_net(u64(seed), 1, 1)
+    [form, draft, notice, paid, void] =
+      List.filled_by(5, i => bag_of([width + i])) else panic("there are five")
+    net.start = net.start.plus(form)
+    net.ends = [net.ends[0].plus(paid), net.ends[0].plus(void)]
+    pieces = [(form, draft), (draft, notice), (notice, draft), (draft, paid), (draft, void)]
+    for (needs, gives) in pieces { net.steps.grow_by(1 + rng.below(2), Step { needs, gives }) }
+    rng.shuffle(edit net.steps)
+    expect compared_with_model(net, width + 5) is :sound
   }
 }
 

@@ -289,6 +289,10 @@ fn Clerk.expect_endless(self, lines: [Str]) {
 fn Clerk.reached_end(self, lines: [Str]) -> Size {
   end = @end(between(lines[0], "ENDING: a shipment can close as ", "."))
   expect @follow(@steps(lines, "After")) == @plain.ends[end]
+  if @has_all_states {
+    expect @steps(lines, "Lost by") == @plain.losing_steps(@plain.ends[end], @states)
+  }
+
   end
 }
 

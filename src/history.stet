@@ -13,12 +13,17 @@ pub type History {
   origins: List<Origin>,
   current: List<Size>,       // the origin of each step that's left
   opening: List<Size> = [],  // what leads from the clerk's start to the simplified net's
+
+  // For each original step, the one that's left that makes the same choice. A step that always
+  // follows, or that changes nothing, makes none.
+  pub readonly stand_ins: List<Size?>,
 }
 
 pub fn History.new(step_count: Size) -> History {
   History {
     origins: List.filled(step_count, Origin.written),
     current: List.filled_by(step_count, step => Size(step)),
+    stand_ins: List.filled_by(step_count, step => some(Size(step))),
   }
 }
 
@@ -33,12 +38,22 @@ pub fn History.fuse(edit self, follower: Size, is_feeder: [Bool]) {
     }
   }
 
-  _ = @current.remove(follower)
+  @remove(follower, none)
 }
 
-pub fn History.merge(edit self, dropped: Size, kept: Size) {
+// The dropped step is the same as the kept one, unless it's idle, and so changes nothing.
+pub fn History.merge(edit self, dropped: Size, kept: Size, is_idle: Bool) {
   @set_origin(kept, :merged(@current[kept], @current[dropped]))
-  _ = @current.remove(dropped)
+  @remove(dropped, if is_idle { none } else { kept })
+}
+
+// The heir stands in for all that this step did.
+fn History.remove(edit self, step: Size, heir: Size?) {
+  _ = @current.remove(step)
+  for edit stand_in in @stand_ins {
+    if stand_in == step { stand_in = heir }
+    if stand_in is some(at) and at > step { stand_in = at - 1 }
+  }
 }
 
 fn History.set_origin(edit self, step: Size, origin: Origin) {
@@ -90,7 +105,12 @@ fn History.covered(self, origins: [Size]) -> List<Size> {
 
 // The same ending, in the original net.
 pub fn History.retold_ending(self, ending: Ending) -> Ending {
-  Ending { route: @expanded(@after_opening(ending.route)) }
+  var lost_by = List<Size>()
+  for step, stand_in in @stand_ins {
+    if stand_in is some(at) and ending.lost_by.has(at) { lost_by.push(step) }
+  }
+
+  Ending { route: @expanded(@after_opening(ending.route)), lost_by }
 }
 
 // The same fault, in the original net.

@@ -458,6 +458,120 @@ test "a lone named ending is reported too, but only if the search finishes" with
   })
 }
 
+test "each ending has a route, and is lost even by steps with the same effect" with scenarios {
+  input = """
+    start: contract
+    end paid: receipt
+    end cancelled: void notice
+    open: contract -> booking + invoice
+    cancel: booking + invoice -> void notice
+    refuse licence: booking + invoice -> void notice
+    ship by sea: booking -> 3 x BL
+    ship by air: booking -> flight slip
+    take off: flight slip -> AWB
+    present: invoice + 3 x BL -> receipt
+    recall: invoice + AWB -> void notice
+    """
+  stdout = """
+    The workflow has 8 documents and 8 steps.
+
+    Every step conserves:
+      3 x contract + 3 x receipt + 3 x void notice + 3 x booking + BL + 3 x flight slip + 3 x AWB = 3
+      contract + receipt + void notice + invoice = 1
+
+    Simplified it to 6 steps, and explored 6 states.
+
+    ENDING: a shipment can close as "paid".
+      After:   open, ship by sea, present
+      Lost by: cancel, refuse licence, ship by air
+
+    ENDING: a shipment can close as "cancelled".
+      After:   open, cancel
+      Lost by: ship by sea
+
+    SOUND: closing always stays possible, and leaves nothing behind.
+
+    """
+  with_tool(() => {
+    expect run_command("", input: input) == CommandResult { stdout }
+  })
+}
+
+test "an ending isn't lost by a step that can be undone" with scenarios {
+  input = """
+    開始：契約書＋社印
+    終了　入金：入金通知＋社印
+    終了　取消：取消通知＋社印
+    取消：契約書→取消通知
+    復活：取消通知→契約書
+    船積：契約書＋社印→船荷証券＋社印
+    入金：船荷証券→入金通知
+    """
+  stdout = """
+    The workflow has 5 documents and 4 steps.
+
+    Every step conserves:
+      社印 = 1
+      契約書 + 入金通知 + 取消通知 + 船荷証券 = 1
+
+    Simplified it to 3 steps, and explored 3 states.
+
+    ENDING: a shipment can close as "入金".
+      After:   船積, 入金
+
+    ENDING: a shipment can close as "取消".
+      After:   取消
+      Lost by: 船積
+
+    SOUND: closing always stays possible, and leaves nothing behind.
+
+    """
+  with_tool(() => {
+    expect run_command("", input: input) == CommandResult { stdout }
+  })
+}
+
+test "an ending may include a smaller one, and one that can't be reached withholds SOUND"
+    with scenarios {
+  input = """
+    start: contract
+    end paid: receipt
+    end paid with rebate: receipt + credit note
+    end claimed: insurance payment
+    ship: contract -> BL
+    end voyage: BL -> receipt
+    grant rebate: contract -> rebated BL
+    collect less: rebated BL -> receipt + credit note
+    use credit: credit note -> nothing
+    """
+  stdout = """
+    The workflow has 6 documents and 5 steps.
+
+    Every step conserves:
+      insurance payment = 0
+        The ending "claimed" doesn't satisfy this, so no shipment can reach it.
+      contract + receipt + BL + rebated BL = 1
+        The ending "claimed" doesn't satisfy this, so no shipment can reach it.
+
+    Simplified it to 3 steps, and explored 3 states.
+
+    ENDING: a shipment can close as "paid".
+      After:   ship, end voyage
+
+    ENDING: a shipment can close as "paid with rebate".
+      After:   grant rebate, collect less
+      Lost by: ship, use credit
+
+    Warning: no shipment can reach the ending "claimed".
+
+    INCOMPLETE: no fault was found, but not every ending can be reached.
+
+    """
+  with_tool(() => {
+    expect run_command("", input: input) == CommandResult { exit_code: 4, stdout }
+  })
+}
+
 test "the examples" with scenarios {
   with_tool(() => {
     write_file("export", export)
@@ -571,6 +685,7 @@ test "the report on a nearly sound workflow with several endings is true" with s
       "ENDLESS PAPERS",
       "doesn't satisfy",
       "ENDING",
+      "Lost by:",
       "can reach the ending",
     ] {
       expect reports.count(report => report.contains(words)) >= 5

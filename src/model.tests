@@ -106,6 +106,14 @@ pub fn Model.can_leave_papers(self, reachable: Set<Counts>) -> Bool {
   reachable.any(state => @is_closed(state) and not @ends.has(state))
 }
 
+// The steps that can take a shipment from where it could reach this ending to where it can't.
+pub fn Model.losing_steps(self, end: Counts, reachable: Set<Counts>) -> List<Size> {
+  hopeful = Set.of(reachable.keys().filter(state => @nearby(state).has(end)))
+  @all_steps().filter(step => {
+    hopeful.any(state => @after(state, step) is some(next) and not hopeful.has(next))
+  })
+}
+
 pub fn Model.all_steps(self) -> List<Size> { List.filled_by(@steps.size, step => Size(step)) }
 
 pub fn Model.all_ends(self) -> List<Size> { List.filled_by(@ends.size, end => Size(end)) }

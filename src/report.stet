@@ -132,7 +132,10 @@ table conclusion(verdict: Verdict, has_dead_step: Bool) -> Str {
 }
 
 fn reachable_end(flow: Workflow, name: Str, ending: Ending) -> Text {
-  "ENDING: a shipment can close as \"{name}\".\n{detail("After", steps(flow, ending.route))}"
+  var text = "ENDING: a shipment can close as \"{name}\".\n"
+  text.add(detail("After", steps(flow, ending.route)))
+  if not ending.lost_by.is_empty() { text.add(detail("Lost by", steps(flow, ending.lost_by))) }
+  text
 }
 
 // A document that has no source is often a misspelling, so it's named.

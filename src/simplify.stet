@@ -53,7 +53,7 @@ pub fn simplify(original: Net) -> Simplified {
         history.fuse(at, net.steps.map(step => feeds(step, net.steps[at])))
         fuse(edit net, at)
       } else if find_twin(net, at) is some(twin) {
-        history.merge(at, twin)
+        history.merge(at, twin, net.steps[at].gives == net.steps[at].needs)
         drop(edit net, at)
       } else {
         at += 1
