@@ -112,7 +112,6 @@ fn Scout.walk_to(edit self, from: Bag, goal: Bag) -> Walk? {
   @walk_below(from, 1, holds => optimist.distance(holds, goal))
 }
 
-// Each ending gets its own walk, since one that only looks near would lead a shared walk astray.
 fn Scout.walk_to_close(edit self, from: Bag) -> Walk? {
   for end in 0..@net.ends.size {
     if @walk_to(from, @net.ends[end]) is some(walk) { return walk }

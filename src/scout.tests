@@ -63,3 +63,16 @@ test "a form that can be replaced isn't a fault" {
   flow = workflow.parse(forms("{grant};replace N: seal -> seal + form N").join("\n"))
   expect find(flow.net).is_empty()
 }
+
+test "any ending will do for the scout, so cancelling is a rival and not a fault" {
+  var lines = forms(grant).map(line => line.replace("end:", "end filed:"))
+  lines.insert(each(0, lines.size), "end cancelled: void notice + seal")
+  lines.push("cancel: order -> void notice\nshred: order -> nothing")
+  flow = workflow.parse(lines.join("\n"))
+  sightings = find(flow.net)
+  expect sightings.size == 21
+
+  fault = sightings[20].fault
+  :stuck(some(choice), _, _) = fault.kind else panic("a choice is blamed")
+  expect names(flow, fault.route) == ["shred"] and names(flow, choice.rivals) == ["open", "cancel"]
+}

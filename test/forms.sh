@@ -54,3 +54,11 @@ done
 amendable='reject N: form N -> notice N;amend N: notice N -> form N;waive N: notice N -> permit N'
 forms "$amendable;$losable" > in
 expect_loss_blamed --max-states 200000
+
+# The unopened order can be cancelled too, which is no fault.
+for steps in "$losable" "$amendable;$losable"; do
+  printf 'end cancelled: void notice\ncancel: order -> void notice\n' > in
+  forms "$steps" | sed 's/^end:/end filed:/' >> in
+  expect_loss_blamed --max-states 200000
+  [ "$(grep -c '^STUCK' out)" = 20 ]
+done

@@ -48,6 +48,16 @@ amendable_pair='fillN: draftN -> formN + listN;rejectN: formN -> noticeN;amendN:
 branches 1000 "$amendable_pair;approveN: formN + listN -> approvedN"
 expect_report 0 'to 1 step, and explored 2 states'
 
+# A second ending doesn't keep them from collapsing.
+for steps in "$amendable" "$amendable_pair;approveN: formN + listN -> approvedN"; do
+  branches 1000 "$steps"
+  printf 'end cancelled: void notice\ncancel: order -> void notice\n' > cancellable
+  sed 's/^end:/end filed:/' in >> cancellable
+  mv cancellable in
+  expect_report 0 'to 2 steps, and explored 3 states'
+  [ "$(grep '^  Lost by' out | tr -d '\n')" = '  Lost by: open  Lost by: cancel' ]
+done
+
 # Branches that share a seal don't, so each combination is explored.
 branches 16 'stampN: draftN + seal -> approvedN + seal'
 expect_report 0 'explored 65,538 states'
