@@ -120,3 +120,26 @@ pub fn Bag.overlaps(self, other: Bag) -> Bool {
 
   other.piles.any(pile => @count_of(pile.document) > 0)
 }
+
+pub proof fn same_counts_are_equal(a: Bag, b: Bag) {
+  require every document: Document { a.count(document) == b.count(document) }
+  claim a == b
+
+  first_piles_are_equal(a, b, a.piles.size)
+  first_piles_are_equal(b, a, b.piles.size)
+}
+
+proof fn first_piles_are_equal(a: Bag, b: Bag, size: Size) {
+  require size <= a.piles.size, every document: Document { a.count(document) == b.count(document) }
+  claim size <= b.piles.size and every at in 0..size { a.piles[at] == b.piles[at] }
+  decreases size
+
+  if size == 0 { return }
+  first_piles_are_equal(a, b, size - 1)
+  mine = a.piles[size - 1]
+  prove b.count(mine.document) == mine.count
+  prove size <= b.piles.size and b.piles[size - 1].document <= mine.document
+  theirs = b.piles[size - 1]
+  prove a.count(theirs.document) == theirs.count
+  prove mine == theirs
+}

@@ -81,6 +81,17 @@ pub spec fn is_sound(net: Net) -> Bool {
   }
 }
 
+pub proof fn ends_are_told_apart(net: Net, run: [Step], holds: Bag) {
+  require holds_exactly(net, run, holds)
+  claim is_at_end(net, run) == net.ends.has(holds)
+
+  prove every end in net.ends {
+    if holds_exactly(net, run, end) { end == holds }
+  } by {
+    bag.same_counts_are_equal(end, holds)
+  }
+}
+
 pub proof fn finishing_is_enough(net: Net, run: [Step], patience: Patience) {
   require patience.steps >= 0, finishes_within(net, run, patience.steps)
   claim can_finish(net, run)

@@ -148,12 +148,17 @@ pub proof fn real_faults_are_unsound(net: Net, fault: Fault) {
       :stuck(_, _, _) => stuck_never_finishes(net, later, run, [], patience.steps)
       :left_behind => {
         // The route itself breaks the rule on leftovers.
+        soundness.ends_are_told_apart(net, run, fault.holds)
         prove not leaves_nothing(net, run)
       }
       :endless(cycle, gain) => {
-        round = steps_of(later, cycle)
-        carry_on(net, later, run, repeated(round, 1))
-        gain_is_left_behind(net, run, run + repeated(round, 1), gain, patience.steps)
+        // A few rounds might only turn one ending into another.
+        rounds = Rounds { count: Int.max_value() + 1 }
+        detour = repeated(steps_of(later, cycle), rounds.count)
+        gained = gain.piles[0].document
+        prove gains(later, detour, gain, rounds.count) and gain.count(gained) > 0
+        carry_on(net, later, run, detour)
+        gain_is_left_behind(net, run, run + detour, gained, patience.steps)
       }
     }
   }

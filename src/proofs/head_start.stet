@@ -13,6 +13,11 @@ spec fn hold_alike(net: Net, run: [Step], other: Net, image: [Step]) -> Bool {
   every document: Document { held(other, image, document) == held(net, run, document) }
 }
 
+proof fn close_alike(net: Net, run: [Step], other: Net, image: [Step]) {
+  require other.ends == net.ends, hold_alike(net, run, other, image), leaves_nothing(net, run)
+  claim leaves_nothing(other, image)
+}
+
 proof fn finish_alike_within(net: Net, run: [Step], other: Net, image: [Step], limit: Int) {
   require other.steps == net.steps, other.ends == net.ends, hold_alike(net, run, other, image)
   require finishes_within(net, run, limit)
@@ -109,14 +114,13 @@ proof fn head_start_hides_no_fault(net: Net, later: Net, first: Step) {
     soundness.use_soundness(later, image)
     if run.steps.has(first) {
       finish_alike(later, image.steps, net, run.steps)
+      close_alike(later, image.steps, net, run.steps)
     } else {
       finish_alike(later, image.steps, net, run.steps + [first])
       soundness.step_back(net, run.steps, first)
 
       // If the run had closed, its image would have with this left over.
-      given = first.gives.piles[0].document
-      prove first.gives.count(given) > 0
-      prove if is_closed(net, run.steps) { is_closed(later, image.steps) }
+      if is_closed(net, run.steps) { gap_is_noticed(net, later, run.steps, image.steps, first, 1) }
     }
   }
 }

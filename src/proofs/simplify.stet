@@ -222,6 +222,7 @@ proof fn imitators_share_soundness(one: Net, other: Net) {
       }
     } by {
       imitate(other, one, image.steps, run.steps)
+      close_alike(one, run.steps, other, image.steps)
     }
   }
 }
@@ -338,9 +339,39 @@ proof fn backlog_is_noticed(
   claim leaves_nothing(net, run)
 
   if is_closed(net, run) {
-    prove is_closed(small, image)
-    given = follower.gives.piles[0].document
-    prove follower.gives.count(given) > 0
+    if sets > 0 { gap_is_noticed(net, small, run, image, follower, sets) }
+  }
+}
+
+// What the follower gives can't take a closed shipment to another ending.
+proof fn gap_is_noticed(
+  net: Net,
+  small: Net,
+  run: [Step],
+  image: [Step],
+  follower: Step,
+  sets: Int,
+) {
+  require small.ends == net.ends, has_sole_use(net, follower), is_closed(net, run), sets > 0
+  require every document: Document {
+    held(net, run, document) >= sets * follower.needs.count(document)
+      and held(small, image, document)
+        == held(net, run, document) + sets * effect(follower, document)
+  }
+
+  claim not leaves_nothing(small, image)
+
+  prove every end in net.ends {
+    if holds_at_least(net, run, end) { not leaves_nothing(small, image) }
+  } by {
+    prove every document: Document {
+      held(small, image, document) >= end.count(document) + follower.gives.count(document)
+    }
+
+    prove holds_at_least(small, image, end)
+    prove every large in net.ends {
+      if holds_exactly(small, image, large) { fit_in_gap(end, large, follower.gives) }
+    }
   }
 }
 
@@ -436,6 +467,7 @@ proof fn fusion_adds_no_fault(net: Net, small: Net, follower: Step) {
     } by {
       soundness.use_soundness(net, run)
       keep_level(net, small, run.steps, image.steps, follower)
+      close_alike(net, run.steps, small, image.steps)
     }
   }
 }

@@ -41,22 +41,21 @@ proof fn stuck_never_finishes(net: Net, later: Net, run: [Step], rest: [Step], l
   }
 }
 
-// The richer run does as the other does, and closes with its gain left over.
-proof fn gain_is_left_behind(net: Net, run: [Step], richer: [Step], gain: Bag, limit: Int) {
-  require is_run(net, richer), finishes_within(net, run, limit), gain.piles.size > 0
-  require every document: Document {
-    held(net, richer, document) == held(net, run, document) + gain.count(document)
-  }
-
+// The richer run does as the other does, and closes with more of one document than any ending has.
+proof fn gain_is_left_behind(net: Net, run: [Step], richer: [Step], gained: Document, limit: Int) {
+  require is_run(net, richer), finishes_within(net, run, limit)
+  require every document: Document { held(net, richer, document) >= held(net, run, document) }
+  require held(net, richer, gained) > held(net, run, gained) + Int.max_value()
   claim not is_sound(net)
   decreases limit
 
   if not is_sound(net) { return }
+  soundness.use_soundness(net, Run { steps: richer })
   if is_at_end(net, run) { return }
 
   prove every step in net.steps {
     if can_follow(net, run, step) and finishes_within(net, run + [step], limit - 1) { false }
   } by {
-    gain_is_left_behind(net, run + [step], richer + [step], gain, limit - 1)
+    gain_is_left_behind(net, run + [step], richer + [step], gained, limit - 1)
   }
 }
