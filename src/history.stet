@@ -41,14 +41,24 @@ pub fn History.fuse(edit self, follower: Size, is_feeder: [Bool]) {
   @remove(follower, none)
 }
 
-// The dropped step is the same as the kept one, unless it's idle, and so changes nothing.
-pub fn History.merge(edit self, dropped: Size, kept: Size, is_idle: Bool) {
+// The heir is a step that's the same as the dropped one, or none if that changes nothing.
+pub fn History.merge(edit self, dropped: Size, kept: Size, heir: Size?) {
   @set_origin(kept, :merged(@current[kept], @current[dropped]))
-  @remove(dropped, if is_idle { none } else { kept })
+  @remove(dropped, heir)
 }
 
-// The heir stands in for all that this step did.
+// A step's position once one has been removed, and its heir has taken over.
+pub spec fn renumbered(step: Size?, removed: Size, heir: Size?) -> Size? {
+  at = try if step == removed { heir } else { step }
+  if at > removed { at - 1 } else { at }
+}
+
 fn History.remove(edit self, step: Size, heir: Size?) {
+  claim @stand_ins.size == (old @stand_ins).size
+  claim every index, former in old @stand_ins {
+    @stand_ins[index] == renumbered(former, step, heir)
+  }
+
   _ = @current.remove(step)
   for edit stand_in in @stand_ins {
     if stand_in == step { stand_in = heir }

@@ -1,16 +1,16 @@
 // Shrinks a net without changing whether it's sound. Parallel work multiplies the states, so each
 // branch that collapses here saves the search a factor.
 import ./bag { Bag, Document }
-import ./history { History }
+import ./history { History, renumbered }
 import ./net { Net, Step }
 import ./soundness {
-  Patience, Run, can_finish, can_follow, effect, finishes_within, held, holds_at_least,
-  holds_exactly, is_at_end, is_closed, is_move, is_run, is_known, is_sound, leaves_nothing,
-  mentions,
+  Patience, Run, aimed_at, can_finish, can_follow, can_lose, effect, finishes_within, held,
+  holds_at_least, holds_exactly, is_at_end, is_closed, is_move, is_run, is_known, is_sound,
+  leaves_nothing, loses, mentions, rules_out,
 }
 import ./unsoundness { never_holds, restarted }
 
-part proofs/simplify, proofs/dead_ends, proofs/head_start
+part proofs/simplify, proofs/dead_ends, proofs/head_start, proofs/losses
 
 // Documents keep their numbers, so each state of the small net is also a state of the original.
 pub data Simplified { net: Net, history: History }
@@ -32,14 +32,27 @@ pub spec fn keeps_dead_ends(original: Net, small: Net) -> Bool {
     }
 }
 
+// Each original step rules out just the endings that its stand-in does in the small net.
+pub spec fn keeps_losses(original: Net, small: Net, stand_ins: [Size?]) -> Bool {
+  small.ends == original.ends
+    and stand_ins.size == original.steps.size
+    and every end in original.ends {
+      every index, step in original.steps {
+        rules_out(original, step, end) == stand_in_rules_out(small, stand_ins[index], end)
+      }
+    }
+}
+
 pub fn simplify(original: Net) -> Simplified {
   claim if succeeds { keeps_dead_ends(original, result.net) }
   claim if succeeds { is_sound(result.net) == is_sound(original) }
+  claim if succeeds { keeps_losses(original, result.net, result.history.stand_ins) }
 
   var net = copy original, history = History(original.steps.size)
   loop {
     // Each change keeps this true on its own.
     invariant is_sound(net) == is_sound(original) and keeps_dead_ends(original, net)
+    invariant keeps_losses(original, net, history.stand_ins)
 
     size_before = net.steps.size
     var at: Size = 0
@@ -53,8 +66,9 @@ pub fn simplify(original: Net) -> Simplified {
         history.fuse(at, net.steps.map(step => feeds(step, net.steps[at])))
         fuse(edit net, at)
       } else if find_twin(net, at) is some(twin) {
-        history.merge(at, twin, net.steps[at].gives == net.steps[at].needs)
-        drop(edit net, at)
+        heir = if net.steps[at].gives == net.steps[at].needs { none } else { some(twin) }
+        history.merge(at, twin, heir)
+        drop(edit net, at, heir)
       } else {
         at += 1
       }
@@ -122,9 +136,12 @@ fn begin_with(edit net: Net, follower: Step) {
     is_sound(net) == is_sound(old net) and keeps_dead_ends(old net, net)
   }
 
+  claim if succeeds { rule_out_alike(old net, net) }
+
   net.start = (copy net.start).beyond(follower.needs).plus(follower.gives)
   proof head_start_hides_no_fault(old net, net, follower)
   proof head_start_adds_no_fault(old net, net, follower)
+  proof head_start_rules_out_alike(old net, net, follower)
 }
 
 // Makes a step part of each one that feeds it.
@@ -135,6 +152,8 @@ fn fuse(edit net: Net, at: Size) {
   claim if succeeds {
     is_sound(net) == is_sound(old net) and keeps_dead_ends(old net, net)
   }
+
+  claim if succeeds { hands_over(old net, net, at, none) }
 
   follower = net.steps.remove(at)
   spec others = net.steps
@@ -147,6 +166,7 @@ fn fuse(edit net: Net, at: Size) {
   proof fusion_hides_no_fault(old net, net, follower)
   proof fusion_adds_no_fault(old net, net, follower)
   proof fusion_keeps_dead_ends(old net, net, follower)
+  proof fusion_hands_over(old net, net, at)
 }
 
 // Finds a step that can happen just when this one can, and makes it needless. Either it's an
@@ -154,7 +174,7 @@ fn fuse(edit net: Net, at: Size) {
 // alternatives rejoin or an amendment comes full circle.
 fn find_twin(net: Net, at: Size) -> Size? {
   require at < net.steps.size
-  claim if result is not none { is_needless(net, at) }
+  claim if result is not none { is_heir(net, at, none) or is_heir(net, at, result) }
 
   step = net.steps[at]
   if step.gives != step.needs { return net.steps[..at].find(step) }
@@ -175,9 +195,10 @@ fn come_together(net: Net, part: Bag, set: Bag) -> Bool {
   })
 }
 
-fn drop(edit net: Net, at: Size) {
-  proved require at < net.steps.size and is_needless(net, at)
+fn drop(edit net: Net, at: Size, _heir: Size?) {
+  proved require at < net.steps.size and is_heir(net, at, _heir)
   claim is_sound(net) == is_sound(old net) and keeps_dead_ends(old net, net)
+  claim hands_over(old net, net, at, _heir)
 
   _ = net.steps.remove(at)
 
@@ -185,4 +206,5 @@ fn drop(edit net: Net, at: Size) {
   proof imitators_share_soundness(net, old net)
   proof imitators_share_soundness(old net, net)
   proof thinning_keeps_dead_ends(old net, net)
+  proof thinning_hands_over(old net, net, at, _heir)
 }

@@ -128,6 +128,24 @@ pub proof fn sound_workflows_do_no_harm(net: Net, run: Run) {
   }
 }
 
+// The workflow as it would be with just this ending.
+pub spec fn aimed_at(net: Net, end: Bag) -> Net { Net { ..net, ends: [end] } }
+
+// Whether a shipment can take this step after the run, and could finish until it did.
+pub spec fn loses(net: Net, run: [Step], step: Step) -> Bool {
+  is_run(net, run)
+    and holds_at_least(net, run, step.needs)
+    and can_finish(net, run)
+    and not can_finish(net, run + [step])
+}
+
+pub spec fn can_lose(net: Net, step: Step) -> Bool {
+  any run: Run { loses(net, run.steps, step) }
+}
+
+// Whether a step can take a shipment from where it could reach this ending to where it can't.
+pub spec fn rules_out(net: Net, step: Step, end: Bag) -> Bool { can_lose(aimed_at(net, end), step) }
+
 pub spec fn steps_of(net: Net, route: [Size]) -> [Step] {
   last = route.last() else return []
   before = steps_of(net, route[..route.size - 1])

@@ -83,11 +83,11 @@ spec fn is_fusion(net: Net, small: Net, follower: Step) -> Bool {
 }
 
 // What `find_twin` finds out.
-spec fn is_needless(net: Net, at: Int) -> Bool {
+spec fn is_heir(net: Net, at: Int, heir: Size?) -> Bool {
   require 0 <= at < net.steps.size
 
   step = net.steps[at]
-  step.gives == step.needs or any i in 0..at { net.steps[i] == step }
+  if heir is some(twin) { twin < at and net.steps[twin] == step } else { step.gives == step.needs }
 }
 
 // The image holds what the run would, if it took `step` this many more times.
@@ -432,15 +432,20 @@ proof fn keep_ahead_within(
   }
 }
 
+// The small net never mentions the follower's documents, so the run holds none of them.
+proof fn level_has_no_backlog(net: Net, small: Net, run: [Step], image: [Step], follower: Step) {
+  require is_fusion(net, small, follower), is_run(small, image), is_level(net, run, image)
+  claim has_backlog(net, run, follower, 0)
+
+  soundness.only_mentioned_are_held(small, image)
+}
+
 proof fn keep_level(net: Net, small: Net, run: [Step], image: [Step], follower: Step) {
   require is_fusion(net, small, follower), is_run(small, image)
   require is_level(net, run, image), can_finish(net, run)
   claim can_finish(small, image)
 
-  soundness.only_mentioned_are_held(small, image)
-
-  // The small net never mentions the follower's documents, so the run holds none of them.
-  prove has_backlog(net, run, follower, 0)
+  level_has_no_backlog(net, small, run, image, follower)
   prove every patience: Patience {
     if finishes_within(net, run, patience.steps) { can_finish(small, image) }
   } by {
