@@ -3,11 +3,10 @@ import ./ceilings { Ceilings }
 import ./confirm
 import ./endings { Ending }
 import ./faults { Fault }
-import ./history { History }
 import ./net { Net }
 import ./scout { Sighting }
 import ./simplify { Simplified, keeps_dead_ends, simplify }
-import ./soundness { is_sound, leads_to }
+import ./soundness { is_sound }
 import ./space { Search, Space }
 import ./unsoundness { is_real }
 
@@ -51,7 +50,7 @@ pub fn examine(
 
   claim if succeeds {
     if has_named_ends and result.verdict is :sound | :incomplete {
-      have_real_routes(net, result.endings)
+      endings.are_true(net, result.endings)
     } else {
       result.endings.is_empty()
     }
@@ -90,7 +89,7 @@ pub fn examine(
 
   // A route can be far longer than the workflow, so none is worked out for a plain end.
   shows_endings = has_named_ends and is_complete and found.is_empty()
-  traced = if shows_endings { confirmed_endings(net, explored, history) } else { List<Ending?>() }
+  traced = if shows_endings { endings.find(net, small, history, explored) } else { List<Ending?>() }
   Findings {
     verdict: verdict(small, explored, found, not unused.is_empty() or traced.has(none)),
     faults: found,
@@ -135,27 +134,6 @@ fn confirmed(net: Net, small: Net, take found: List<Fault>, explored: Space) -> 
   }
 
   found
-}
-
-pub spec fn have_real_routes(net: Net, traced: [Ending?]) -> Bool {
-  traced.size == net.ends.size and every index, end in net.ends {
-    if traced[index] is some(ending) { leads_to(net, ending.route, end) }
-  }
-}
-
-// Finds the endings in the small net's space, and tries their routes on the original.
-fn confirmed_endings(net: Net, explored: Space, history: History) -> List<Ending?> {
-  claim if succeeds { have_real_routes(net, result) }
-
-  traced =
-    net.ends.map(end => endings.find(explored, end).map(ending => history.retold_ending(ending)))
-  for index, end in net.ends {
-    if traced[index] is some(ending) and confirm.replay(net, ending.route) != end {
-      panic("the search found a route that misses its ending")
-    }
-  }
-
-  traced
 }
 
 fn verdict(net: Net, explored: Space, found: [Fault], has_warning: Bool) -> Verdict {

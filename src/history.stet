@@ -1,6 +1,5 @@
 // Remembers which of the clerk's steps each step of a simplified net stands for, so that findings
 // can be told in the clerk's terms.
-import ./endings { Ending }
 import ./faults { Choice, Fault }
 
 // The numbers are positions in `origins`. Sharing them keeps this small when one step follows many.
@@ -113,20 +112,27 @@ fn History.covered(self, origins: [Size]) -> List<Size> {
   written.reversed()
 }
 
-// The same ending, in the original net.
-pub fn History.retold_ending(self, ending: Ending) -> Ending {
-  var lost_by = List<Size>()
-  for step, stand_in in @stand_ins {
-    if stand_in is some(at) and ending.lost_by.has(at) { lost_by.push(step) }
+// The original steps that these stand in for, in order.
+pub fn History.represented_by(self, steps: Set<Size>) -> List<Size> {
+  claim every step, stand_in in @stand_ins {
+    result.has(step) == (stand_in is some(at) and steps.has(at))
   }
 
-  Ending { route: @expanded(@after_opening(ending.route)), lost_by }
+  var written = List<Size>()
+  for step, stand_in in @stand_ins {
+    if stand_in is some(at) and steps.has(at) { written.push(step) }
+  }
+
+  written
 }
+
+// The same route from the start, in the original net.
+pub fn History.retold_route(self, route: [Size]) -> List<Size> { @expanded(@after_opening(route)) }
 
 // The same fault, in the original net.
 pub fn History.retold(self, fault: Fault) -> Fault {
   Fault {
-    route: @expanded(@after_opening(fault.route)),
+    route: @retold_route(fault.route),
     holds: fault.holds,
     kind: match fault.kind {
       :stuck(choice, futile, most) => {
@@ -142,7 +148,7 @@ pub fn History.retold(self, fault: Fault) -> Fault {
 // A sequence is chosen by its first step, since the rest always follow.
 fn History.retold_choice(self, choice: Choice, route: [Size]) -> Choice {
   Choice {
-    at: @expanded(@after_opening(route[..choice.at])).size,
+    at: @retold_route(route[..choice.at]).size,
     rivals: choice.rivals.map(rival => @expanded([@current[rival]])[0]),
     rules_out: choice.rules_out,
   }

@@ -202,6 +202,12 @@ pub fn Space.used_steps(self) -> List<Size> { Set.of(@edge_steps).into_list() }
 
 // The fewest steps from each state to a goal, or none if some state can't reach any.
 pub fn Space.distances_to(self, goals: [Bag]) -> List<Size>? {
+  distances = @distances(goals)
+  if distances.has(none) { none } else { distances.filter_map(distance => distance) }
+}
+
+// The same, with none for each state that can't.
+pub fn Space.distances(self, goals: [Bag]) -> List<Size?> {
   backward = @graph.reversed()
   var distances = List<Size?>.filled(@states.size, none), queue = Deque<(State, Size)>()
   for goal in goals {
@@ -218,5 +224,5 @@ pub fn Space.distances_to(self, goals: [Bag]) -> List<Size>? {
     }
   }
 
-  if distances.has(none) { none } else { distances.filter_map(distance => distance) }
+  distances
 }
