@@ -55,6 +55,8 @@ None.
 - Named endings get their paragraphs, or their warnings if they can't be reached, only when the
   search finishes with no fault. Such a warning comes after those about steps, and makes the verdict
   INCOMPLETE. The last line speaks of endings only if no step has a warning.
+- A route after `After` is a short one, but a simplified sequence counts as one step, and is always
+  followed to its end. So a leftover paper is shown as what such a sequence makes of it.
 - Endings, and the steps after `Lost by`, are listed in typed order.
 - A fault that needs a loop's extra papers isn't reported until that loop is mended.
 - Once a loop is found to create papers, the verdict is settled, and the search for other faults

@@ -11,6 +11,8 @@ import ./typist { typed }
 
 const export: [u8] = embed "../examples/export.flow"
 const import_in_japanese: [u8] = embed "../examples/yunyu.flow"
+const three_endings: [u8] = embed "../examples/endings.flow"
+const three_endings_report: [u8] = embed "../examples/endings.out"
 const faulty: [u8] = embed "../examples/faulty.flow"
 const faulty_report: [u8] = embed "../examples/faulty.out"
 
@@ -581,6 +583,10 @@ test "the examples" with scenarios {
 
     run = run_command("faulty")
     expect run.exit_code == 1 and run.stdout.bytes == faulty_report
+
+    write_file("endings", three_endings)
+    ended = run_command("endings")
+    expect ended.exit_code == 0 and ended.stdout.bytes == three_endings_report
   })
 }
 
