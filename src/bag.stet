@@ -126,7 +126,6 @@ pub proof fn same_counts_are_equal(a: Bag, b: Bag) {
   claim a == b
 
   first_piles_are_equal(a, b, a.piles.size)
-  first_piles_are_equal(b, a, b.piles.size)
 }
 
 proof fn first_piles_are_equal(a: Bag, b: Bag, size: Size) {
@@ -138,8 +137,4 @@ proof fn first_piles_are_equal(a: Bag, b: Bag, size: Size) {
   first_piles_are_equal(a, b, size - 1)
   mine = a.piles[size - 1]
   prove b.count(mine.document) == mine.count
-  prove size <= b.piles.size and b.piles[size - 1].document <= mine.document
-  theirs = b.piles[size - 1]
-  prove a.count(theirs.document) == theirs.count
-  prove mine == theirs
 }

@@ -46,11 +46,6 @@ fn exits_from(net: Net, states: Set<Bag>, from: Bag) -> List<Exit>? {
 
   var exits = List<Exit>()
   for index, step in net.steps {
-    invariant every exit in exits { is_exit(net, states, from, exit) }
-    invariant every i in 0..index {
-      not from.covers(net.steps[i].needs) or any exit in exits { exit.step == i }
-    }
-
     next = step.after(from) else continue
     exits.push(Exit { step: u32(index), to: u32(try states.position(next)) })
   }

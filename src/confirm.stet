@@ -136,8 +136,7 @@ fn check_state(net: Net, states: Set<Bag>, distances: [Size], at: Size) -> Bool 
 
   state = states.key_at(at)
   var has_way_on = false
-  for index, step in net.steps {
-    invariant every i in 0..index { stays_inside(states, state, net.steps[i]) }
+  for step in net.steps {
     invariant if has_way_on {
       any each in net.steps { gets_nearer(states, distances, at, each) }
     }
@@ -171,8 +170,6 @@ proof fn runs_stay_inside(net: Net, states: Set<Bag>, distances: [Size], run: [S
       if holds_exactly(net, before, states.key_at(at)) { ends_inside(net, states, run) }
     } by {
       from = states.key_at(at)
-      prove is_safe(net, states, distances, at)
-      prove from.covers(last.needs)
       prove stays_inside(states, from, last)
     }
   }

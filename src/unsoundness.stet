@@ -149,7 +149,6 @@ pub proof fn real_faults_are_unsound(net: Net, fault: Fault) {
       :left_behind => {
         // The route itself breaks the rule on leftovers.
         soundness.ends_are_told_apart(net, run, fault.holds)
-        prove not leaves_nothing(net, run)
       }
       :endless(cycle, gain) => {
         // A few rounds might only turn one ending into another.

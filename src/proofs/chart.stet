@@ -80,8 +80,6 @@ proof fn exits_are_reachable(net: Net, states: Set<Bag>, from: Bag, row: [Exit])
     }
   } by {
     take_exit(net, states, run.steps, from, exit)
-    longer = Run { steps: run.steps + [net.steps[exit.step]] }
-    reaching_is_enough(net, longer, states.key_at(exit.to))
   }
 }
 
@@ -97,13 +95,6 @@ proof fn steps_are_exits(
     holds_exactly(net, run, from),
     can_follow(net, run, step)
   claim any exit in row { holds_exactly(net, run + [step], states.key_at(exit.to)) }
-
-  prove from.covers(step.needs)
-  prove every exit in row {
-    holds_exactly(net, run + [net.steps[exit.step]], states.key_at(exit.to))
-  } by {
-    take_exit(net, states, run, from, exit)
-  }
 }
 
 spec fn is_on_chart(net: Net, states: Set<Bag>, run: [Step]) -> Bool {
@@ -145,9 +136,8 @@ proof fn near_can_finish(
   claim can_finish(aimed_at(net, end), run)
   decreases far
 
-  if states.key_at(at) == end {
-    soundness.finishing_is_enough(aimed_at(net, end), run, Patience { steps: 0 })
-  } else if exits[at].first_where(each => is_nearer(each, far, distances)) is some(exit)
+  if states.key_at(at) == end { return }
+  if exits[at].first_where(each => is_nearer(each, far, distances)) is some(exit)
       and distance_after(exit, distances) is some(near) {
     step = net.steps[exit.step]
     take_exit(net, states, run, states.key_at(at), exit)
@@ -262,7 +252,6 @@ proof fn losses_are_charted(
   prove every run: Run {
     if loses(aimed_at(net, end), run.steps, net.steps[step]) { has_loss(step, exits, distances) }
   } by {
-    aiming_keeps_runs(net, end, run.steps)
     runs_stay_on_chart(net, states, exits, run.steps)
     prove every at in 0..states.size {
       if holds_exactly(net, run.steps, states.key_at(at)) { has_loss(step, exits, distances) }

@@ -111,9 +111,7 @@ proof fn head_start_hides_no_fault(net: Net, later: Net, first: Step) {
   } by {
     image = Run { steps: without_first(first, run.steps) }
     first_can_be_skipped(net, later, first, run.steps)
-    soundness.use_soundness(later, image)
     if run.steps.has(first) {
-      finish_alike(later, image.steps, net, run.steps)
       close_alike(later, image.steps, net, run.steps)
     } else {
       finish_alike(later, image.steps, net, run.steps + [first])

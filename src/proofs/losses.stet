@@ -16,11 +16,6 @@ spec fn hands_over(net: Net, small: Net, removed: Size, heir: Size?) -> Bool {
   }
 }
 
-proof fn losing_is_enough(net: Net, run: Run, step: Step) {
-  require loses(net, run.steps, step)
-  claim can_lose(net, step)
-}
-
 proof fn fusion_keeps_finishing(
   net: Net,
   small: Net,
@@ -32,8 +27,6 @@ proof fn fusion_keeps_finishing(
   require is_fusion(net, small, follower), is_run(net, run)
   require has_backlog(net, run, follower, sets), is_ahead(net, run, image, follower, sets)
   claim can_finish(net, run) == can_finish(small, image)
-
-  prove can_imitate(net, small)
 
   if can_finish(small, image) { finish_after_backlog(net, small, run, image, follower, sets) }
   prove every patience: Patience {
@@ -92,7 +85,6 @@ proof fn fusion_hides_no_loss(net: Net, small: Net, follower: Step, step: Step, 
     sets = backlog(run.steps, follower)
     fused_run_is_ahead(net, small, run.steps, follower)
     fusion_loses_alike(net, small, run.steps, image.steps, follower, sets, step, fused)
-    losing_is_enough(small, image, fused)
   }
 }
 
@@ -101,7 +93,6 @@ proof fn fusion_adds_no_loss(net: Net, small: Net, follower: Step, step: Step, f
   require net.steps.has(step), step != follower
   claim if can_lose(small, fused) { can_lose(net, step) }
 
-  prove can_imitate(net, small)
   prove every image: Run {
     if loses(small, image.steps, fused) { can_lose(net, step) }
   } by {
@@ -111,14 +102,8 @@ proof fn fusion_adds_no_loss(net: Net, small: Net, follower: Step, step: Step, f
     } by {
       level_has_no_backlog(net, small, run.steps, image.steps, follower)
       fusion_loses_alike(net, small, run.steps, image.steps, follower, 0, step, fused)
-      losing_is_enough(net, run, step)
     }
   }
-}
-
-proof fn aiming_keeps_fusion(net: Net, small: Net, follower: Step, end: Bag) {
-  require is_fusion(net, small, follower), net.ends.has(end)
-  claim is_fusion(aimed_at(net, end), aimed_at(small, end), follower)
 }
 
 proof fn fusion_hands_over(net: Net, small: Net, removed: Size) {
@@ -138,7 +123,6 @@ proof fn fusion_hands_over(net: Net, small: Net, removed: Size) {
         == stand_in_rules_out(small, renumbered(at, removed, none), end)
     }
   } by {
-    aiming_keeps_fusion(net, small, follower, end)
     if at == removed {
       follower_loses_nothing(aimed_at(net, end), aimed_at(small, end), follower)
     } else {
@@ -154,7 +138,6 @@ proof fn imitators_lose_alike(one: Net, other: Net, run: [Step], image: [Step], 
   require is_run(one, run), is_level(one, run, image), loses(other, image, step)
   claim loses(one, run, step)
 
-  imitate(one, other, run, image)
   if can_finish(one, run + [step]) { imitate(other, one, image + [step], run + [step]) }
 }
 
@@ -170,7 +153,6 @@ proof fn imitators_share_losses(one: Net, other: Net, step: Step) {
       if is_run(one, run.steps) and is_level(one, run.steps, image.steps) { can_lose(one, step) }
     } by {
       imitators_lose_alike(one, other, run.steps, image.steps, step)
-      losing_is_enough(one, run, step)
     }
   }
 }
@@ -201,6 +183,7 @@ proof fn thinning_hands_over(net: Net, small: Net, removed: Size, heir: Size?) {
         == stand_in_rules_out(small, renumbered(at, removed, heir), end)
     }
   } by {
+    // Each net can imitate the other, so this goes both ways.
     imitators_share_losses(aimed_at(net, end), aimed_at(small, end), net.steps[at])
     imitators_share_losses(aimed_at(small, end), aimed_at(net, end), net.steps[at])
     if at == removed and heir is none { idling_loses_nothing(aimed_at(net, end), net.steps[at]) }
@@ -212,9 +195,7 @@ proof fn lose_alike(net: Net, run: [Step], other: Net, image: [Step], step: Step
   require loses(net, run, step), is_run(other, image)
   claim can_lose(other, step)
 
-  finish_alike(net, run, other, image)
   if can_finish(other, image + [step]) { finish_alike(other, image + [step], net, run + [step]) }
-  losing_is_enough(other, Run { steps: image }, step)
 }
 
 // A way to an ending has to take the first step at some time, and may as well begin with it.
@@ -225,7 +206,6 @@ proof fn first_keeps_finishing_within(net: Net, first: Step, run: [Step], limit:
 
   some_document = first.needs.piles[0].document
   prove first.needs.count(some_document) > 0
-  prove not is_at_end(net, run)
   prove every step in net.steps {
     if step != first
         and can_follow(net, run, step)
@@ -233,14 +213,9 @@ proof fn first_keeps_finishing_within(net: Net, first: Step, run: [Step], limit:
       can_finish(net, run + [first])
     }
   } by {
-    first_can_swap(net, first, run, step)
     first_keeps_finishing_within(net, first, run + [step], limit - 1)
     finish_alike(net, run + [step] + [first], net, run + [first] + [step])
     soundness.step_back(net, run + [first], step)
-  }
-
-  if finishes_within(net, run + [first], limit - 1) {
-    soundness.finishing_is_enough(net, run + [first], Patience { steps: limit - 1 })
   }
 }
 
@@ -281,6 +256,7 @@ proof fn head_start_hides_no_loss(net: Net, later: Net, first: Step, step: Step)
     if run.steps.has(first) {
       lose_alike(net, run.steps, later, image, step)
     } else {
+      // The run takes the first step now, and is then level with its image.
       first_can_precede_loss(net, first, run.steps, step)
       lose_alike(net, run.steps + [first], later, image, step)
     }

@@ -368,6 +368,7 @@ proof fn gap_is_noticed(
       held(small, image, document) >= end.count(document) + follower.gives.count(document)
     }
 
+    // So the image has closed too, and if it were at an ending, these papers would fit the gap.
     prove holds_at_least(small, image, end)
     prove every large in net.ends {
       if holds_exactly(small, image, large) { fit_in_gap(end, large, follower.gives) }
@@ -458,7 +459,6 @@ proof fn fusion_adds_no_fault(net: Net, small: Net, follower: Step) {
   claim if is_sound(net) { is_sound(small) }
 
   if not is_sound(net) { return }
-  prove can_imitate(net, small)
   prove every image: Run {
     if is_run(small, image.steps) {
       can_finish(small, image.steps) and leaves_nothing(small, image.steps)
@@ -470,7 +470,6 @@ proof fn fusion_adds_no_fault(net: Net, small: Net, follower: Step) {
         can_finish(small, image.steps) and leaves_nothing(small, image.steps)
       }
     } by {
-      soundness.use_soundness(net, run)
       keep_level(net, small, run.steps, image.steps, follower)
       close_alike(net, run.steps, small, image.steps)
     }

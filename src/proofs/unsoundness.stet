@@ -50,7 +50,6 @@ proof fn gain_is_left_behind(net: Net, run: [Step], richer: [Step], gained: Docu
   decreases limit
 
   if not is_sound(net) { return }
-  soundness.use_soundness(net, Run { steps: richer })
   if is_at_end(net, run) { return }
 
   prove every step in net.steps {
