@@ -1,7 +1,11 @@
 # Notes
 
 ## Open questions
-None.
+- Which step gets the warning when knock-on steps only wait for one another, as when the licence needs
+  the permit and the permit needs the licence? They stem from no other warning, and the ticket doesn't
+  say. Folding them all would leave INCOMPLETE with no line to mend. So the first typed step of the
+  circle keeps its warning, and the rest go on its `Blocks` line. A step that only consults a document
+  that nothing else gives is a circle of one.
 
 ## Rules that must always hold
 1. If my workflow is called SOUND or INCOMPLETE, a shipment can always still reach one of my
@@ -16,6 +20,9 @@ None.
 8. A Waiting line names a paper that can still arrive in full only when each missing paper can.
 9. If my workflow is called SOUND, each named ending is reached by the steps listed for it.
 10. `Lost by` names just the steps, as I typed them, that can put that ending out of reach.
+11. Every step on a `Blocks` line really can never happen.
+12. No step is both on a `Blocks` line and given a warning of its own.
+13. If the search finishes, each step that can never happen has a warning or is on a `Blocks` line.
 
 ## Other rules
 - Every document is an original, so a loop that keeps creating any document is a fault.
@@ -52,6 +59,8 @@ None.
   only one. Two choices that only do harm together are one fault.
 - A step is `Waiting` if it can never happen, though the shipment has an unfinished paper for it. A
   paper is finished only in as many copies as every ending has.
+- A document that's in the start, or is given by a step that can happen, isn't cut off, even if there
+  are never enough copies of it.
 - Named endings get their paragraphs, or their warnings if they can't be reached, only when the
   search finishes with no fault. Such a warning comes after those about steps, and makes the verdict
   INCOMPLETE. The last line speaks of endings only if no step has a warning.
