@@ -114,6 +114,49 @@ pub fn Model.losing_steps(self, end: Counts, reachable: Set<Counts>) -> List<Siz
   })
 }
 
+// Each step that gets a warning, with those on its Blocks line, given the steps that never happen.
+// A step that another would list only keeps its warning if it would list that one too, and is the
+// earlier.
+pub fn Model.warnings(self, dead: [Size]) -> List<(Size, List<Size>)> {
+  lines = dead.map(step => (step, @blocks(step, dead)))
+  lines.filter(((step, blocks)) => {
+    lines.all(((other, listed)) => not listed.has(step) or (blocks.has(other) and step < other))
+  })
+}
+
+fn Model.blocks(self, warned: Size, dead: [Size]) -> List<Size> {
+  var line = List<Size>()
+  loop {
+    longer = @all_steps().filter(step => {
+      step != warned and @sourceless_needs(step).is_empty() and @needs(step).any(document => {
+        @is_cut_off(document, dead)
+          and @givers(document).any(giver => giver == warned or line.has(giver))
+      })
+    })
+
+    if longer == line { return line }
+    line = longer
+  }
+}
+
+fn Model.is_cut_off(self, document: Size, dead: [Size]) -> Bool {
+  givers = @givers(document)
+  @start[document] == 0 and not givers.is_empty() and givers.all(giver => dead.has(giver))
+}
+
+// The documents that a step needs, which are neither in the start nor given by any step.
+pub fn Model.sourceless_needs(self, step: Size) -> List<Size> {
+  @needs(step).filter(document => @start[document] == 0 and @givers(document).is_empty())
+}
+
+fn Model.needs(self, step: Size) -> List<Size> {
+  List.filled_by(@start.size, each => Size(each)).filter(each => @steps[step].0[each] > 0)
+}
+
+fn Model.givers(self, document: Size) -> List<Size> {
+  @all_steps().filter(step => @steps[step].1[document] > 0)
+}
+
 pub fn Model.all_steps(self) -> List<Size> { List.filled_by(@steps.size, step => Size(step)) }
 
 pub fn Model.all_ends(self) -> List<Size> { List.filled_by(@ends.size, end => Size(end)) }

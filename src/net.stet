@@ -52,7 +52,7 @@ pub fn Net.documents(self) -> Set<Document> {
   known
 }
 
-fn add_documents(edit known: Set<Document>, documents: Bag) {
+pub fn add_documents(edit known: Set<Document>, documents: Bag) {
   claim every document in known { (old known).has(document) or documents.count(document) > 0 }
 
   for pile in documents.piles { known.add(pile.document) }
