@@ -9,6 +9,7 @@ import ./simplify { Simplified, keeps_dead_ends, simplify }
 import ./soundness { is_sound }
 import ./space { Search, Space }
 import ./unsoundness { is_real }
+import ./warnings { Warning }
 
 pub table Verdict | exit_code: u8 {
   sound           | 0
@@ -23,7 +24,8 @@ pub data Findings {
   simplified_steps: Int,
   explored_states: Int,
   is_complete: Bool,
-  dead_steps: List<Size>,  // These can never happen. It's empty unless the search is complete.
+  dead_steps: List<Size>,   // These can never happen. It's empty unless the search is complete.
+  warnings: List<Warning>,  // the same steps, each under the warnings that it stems from
 
   // For each ending, how to reach it, or none if no shipment can. It's empty unless the endings are
   // named, and the search finished with no fault.
@@ -86,6 +88,7 @@ pub fn examine(
   is_complete = explored.is_complete()
   used = Set.of(history.used(explored.used_steps()))
   unused = List.filled_by(net.steps.size, step => Size(step)).filter(step => not used.has(step))
+  dead_steps = if is_complete { unused } else { List<Size>() }
 
   // A route can be far longer than the workflow, so none is worked out for a plain end.
   shows_endings = has_named_ends and is_complete and found.is_empty()
@@ -96,7 +99,8 @@ pub fn examine(
     simplified_steps: small.steps.size,
     explored_states: explored.explored_count,
     is_complete,
-    dead_steps: if is_complete { unused } else { [] },
+    dead_steps,
+    warnings: warnings.fold(net, dead_steps),
     endings: traced,
   }
 }

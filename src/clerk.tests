@@ -13,8 +13,8 @@ pub fn expect_true(report: Str, exit_code: Int, plain: Model) {
   clerk.expect_equations(sections[1])
   expect sections[2][0].starts_with("Simplified it to ")
 
-  var headings = Set<Text>(), warned = List<Size>(), leftovers = Set<(Size, Size)>()
-  var reached = List<Size>(), unreached = List<Size>()
+  var headings = Set<Text>(), leftovers = Set<(Size, Size)>()
+  var warned = List<(Size, List<Size>)>(), reached = List<Size>(), unreached = List<Size>()
   for lines in sections[3..sections.size - 1] {
     heading = lines[0].cut(':').0
     headings.add(heading)
@@ -24,8 +24,8 @@ pub fn expect_true(report: Str, exit_code: Int, plain: Model) {
       "ENDLESS PAPERS" => clerk.expect_endless(lines)
       "ENDING" => reached.push(clerk.reached_end(lines))
       "Warning" => {
-        about_steps = lines.count(line => line.contains("can never happen"))
-        warned = lines[..about_steps].map(line => clerk.warned_step(line))
+        about_steps = lines.count(line => not line.contains("no shipment can reach"))
+        warned = clerk.step_warnings(lines[..about_steps])
         unreached = lines[about_steps..].map(line => {
           clerk.end(between(line, "Warning: no shipment can reach the ending ", "."))
         })
@@ -54,7 +54,9 @@ pub fn expect_true(report: Str, exit_code: Int, plain: Model) {
     expect has_fault != plain.is_sound(clerk.states)
     expect headings.has("STUCK") == plain.can_get_stuck(clerk.states)
     expect headings.has("LEFT BEHIND") == plain.can_leave_papers(clerk.states)
-    expect warned == plain.all_steps().filter(step => not plain.can_happen(step, clerk.states))
+    dead = plain.all_steps().filter(step => not plain.can_happen(step, clerk.states))
+    expect Set.of(warned.flat_map(((step, blocks)) => blocks + [step])) == Set.of(dead)
+    expect warned == plain.warnings(dead)
     expect reached == listed.filter(end => clerk.states.has(plain.ends[end]))
     expect unreached.is_sorted()
   }
@@ -296,6 +298,23 @@ fn Clerk.reached_end(self, lines: [Str]) -> Size {
   end
 }
 
+// Each step that has a warning, with those on its Blocks line.
+fn Clerk.step_warnings(self, lines: [Str]) -> List<(Size, List<Size>)> {
+  var warnings = List<(Size, List<Size>)>(), at = 0
+  while at < lines.size {
+    blocks = @steps(lines[at + 1..].first_items(1), "Blocks")
+    warnings.push((@warned_step(lines[at]), blocks))
+    at += if blocks.is_empty() { 1 } else { 2 }
+  }
+
+  for blocked in warnings.flat_map(warning => warning.1) {
+    expect not @plain.can_come_to_hold(@plain.start, @plain.steps[blocked].0)
+    expect not warnings.any(warning => warning.0 == blocked)
+  }
+
+  warnings
+}
+
 fn Clerk.warned_step(self, line: Str) -> Size {
   (name, some(reason)) = between(line, "Warning: \"", ".").cut_text("\" can never happen")
     else panic("can't read: {line}")
@@ -306,11 +325,6 @@ fn Clerk.warned_step(self, line: Str) -> Size {
       ?.split_text(" or ")
       .map(each => @document(each))
     else []
-  expect named.sorted() == @documents().filter(each => {
-    @plain.steps[step].0[each] > 0
-      and @plain.start[each] == 0
-      and @plain.steps.all(((_, gives)) => gives[each] == 0)
-  })
-
+  expect named.sorted() == @plain.sourceless_needs(step)
   step
 }

@@ -5,6 +5,7 @@ import ./checker { Findings, Verdict }
 import ./conservation { Equation, weight_of }
 import ./endings { Ending }
 import ./faults { Choice, Fault }
+import ./warnings { Warning }
 import ./workflow { Workflow }
 
 pub fn overview(flow: Workflow) -> Text {
@@ -109,7 +110,7 @@ pub fn outcome(flow: Workflow, findings: Findings) -> List<Text> {
     sections.push("The search stopped early, so mending these may bring more faults to light.\n")
   }
 
-  var warnings = findings.dead_steps.map(step => dead_step(flow, step))
+  var warnings = findings.warnings.map(warning => dead_step(flow, warning))
   for end, traced in findings.endings {
     name = flow.end_names[end]
     if traced is some(ending) {
@@ -139,16 +140,18 @@ fn reachable_end(flow: Workflow, name: Str, ending: Ending) -> Text {
 }
 
 // A document that has no source is often a misspelling, so it's named.
-fn dead_step(flow: Workflow, step: Size) -> Text {
+fn dead_step(flow: Workflow, warning: Warning) -> Text {
   net = flow.net
-  sourceless = net.steps[step].needs.piles.filter(pile => {
+  sourceless = net.steps[warning.step].needs.piles.filter(pile => {
     net.start.count_of(pile.document) == 0
       and net.steps.all(other => other.gives.count_of(pile.document) == 0)
   })
 
   names = sourceless.map(pile => flow.documents[pile.document]).join(" or ")
   reason = if sourceless.is_empty() { "" } else { ", since no step gives {names}" }
-  "Warning: {quoted(flow, step)} can never happen{reason}.\n"
+  var text = "Warning: {quoted(flow, warning.step)} can never happen{reason}.\n"
+  if not warning.blocks.is_empty() { text.add(detail("Blocks", steps(flow, warning.blocks))) }
+  text
 }
 
 fn explained(flow: Workflow, fault: Fault) -> Text {
