@@ -101,3 +101,23 @@ awk 'BEGIN {
 }' > in
 expect_report 1 'explored 32,770 states'
 [ "$(grep -c '^STUCK' out)" = 20 ]
+
+# One slip blocks a long sequence, which is typed from its end.
+awk 'BEGIN {
+  print "start: order\nend: file\nclose: order -> file"
+  for (i = 4999; i >= 0; i--) print "s" i ": d" i " -> d" i + 1
+}' > in
+expect_report 4 'Warning: "s0" can never happen, since no step gives d0.'
+[ "$(grep -c '^Warning' out)" = 1 ]
+[ "$(grep '^  Blocks:  s4999, s4998, .*, s1$' out | tr ',' '\n' | grep -c .)" = 4999 ]
+
+# A thousand slips each block the same two thousand steps.
+awk 'BEGIN {
+  print "start: order\nend: file\nclose: order -> file"
+  for (i = 0; i < 1000; i++) {
+    print "slip" i ": typo" i " -> form\nsurvey" i ": form -> report\nsettle" i ": report -> file"
+  }
+}' > in
+expect_report 4 'since no step gives typo999.'
+[ "$(grep -c '^Warning' out)" = 1000 ]
+[ "$(grep -c '^  Blocks:  survey0, settle0, .*, settle999$' out)" = 1000 ]
