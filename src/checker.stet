@@ -43,13 +43,17 @@ pub fn examine(
 ) -> Findings {
   claim if succeeds and result.verdict is :sound | :incomplete { is_sound(net) }
   claim if succeeds and result.verdict is :sound {
-    result.is_complete and result.dead_steps.is_empty() and not result.endings.has(none)
+    result.is_complete
+      and result.dead_steps.is_empty()
+      and result.warnings.is_empty()
+      and not result.endings.has(none)
   }
 
   claim if succeeds and result.verdict is :incomplete {
-    not result.dead_steps.is_empty() or result.endings.has(none)
+    not result.warnings.is_empty() or result.endings.has(none)
   }
 
+  claim if succeeds { warnings.are_folded(net, result.dead_steps, result.warnings) }
   claim if succeeds {
     if has_named_ends and result.verdict is :sound | :incomplete {
       endings.are_true(net, result.endings)

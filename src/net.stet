@@ -53,7 +53,9 @@ pub fn Net.documents(self) -> Set<Document> {
 }
 
 pub fn add_documents(edit known: Set<Document>, documents: Bag) {
-  claim every document in known { (old known).has(document) or documents.count(document) > 0 }
+  claim every document: Document {
+    known.has(document) == ((old known).has(document) or documents.count(document) > 0)
+  }
 
   for pile in documents.piles { known.add(pile.document) }
 }
