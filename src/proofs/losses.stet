@@ -256,8 +256,10 @@ proof fn head_start_hides_no_loss(net: Net, later: Net, first: Step, step: Step)
     if run.steps.has(first) {
       lose_alike(net, run.steps, later, image, step)
     } else {
-      // The run takes the first step now, and is then level with its image.
+      // The run takes the first step now.
       first_can_precede_loss(net, first, run.steps, step)
+
+      // It's then level with its image.
       lose_alike(net, run.steps + [first], later, image, step)
     }
   }

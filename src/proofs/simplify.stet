@@ -368,8 +368,10 @@ proof fn gap_is_noticed(
       held(small, image, document) >= end.count(document) + follower.gives.count(document)
     }
 
-    // So the image has closed too, and if it were at an ending, these papers would fit the gap.
+    // So the image has closed too.
     prove holds_at_least(small, image, end)
+
+    // If it were at an ending, these papers would fit the gap.
     prove every large in net.ends {
       if holds_exactly(small, image, large) { fit_in_gap(end, large, follower.gives) }
     }
