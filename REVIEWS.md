@@ -82,3 +82,86 @@ These follow README.md and NOTES.md, but could hurt a clerk.
   and `3通のBL`. A step that gives `契約書2部` to one that needs `契約書×2` makes the workflow NOT SOUND.
 - **Some names are refused with a puzzling message.** `FAX一覧` and `統一XML` are taken for counts. A
   pasted left-to-right mark (U+200E) doesn't show, but is refused as a control character.
+
+## 2027-01-08, at 9a2a70e
+
+Two more bugs, both in what a NOT SOUND report tells the clerk to mend. I saw no wrong verdict and no
+panic. The code hasn't changed since the review above, so its two bugs are still open.
+
+### What I tried
+- 30,000 generated workflows with amendment loops, dead ends and steps that leave a paper. I checked
+  against a model of my own that each bad choice is blamed, each endless or leftover paper is named, and
+  each step that creates papers in a loop is on a `Repeat` line. Only the last failed, 231 times. The
+  two smallest are bug 2 of the review above, with loops for choices, and led me to bug 2 below.
+- Which choice is blamed when no shipment can close, and when `--max-states` stops the search.
+- About 110 large workflows: six kinds of branch with an outer loop, a cancellation or one lost form,
+  rows of a thousand stages typed in three orders, and thirteen variants of the forms that can be lost.
+- Each example cut short at every byte, two workflows in one file, a link, a pipe, a Shift JIS file
+  name, five other encodings, odd options, and some forty more odd names.
+
+### Bug 1: good choices are blamed for a slip elsewhere
+The only slip here is `polcy`.
+
+    start: contract
+    end: file
+    open: contract -> booking + invoice + polcy
+    ship by sea: booking -> BL
+    ship by air: booking -> AWB
+    present by sea: invoice + BL + policy -> file
+    present by air: invoice + AWB + policy -> file
+
+**Right answer:** STUCK for want of `policy`, with no choice blamed. Sea against air makes no difference
+to closing, and with `policy` spelled right it's SOUND. NOTES.md gives a fault to a choice "that rules
+out closing", and README.md says that the right choice is blamed. If `invoice` is misspelled in a version
+with no policy, the report does say just "a shipment comes to a dead end".
+
+**What it did:** both of its faults blame that choice, and each advises what the other condemns:
+
+    STUCK: choosing "ship by sea" instead of "ship by air" leaves a later step without AWB.
+    STUCK: choosing "ship by air" instead of "ship by sea" leaves a later step without BL.
+
+A shipment by sea has no use for an AWB. The verdict is right, and the warnings do name `policy`. But if
+the slip is a count, so that both `present` steps need `2 x invoice`, the same two headlines appear and
+the warnings give no reason.
+
+A search that stops early can blame the good choice in place of a bad one. Have `open` give
+`form + booking + invoice`, put `lose: form -> nothing` and `grant: form -> permit` after it, and write
+`permit` for `policy`. The full search rightly blames `lose` alone. With `--max-states 7`, the only fault
+blames `ship by sea`, although a shipment can close after it.
+
+### Bug 2: a loop that creates papers goes unmentioned if it joins a shorter one
+
+    start: draft
+    end: file
+    accept: draft -> file
+    reject: draft -> notice + copy
+    amend: notice -> draft
+    waive: notice -> file
+    query: draft -> question + copy
+    answer: question -> file
+    escalate: question -> notice
+
+**Right answer:** ENDLESS PAPERS for `reject, amend`, and for `query, escalate, amend`. NOTES.md promises
+a fault for each loop. Neither of its exceptions applies: `reject` and `query` give different documents,
+and neither loop needs the other's papers.
+
+**What it did:** the search finished, and showed only `reject, amend`. The report never mentions `query`,
+which is a second line to mend. Its loop appears once `copy` is taken out of `reject`. The verdict is
+right. Unlike bug 2 of the review above, this happens with no step simplified away.
+
+### For the owner to decide
+- **`--max-states` doesn't keep a wide workflow from using up the memory,** though README.md offers it
+  for that. A thousand branches like `stamp N: draft N + seal -> ok N + seal` took 1.5 GB with
+  `--max-states 100`. I stopped them at 4 GB with `--max-states 1000`, and a hundred branches with
+  `--max-states 100000`. Should the limit count the states that are found, and not just those explored?
+- **One step that cancels an opened order undoes all the simplifying.** README.md's own example has such
+  a step, `cancel: booking + invoice -> void notice`, but its timings are for an unopened order. With
+  one-step branches and a `cancel` that needs all their drafts, 22 branches took 48 seconds and 3.4 GB
+  to be called SOUND, and I stopped 24 at 4 GB.
+- **A branch that ends by throwing a paper away isn't simplified,** and isn't in README.md's list of those
+  that stay. With `grant N: draft N -> ok N + copy N` and `shred N: copy N -> nothing`, I stopped 24
+  branches at 4 GB, with no report.
+- **A step that's numbered with `#` is dropped without a word.** `＃２ lose: order -> slip` is a comment,
+  so a workflow whose only fault is that step is called SOUND.
+- **A size or a letter X in a name can be read as a count.** `証明写真 3×4` is four copies of `証明写真 3`,
+  and `Form X 1` is the same document as `Form`. Only the report's names show it.
