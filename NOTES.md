@@ -1,11 +1,7 @@
 # Notes
 
 ## Open questions
-- Which step gets the warning when knock-on steps only wait for one another, as when the licence needs
-  the permit and the permit needs the licence? They stem from no other warning, and the ticket doesn't
-  say. Folding them all would leave INCOMPLETE with no line to mend. So the first typed step of the
-  circle keeps its warning, and the rest go on its `Blocks` line. A step that only consults a document
-  that nothing else gives is a circle of one.
+None.
 
 ## Rules that must always hold
 1. If my workflow is called SOUND or INCOMPLETE, a shipment can always still reach one of my
@@ -61,6 +57,9 @@
   paper is finished only in as many copies as every ending has.
 - A document that's in the start, or is given by a step that can happen, isn't cut off, even if there
   are never enough copies of it.
+- In a circle of steps that only wait for one another, the first typed keeps the warning, and the rest
+  go on its `Blocks` line. A step that only consults a document that nothing else gives is a circle of
+  one.
 - Named endings get their paragraphs, or their warnings if they can't be reached, only when the
   search finishes with no fault. Such a warning comes after those about steps, and makes the verdict
   INCOMPLETE. The last line speaks of endings only if no step has a warning.
