@@ -833,6 +833,39 @@ test "steps that only wait for one another still get a warning" with scenarios {
   })
 }
 
+test "a step that's numbered with # isn't taken for a comment" with scenarios {
+  input = "start: order\nend: file\nclose: order -> file\n＃２ lose: order -> slip\n"
+  with_tool(() => {
+    expect run_command("", input: input)
+      == refusal("line 4: remove the # for a step, or put a space after it for a comment")
+  })
+}
+
+test "other comments may have numbers or look like steps" with scenarios {
+  input = """
+    start: order
+    end: file
+    close: order -> file
+    # 2 lose: order -> slip
+    #mislay: order -> slip
+    #3 was dropped: see the manual
+    """
+  stdout = """
+    The workflow has 2 documents and 1 step.
+
+    Every step conserves:
+      order + file = 1
+
+    Simplified it to 1 step, and explored 2 states.
+
+    SOUND: closing always stays possible, and leaves nothing behind.
+
+    """
+  with_tool(() => {
+    expect run_command("", input: input) == CommandResult { stdout }
+  })
+}
+
 test "the examples" with scenarios {
   with_tool(() => {
     write_file("export", export)
