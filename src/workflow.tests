@@ -93,6 +93,29 @@ test "a comment ends with its line, whatever ends that" {
   expect parse("{text}oops") fails Invalid { line: 5, mistake: :no_colon }
 }
 
+test "a numbered step is read or refused, however it's typed, and never dropped" (seed: u64) {
+  step = Step { needs: bag_of([0]), gives: bag_of([1, 1]) }
+  lines = lines_of(typed(Net { start: bag_of([0]), ends: [bag_of([1])], steps: [step] }, seed))
+  at = lines.find_where(line => normalized(line).starts_with("step")) else panic("it's typed")
+  for sign in ["", "No.", "#", "＃", "\u{3000}＃", "#\u{200b}"] {
+    for digit in "0123456789０１２３４５６７８９".chars {
+      var numbered = copy lines
+      numbered[at] = "{sign}{digit}{lines[at]}"
+      if sign is "" | "No." {
+        expect parse(numbered.join("\n")).net.steps.size == 1
+      } else {
+        expect parse(numbered.join("\n")) fails Invalid { line: at + 1, .. }
+      }
+    }
+  }
+}
+
+test "a comment that doesn't look like a numbered step stays a comment" {
+  rest =
+    each(" 2 s: a -> b", "\u{3000}２ s：a→b", "s2: a -> b", "① s: a -> b", "2: a", "2 a -> b", "")
+  expect parse("start: a\nend: z\n{each("#", "＃")}{rest}") == parse("start: a\nend: z")
+}
+
 test "a name may have digits, and a step may be called start" {
   workflow = parse("start: 40ft list\nend: form 3\nstart: 40ft list -> form 3 + x2")
   expect workflow.documents == ["40ft list", "form 3", "x2"] and workflow.step_names == ["start"]
