@@ -9,6 +9,7 @@ pub data Workflow { net: Net, documents: List<Text>, step_names: List<Text>, end
 pub table Mistake | message: Str {
   no_colon        | "expected \"start: ...\", \"end: ...\" or \"step name: needs -> gives\""
   no_arrow        | "a step needs one plain arrow, as in \"step name: needs -> gives\""
+  numbered_step   | "remove the # for a step, or put a space after it for a comment"
   blank_name      | "a name is missing (write \"nothing\" for no documents)"
   reserved_sign   | "a name can't contain : , 、 | # * or an arrow (join documents with +)"
   unprintable     | "a name can't contain control characters"
@@ -86,7 +87,13 @@ fn is_unseen(c: Char) -> Bool {
 // Such as ①, ² or ½.
 fn is_number_sign(c: Char) -> Bool { unicode.category(c) is :other_number }
 
+// A line such as "#2 lose: order -> slip" could be meant as a step or as a comment.
+fn looks_like_numbered_step(line: Str) -> Bool {
+  line.bytes is ['#', '0'..='9', ..] and line.has(':') and line.contains("->")
+}
+
 fn Reader.add_line(edit self, line: Str) {
+  if looks_like_numbered_step(line) { fail Mistake.numbered_step }
   if line.is_empty() or line.starts_with("#") { return }
   (label, some(rest)) = line.cut(':') else fail Mistake.no_colon
   key = unicode.name_key(label)
