@@ -9,10 +9,39 @@ import ./model { Counts, Model, counts }
 import ./net { Step }
 import ./workflow
 
+fn can_get(plain: Model, from: Counts, document: Size, count: Int) -> Bool {
+  var goal = List.filled(from.size, 0)
+  goal[document] = count
+  plain.can_come_to_hold(from, goal)
+}
+
+// Whether one step needs this document, which only the rival allows, and one that only the chosen
+// step does. The states are those just after each.
+fn is_torn(plain: Model, chosen: Counts, rival: Counts, lost: Size) -> Bool {
+  for (needs, _) in plain.steps {
+    if can_get(plain, chosen, lost, needs[lost]) { continue }
+    if not can_get(plain, rival, lost, needs[lost]) { continue }
+    for kept, count in needs {
+      if can_get(plain, chosen, kept, count) and not can_get(plain, rival, kept, count) {
+        return true
+      }
+    }
+  }
+
+  false
+}
+
 // The choice rules its goal out, and each of its rivals could be taken and wouldn't.
 fn expect_to_blame(choice: Choice, fault: Fault, plain: Model) {
   before = plain.after_all(plain.start, fault.route[..choice.at]) else panic("the route is real")
   expect choice.rivals.all(rival => plain.after(before, rival) is not none)
+  after = plain.after(before, fault.route[choice.at]) else panic("the route is real")
+  expect not plain.ends.any(end => plain.can_come_to_hold(after, end))
+  if choice.rules_out is some(lost) {
+    others = choice.rivals.filter_map(rival => plain.after(before, rival))
+    expect others.any(other => is_torn(plain, after, other, lost))
+  }
+
   for step in [fault.route[choice.at]].map(chosen => chosen) + choice.rivals {
     next = plain.after(before, step) else panic("the step can happen")
     later = plain.reachable(next) else continue
@@ -174,6 +203,29 @@ test "what the scout finds is real, when a nearly sound net can lose any two doc
   }
 
   expect scouted_count > 250
+}
+
+test "blame is fair beside a harmless choice, however early the search stops" {
+  set_time_limit(120s)
+  for seed in 0..300 {
+    var (net, width) = grown_net(u64(seed))
+    [booking, bill, waybill, file] =
+      List.filled_by(4, i => bag_of([width + i])) else panic("there are four")
+    for paper in [bill, waybill] {
+      net.steps.push(Step { needs: booking, gives: paper })
+      net.steps.push(Step { needs: paper.plus(net.ends[0]), gives: file })
+    }
+
+    net.start = net.start.plus(booking)
+    net.ends = [file]
+    for limit in 1..30 {
+      for fault in examine(net, limit).faults {
+        if fault.kind is :stuck(some(choice), _, _) {
+          expect_to_blame(choice, fault, Model(net, width + 4))
+        }
+      }
+    }
+  }
 }
 
 test "nested blocks with one slip agree with the model" {
