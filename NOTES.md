@@ -19,6 +19,8 @@ None.
 11. Every step on a `Blocks` line really can never happen.
 12. No step is both on a `Blocks` line and given a warning of its own.
 13. If the search finishes, each step that can never happen has a warning or is on a `Blocks` line.
+14. No choice is blamed if the shipment shown could still close just after it, however early the
+    search stopped.
 
 ## Other rules
 - Every document is an original, so a loop that keeps creating any document is a fault.

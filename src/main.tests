@@ -1072,7 +1072,7 @@ test "the report on a nearly sound workflow is true" with scenarios {
   set_time_limit(120s)
   with_tool(() => {
     var reports = List<Text>()
-    for seed in 0..2000 {
+    for seed in 0..3000 {
       (net, width) = grown_net(u64(seed))
       reports.push(tried_by_clerk(net, width, u64(seed)))
     }

@@ -67,16 +67,18 @@ pub fn Model.nearby(self, from: Counts) -> Set<Counts> {
 // There are only so many of those, even if the states are endless.
 pub fn Model.can_come_to_hold(self, from: Counts, goal: Counts) -> Bool {
   if @reachable(from) is some(later) { return later.any(state => includes(state, goal)) }
-  var enough: List<Counts> = [goal], at = 0
-  while at < enough.size {
-    next = copy enough[at]
+  var enough: List<Counts> = [goal], pending: List<Counts> = [goal]
+  while pending.find_min_by(each => each.sum()) is some(at) {
+    next = pending.swap_remove(at)
     if includes(from, next) { return true }
     for (needs, gives) in @steps {
       before = List.filled_by(next.size, i => needs[i] + max(next[i] - gives[i], 0))
-      if not enough.any(known => includes(before, known)) { enough.push(before) }
+      if enough.any(known => includes(before, known)) { continue }
+      enough.retain(known => not includes(known, before))
+      pending.retain(known => not includes(known, before))
+      enough.push(before)
+      pending.push(before)
     }
-
-    at += 1
   }
 
   false

@@ -57,7 +57,8 @@ fn DeadEnds.after_fatal_choices(self) -> List<Fault> {
     label = @components.labels[end]
     if before.any(move => shown.has((move.step, step, label))) { continue }
     for move in before { shown.add((step, move.step, label)) }
-    choice = Choice { at: before.size, rivals: @rivals(fatal, @closing), rules_out: none }
+    rivals = @rivals(fatal, @closing).map(move => move.step)
+    choice = Choice { at: before.size, rivals, rules_out: none }
     faults.push(@fault(route, end, choice))
   }
 
@@ -79,14 +80,12 @@ fn DeadEnds.fatal_moves(self) -> Map<Size, Move> {
   fatal
 }
 
-// The steps that compete with this move for a document, and would have kept the goal in reach.
-fn DeadEnds.rivals(self, chosen: Move, outlooks: [Outlook]) -> List<Size> {
+// The moves that compete with this one for a document, and would have kept the goal in reach.
+fn DeadEnds.rivals(self, chosen: Move, outlooks: [Outlook]) -> List<Move> {
   needs = @net.steps[chosen.step].needs
-  rivals = @space.moves(chosen.from).filter(move => {
+  @space.moves(chosen.from).filter(move => {
     outlooks[move.to] is :possible and @net.steps[move.step].needs.overlaps(needs)
   })
-
-  rivals.map(move => move.step)
 }
 
 // It keeps to the safe moves if it can, since a second mistake would blur the example.
@@ -127,18 +126,34 @@ fn DeadEnds.with_no_good_choice(self) -> List<Fault> {
   faults
 }
 
-// The choice on a route that put one of these awaited documents out of reach.
+// The choice on a route that put one of these awaited documents out of reach. The waiting step has
+// to need what the choice leads to as well, or else it just belongs to the way that wasn't taken.
 fn DeadEnds.first_choice_against(self, route: [Move], awaited: [(Size?, Document)]) -> Choice? {
   for (waiting_step, document) in awaited {
     step = waiting_step else continue
-    needed = @net.steps[step].needs.count_of(document)
-    outlooks = @space.outlooks(holds => holds.count_of(document) >= needed)
+    needs = @net.steps[step].needs
+    outlooks = @outlooks_for(document, needs)
     at = route.find_where(move => outlooks[move.to] is :impossible) else continue
     rivals = @rivals(route[at], outlooks)
-    if not rivals.is_empty() { return Choice { at, rivals, rules_out: document } }
+    if rivals.any(rival => @serves_better(route[at], rival, needs)) {
+      return Choice { at, rivals: rivals.map(move => move.step), rules_out: document }
+    }
   }
 
   none
+}
+
+// Whether the chosen move keeps one of these papers within reach, and its rival rules that out.
+fn DeadEnds.serves_better(self, chosen: Move, rival: Move, papers: Bag) -> Bool {
+  papers.beyond(@space.holds(rival.to)).piles.any(pile => {
+    outlooks = @outlooks_for(pile.document, papers)
+    outlooks[chosen.to] is :possible and outlooks[rival.to] is :impossible
+  })
+}
+
+fn DeadEnds.outlooks_for(self, document: Document, needs: Bag) -> List<Outlook> {
+  needed = needs.count_of(document)
+  @space.outlooks(holds => holds.count_of(document) >= needed)
 }
 
 fn DeadEnds.fault(self, route: [Move], end: State, choice: Choice?) -> Fault {
