@@ -303,6 +303,37 @@ test "an amendment loop is simplified even if the next step needs other document
   expect findings.dead_steps.is_empty()
 }
 
+const consulting_branch = """
+  check N: invoice N + list N -> checked N + list N
+  submit N: checked N + list N -> permit N
+  """
+
+const optional_branch = """
+  fill N: form N -> invoice N + list N
+  submit N: invoice N + list N -> permit N
+  translate N: invoice N -> copy N
+  resubmit N: copy N + list N -> permit N
+  """
+
+// Fourteen branches, which each open with these papers and end with a permit. N is their number.
+fn side_by_side(papers: Str, steps: Str) -> Text {
+  numbers = List.filled_by(14, i => "{i}")
+  opened = numbers.map(n => papers.replace("N", n)).join(" + ")
+  permits = numbers.map(n => "permit {n}").join(" + ")
+  branches = numbers.map(n => steps.replace("N", n)).join("\n")
+  "start: order\nend: file\nopen: order -> {opened}\n{branches}\nclose: {permits} -> file\n"
+}
+
+test "branches that consult a paper of their own, or have an optional step, take two states" {
+  text = each(
+    side_by_side("invoice N + list N", consulting_branch),
+    side_by_side("form N", optional_branch),
+  )
+
+  findings = examine(workflow.parse(text).net, 100)
+  expect findings.verdict is :sound and findings.explored_states == 2
+}
+
 test "a plain end gets its verdict even if the route there is too long to list" {
   var text = "start: a0\nend: {2.pow(50)} x a50\n"
   for i in reverse 0..50 {
