@@ -5,16 +5,21 @@ import ./bag { Bag }
 import ./net { Net, Step }
 
 // The shipment starts with the documents of this many branches. Returns the number of documents
-// too.
-pub fn block_net(seed: u64, branches: Int, depth: Int) -> (Net, Size) {
-  var builder = Builder { rng: random.new(seed) }
+// too. With `has_side_papers`, a block may keep papers on the side, for its steps to consult.
+pub fn block_net(
+  seed: u64,
+  branches: Int,
+  depth: Int,
+  has_side_papers: Bool = false,
+) -> (Net, Size) {
+  var builder = Builder { rng: random.new(seed), has_side_papers }
   end = builder.documents()
   start = builder.parallel(branches, end, depth)
   builder.rng.shuffle(edit builder.steps)
   (Net { start, ends: [end], steps: builder.steps }, builder.width)
 }
 
-type Builder { rng: Rng, steps: List<Step> = [], width: Size = 0 }
+type Builder { rng: Rng, has_side_papers: Bool, steps: List<Step> = [], width: Size = 0 }
 
 fn Builder.documents(edit self) -> Bag {
   var fresh = Bag()
@@ -41,21 +46,43 @@ fn Builder.stage(edit self, depth: Int) -> Bag fails bag.TooMany {
   papers
 }
 
-fn Builder.block(edit self, needs: Bag, gives: Bag, depth: Int) fails bag.TooMany {
-  match if depth > 0 { @rng.below(4) } else { 0 } {
-    0 => @steps.push(Step { needs, gives })
+// Its steps may consult the side papers, unless they're in parallel and would have to share them.
+fn Builder.block(edit self, needs: Bag, gives: Bag, depth: Int, side: Bag = Bag())
+    fails bag.TooMany {
+  match if depth > 0 {
+    @rng.below(if @has_side_papers { 6 } else { 4 })
+  } else {
+    0
+  } {
+    0 => {
+      var consulted = Bag()
+      for pile in side.piles {
+        if @rng.below(2) == 0 { consulted.add(pile.document, 1 + @rng.below(pile.count)) }
+      }
+
+      @steps.push(Step { needs: needs.plus(consulted), gives: gives.plus(consulted) })
+    }
     1 => {
       middle = @stage(depth - 1)
-      @block(needs, middle, depth - 1)
-      @block(middle, gives, depth - 1)
+      @block(needs, middle, depth - 1, side)
+      @block(middle, gives, depth - 1, side)
     }
     2 => {
-      @block(needs, gives, depth - 1)
-      @block(needs, gives, depth - 1)
+      @block(needs, gives, depth - 1, side)
+      @block(needs, gives, depth - 1, side)
     }
-    else => {
+    3 => {
       drafts = @parallel(2, gives, depth - 1)
       @steps.push(Step { needs, gives: drafts })
+    }
+    else => {
+      (papers, draft, finished) = (@documents(), @stage(depth - 1), @stage(depth - 1))
+      @steps.push(Step { needs, gives: draft.plus(papers) })
+      @block(draft, finished, depth - 1, side.plus(papers))
+      @steps.push(Step { needs: finished.plus(papers), gives })
+
+      // The work in between may be optional.
+      if @rng.below(2) == 0 { @steps.push(Step { needs: draft.plus(papers), gives }) }
     }
   }
 }

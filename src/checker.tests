@@ -230,9 +230,10 @@ test "blame is fair beside a harmless choice, however early the search stops" {
 
 test "nested blocks with one slip agree with the model" {
   set_time_limit(120s)
+  has_side_papers = each(false, true)
   for seed in 0..1000 {
     var rng = random.new(u64(seed))
-    var (net, width) = block_net(u64(seed), 1 + seed % 2, 1)
+    var (net, width) = block_net(u64(seed), 1 + seed % 2, 1, has_side_papers)
     needs = net.steps[rng.below(net.steps.size)].needs
     gives = bag_of(List.filled_by(rng.below(3), _ => rng.below(width)))
     slip = Step { needs: if rng.below(2) == 0 { needs } else { bag_of([rng.below(width)]) }, gives }
@@ -244,9 +245,10 @@ test "nested blocks with one slip agree with the model" {
 
 test "nested blocks beside a choice of endings agree with the model" {
   set_time_limit(120s)
+  has_side_papers = each(false, true)
   for seed in 0..200 {
     var rng = random.new(u64(seed))
-    var (net, width) = block_net(u64(seed), 1, 1)
+    var (net, width) = block_net(u64(seed), 1, 1, has_side_papers)
     [form, draft, notice, paid, void] =
       List.filled_by(5, i => bag_of([width + i])) else panic("there are five")
     net.start = net.start.plus(form)

@@ -32,3 +32,10 @@ test "they do so too if the shipment starts with several branches" {
     expect simplify(block_net(u64(seed), 3, 2).0).net.steps.size == 1
   }
 }
+
+test "they do so too if they keep papers on the side, to consult or to pass by" {
+  for seed in 0..300 {
+    expect simplify(block_net(u64(seed), 1, 3, has_side_papers: true).0).net.steps.size == 1
+    expect simplify(block_net(u64(seed), 3, 2, has_side_papers: true).0).net.steps.size == 1
+  }
+}
