@@ -114,6 +114,14 @@ pub fn Bag.beyond(take self, other: Bag) -> Bag {
   self
 }
 
+pub fn Bag.remove_all(edit self, document: Document) {
+  claim every each: Document {
+    @count(each) == if each == document { 0 } else { (old self).count(each) }
+  }
+
+  @set(document, 0)
+}
+
 // Whether the two bags have a document in common.
 pub fn Bag.overlaps(self, other: Bag) -> Bool {
   claim result == any document: Document { @count(document) > 0 and other.count(document) > 0 }

@@ -120,7 +120,7 @@ pub proof fn only_allowed_is_held(
   weigh_bag(equation.weights, documents, size)
 }
 
-fn weigh(weights: Weights, documents: Bag) -> Integer {
+pub fn weigh(weights: Weights, documents: Bag) -> Integer {
   claim result.value() == weight(weights, documents)
 
   var total = Integer.from_int(0)
@@ -264,7 +264,7 @@ fn cancel(
   )
 }
 
-fn multiply(edit row: Weights, scale: Integer) {
+pub fn multiply(edit row: Weights, scale: Integer) {
   claim every document: Document {
     row.has(document) == (old row).has(document)
       and weight_of(row, document) == scale.value() * weight_of(old row, document)

@@ -592,7 +592,7 @@ test "one slip gets one warning, which lists the steps that it blocks" with scen
       contract + closed file + invoice + claim form + survey report + insurance payment = 1
       contract + closed file + BL + B/L + claim form + survey report + insurance payment = 1
 
-    Simplified it to 3 steps, and explored 3 states.
+    Simplified it to 1 step, and explored 2 states.
 
     Warning: "report loss" can never happen, since no step gives B/L.
       Blocks:  survey, settle claim, file payment

@@ -1,6 +1,7 @@
 // Shrinks a net without changing whether it's sound. Parallel work multiplies the states, so each
 // branch that collapses here saves the search a factor.
 import ./bag { Bag, Document }
+import ./companions { Companion, is_implied, is_implied_after }
 import ./history { History, renumbered }
 import ./net { Net, Step }
 import ./soundness {
@@ -10,7 +11,7 @@ import ./soundness {
 }
 import ./unsoundness { never_holds, restarted }
 
-part proofs/simplify, proofs/dead_ends, proofs/head_start, proofs/losses
+part proofs/simplify, proofs/dead_ends, proofs/head_start, proofs/losses, proofs/set_aside
 
 // Documents keep their numbers, so each state of the small net is also a state of the original.
 pub data Simplified { net: Net, history: History }
@@ -48,11 +49,83 @@ pub fn simplify(original: Net) -> Simplified {
   claim if succeeds { is_sound(result.net) == is_sound(original) }
   claim if succeeds { keeps_losses(original, result.net, result.history.stand_ins) }
 
-  var net = copy original, history = History(original.steps.size)
+  var net = copy original, history = History(original.steps.size), kept = Set<Document>()
+  collapse(edit net, edit history, original)
+
+  // A state has to show all that a shipment holds. So a companion can only be left out if its
+  // carriers then collapse away too, which takes a trial to find out.
   loop {
-    // Each change keeps this true on its own.
-    invariant is_sound(net) == is_sound(original) and keeps_dead_ends(original, net)
-    invariant keeps_losses(original, net, history.stand_ins)
+    var trial = Simplified { net, history }
+    left_out = collapse_without_companions(edit trial.net, edit trial.history, kept, original)
+    missed = companions.still_carried(left_out, net, trial.net)
+    if missed.is_empty() { return trial }
+    kept.extend(missed)
+  }
+}
+
+// Each change to the net keeps this true on its own.
+spec fn stands_for(net: Net, history: History, original: Net) -> Bool {
+  is_sound(net) == is_sound(original)
+    and keeps_dead_ends(original, net)
+    and keeps_losses(original, net, history.stand_ins)
+}
+
+// Returns the companions that were left out, which are none of those to be kept.
+fn collapse_without_companions(
+  edit net: Net,
+  edit history: History,
+  kept: Set<Document>,
+  original: Net,
+) -> List<Companion> {
+  proved require stands_for(net, history, original)
+  claim if succeeds { stands_for(net, history, original) }
+
+  var left_out = List<Companion>()
+  loop {
+    invariant stands_for(net, history, original)
+
+    count_before = left_out.size
+    handlers = companions.handlers_in(net)
+    for document, _ in handlers {
+      invariant stands_for(net, history, original)
+
+      if not kept.has(document) and companions.find(net, document, handlers) is some(companion) {
+        set_aside(edit net, document)
+        left_out.push(companion)
+      }
+    }
+
+    if left_out.size == count_before { return left_out }
+    collapse(edit net, edit history, original)
+  }
+}
+
+fn set_aside(edit net: Net, paper: Document) {
+  proved require is_implied(net, paper)
+  claim is_sound(net) == is_sound(old net) and keeps_dead_ends(old net, net)
+  claim keeps_each_loss(old net, net)
+
+  net.start.remove_all(paper)
+  for index, edit step in net.steps {
+    invariant every i in 0..index { is_lightened((old net).steps[i], paper, net.steps[i]) }
+
+    step.needs.remove_all(paper)
+    step.gives.remove_all(paper)
+  }
+
+  proof lightening_hides_no_fault(old net, net, paper)
+  proof lightening_adds_no_fault(old net, net, paper)
+  proof lightening_keeps_dead_ends(old net, net, paper)
+  proof lightening_keeps_each_loss(old net, net, paper)
+}
+
+// Fuses safe sequences and drops needless steps, until there are none.
+fn collapse(edit net: Net, edit history: History, _original: Net) {
+  proved require stands_for(net, history, _original)
+  claim if succeeds { stands_for(net, history, _original) }
+
+  loop {
+    invariant stands_for(net, history, _original)
 
     size_before = net.steps.size
     var at: Size = 0
@@ -74,7 +147,7 @@ pub fn simplify(original: Net) -> Simplified {
       }
     }
 
-    if net.steps.size == size_before { return Simplified { net, history } }
+    if net.steps.size == size_before { return }
   }
 }
 

@@ -37,7 +37,7 @@ proof fn weigh_first_documents(weights: Weights, documents: Bag, size: Size, end
   }
 }
 
-proof fn weigh_bag(weights: Weights, documents: Bag, size: Size) {
+pub proof fn weigh_bag(weights: Weights, documents: Bag, size: Size) {
   require is_tidy(weights, size)
   claim weight(weights, documents)
     == dot(dense(weights, size), vectors.counts(documents, size), size)
@@ -55,7 +55,7 @@ proof fn weigh_step(weights: Weights, step: Step, size: Size) {
   vectors.weigh_mix(dense(weights, size), effects(step, size), 1, gives, -1, needs, size)
 }
 
-proof fn holds_after(net: Net, equation: Equation, size: Size, run: [Step]) {
+pub proof fn holds_after(net: Net, equation: Equation, size: Size, run: [Step]) {
   require is_tidy(equation.weights, size), is_conserved(net, equation), is_run(net, run)
   claim satisfies(holdings(net, run, size), equation, size)
 
