@@ -336,6 +336,17 @@ test "branches that consult a paper of their own, or have an optional step, take
   expect findings.verdict is :sound and findings.explored_states == 2
 }
 
+test "a branch that gets stuck still shows its list, and the others still collapse" {
+  text =
+    side_by_side("invoice N + list N", consulting_branch).replace("check 7: ", "check 7: stamp + ")
+  flow = workflow.parse(text)
+  findings = examine(flow.net, 100)
+  [fault] = findings.faults else panic("there's one slip")
+  expect findings.is_complete and findings.explored_states == 2
+  expect fault.holds.piles.any(pile => flow.documents[pile.document] == "list 7")
+  expect_real(fault, Model(flow.net, flow.documents.size))
+}
+
 test "a plain end gets its verdict even if the route there is too long to list" {
   var text = "start: a0\nend: {2.pow(50)} x a50\n"
   for i in reverse 0..50 {

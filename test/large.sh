@@ -58,6 +58,19 @@ for steps in "$amendable" "$amendable_pair;approveN: formN + listN -> approvedN"
   [ "$(grep '^  Lost by' out | tr -d '\n')" = '  Lost by: open  Lost by: cancel' ]
 done
 
+# So do branches that consult a list of their own, which the order may open too.
+branches 1000 'checkN: draftN + listN -> checkedN + listN;submitN: checkedN + listN -> approvedN'
+sed '/^open:/s/draft\([0-9]*\)/& + list\1/g' in > with_lists
+mv with_lists in
+expect_report 0 'to 1 step, and explored 2 states'
+
+# And those that have an optional step, even if one of them can get stuck.
+direct='fillN: draftN -> invoiceN + listN;submitN: invoiceN + listN -> approvedN'
+branches 1000 "$direct;translateN: invoiceN -> copyN;resubmitN: copyN + listN -> approvedN"
+expect_report 0 'to 1 step, and explored 2 states'
+echo 'lose: copy7 -> nothing' >> in
+expect_report 1 'STUCK: choosing "lose" instead of "resubmit7"'
+
 # Branches that share a seal don't, so each combination is explored.
 branches 16 'stampN: draftN + seal -> approvedN + seal'
 expect_report 0 'explored 65,538 states'
