@@ -1029,6 +1029,41 @@ test "both alternatives are blamed if one step needs the results of both" with s
   })
 }
 
+test "bad choices that later lead to the same paper are each blamed" with scenarios {
+  input = """
+    start: contract
+    end: file
+    ship by sea: contract -> BL
+    present: BL -> file
+    ship by air: contract -> AWB
+    send by courier: contract -> slip
+    advise air: AWB -> notice
+    advise courier: slip -> notice
+    """
+  stdout = """
+    The workflow has 6 documents and 6 steps.
+
+    Every step conserves:
+      contract + file + BL + AWB + slip + notice = 1
+
+    Simplified it to 2 steps, and explored 3 states.
+
+    STUCK: choosing "ship by air" instead of "ship by sea" can make closing impossible.
+      After:   ship by air, advise air
+      Holds:   notice
+
+    STUCK: choosing "send by courier" instead of "ship by sea" can make closing impossible.
+      After:   send by courier, advise courier
+      Holds:   notice
+
+    NOT SOUND: this paperwork doesn't always finish cleanly.
+
+    """
+  with_tool(() => {
+    expect run_command("", input: input) == CommandResult { exit_code: 1, stdout }
+  })
+}
+
 test "the examples" with scenarios {
   with_tool(() => {
     write_file("export", export)
