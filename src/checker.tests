@@ -381,3 +381,23 @@ test "the scout only cuts short a search that needs more states, and keeps its l
   expect examine(net, 2, scout_after: 2) == examine(net, 2)
   expect examine(net, 3, scout_after: 2).faults == whole.faults
 }
+
+test "bad choices are blamed in typed order, by the scout too, and those typed alike only once" {
+  flow = workflow.parse("""
+    start: contract
+    end: file
+    sea: contract -> file
+    air: contract -> AWB
+    truck: contract -> waybill
+    courier: contract -> slip
+    express: contract -> slip
+    post: contract -> notice
+    advise air: AWB -> notice
+    advise courier: slip -> notice
+    """)
+
+  routes = examine(flow.net, scout_after: each(0, 100)).faults
+    .map(fault => { fault.route.map(step => flow.step_names[step]).join(", ") })
+
+  expect routes == ["air, advise air", "truck", "courier, advise courier", "post"]
+}

@@ -1,4 +1,4 @@
-import random
+import random { Rng }
 import ./bag { Bag }
 import ./net { Net, Step }
 
@@ -124,4 +124,18 @@ pub fn forked_net(seed: u64) -> (Net, Size) {
   rng.shuffle(edit net.steps)
   rng.shuffle(edit net.ends)
   (net, width)
+}
+
+pub const detour_count = 3
+
+// The same net, with a second way to do some of its steps. Each goes by a new document.
+pub fn with_detours(take net: Net, width: Size, edit rng: Rng) -> Net {
+  for document in width..width + detour_count {
+    step = copy net.steps[rng.below(net.steps.size)]
+    net.steps.push(Step { needs: step.needs, gives: bag_of([document]) })
+    net.steps.push(Step { needs: bag_of([document]), gives: step.gives })
+  }
+
+  rng.shuffle(edit net.steps)
+  net
 }

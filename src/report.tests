@@ -124,6 +124,26 @@ test "two choices that clash are reported once, whichever comes first" {
   ]
 }
 
+test "a choice that clashes with another is named even if it rejoins one that does too" {
+  lines = faults_in([
+    "open: order -> quote + request",
+    "bill yen: quote -> yen invoice",
+    "bill dollars: quote -> dollar invoice",
+    "credit yen: request -> yen credit",
+    "credit either: request -> open credit",
+    "settle yen: yen invoice + yen credit -> file",
+    "draw yen: yen invoice + open credit -> file",
+    "draw dollars: dollar invoice + open credit -> file",
+    "ask agent: quote -> enquiry",
+    "agent bills: enquiry -> dollar invoice",
+  ])
+
+  expect lines.filter(line => line.starts_with("STUCK")) == [
+    `STUCK: choosing "credit yen" instead of "credit either" can make closing impossible.`,
+    `STUCK: choosing "ask agent" instead of "bill yen" can make closing impossible.`,
+  ]
+}
+
 test "an amendment loop with no way out" {
   expect faults_in([
     "close: order -> file",

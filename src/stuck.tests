@@ -1,5 +1,6 @@
 import random
-import ./helpers { bag_of, grown_net }
+import ./checker
+import ./helpers { bag_of, detour_count, grown_net, with_detours }
 import ./model { Counts, Model }
 import ./net { Step }
 
@@ -7,18 +8,25 @@ fn can_close(plain: Model, state: Counts) -> Bool {
   plain.nearby(state).any(later => plain.is_closed(later))
 }
 
-// Each step that can rule out closing is blamed, or else it sets up a choice that is.
+// Each step that can rule out closing is blamed, or else it sets up a choice that is. Of steps that
+// are typed alike, that's the first.
 fn expect_no_choice_missed(net: Net, width: Size) {
   plain = Model(net, width)
   states = plain.reachable(plain.start) else return
   hopeful = states.filter(state => can_close(plain, state))
-  var shown = Set<Size>()
-  for fault in find(net, space.explore(net, none)) {
-    if fault.kind is :stuck(some(choice), _, _) { shown.extend(fault.route[..=choice.at]) }
+  var shown = Set<Size>(), blamed = Set<Size>()
+  for fault in checker.examine(net).faults {
+    :stuck(some(choice), _, _) = fault.kind else continue
+    shown.extend(fault.route[..=choice.at])
+    expect blamed.add(fault.route[choice.at]) or choice.rules_out is not none
   }
 
   for step in plain.all_steps() {
-    if hopeful.any(state => plain.after(state, step) is some(next) and not hopeful.has(next)) {
+    if plain.steps[..step].has(plain.steps[step]) {
+      expect not blamed.has(step)
+    } else if hopeful.any(
+      state => plain.after(state, step) is some(next) and not hopeful.has(next)
+    ) {
       expect shown.has(step)
     }
   }
@@ -35,5 +43,9 @@ test "no bad choice is missed when a nearly sound net can lose any two documents
 
     rng.shuffle(edit steps)
     expect_no_choice_missed(Net { ..grown, steps }, width)
+    expect_no_choice_missed(
+      with_detours(Net { ..grown, steps }, width, edit rng),
+      width + detour_count,
+    )
   }
 }
