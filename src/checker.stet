@@ -3,6 +3,7 @@ import ./ceilings { Ceilings }
 import ./confirm
 import ./endings { Ending }
 import ./faults { Fault }
+import ./history { History }
 import ./net { Net }
 import ./scout { Sighting }
 import ./simplify { Simplified, keeps_dead_ends, simplify }
@@ -72,18 +73,19 @@ pub fn examine(
   Simplified { net: small, history } = simplify(net)
   (explored, sightings) = explore_or_scout(small, max_states, scout_after)
   var found = List<Fault>()
-  for sighting in sightings {
-    found += confirmed(net, small, [history.retold(sighting.fault)], sighting.ahead)
+  for (chooser, at) in in_typed_order(sightings, history) {
+    sighting = sightings[at]
+    found += confirmed(net, small, [history.retold(sighting.fault, chooser)], sighting.ahead)
   }
 
   // A search that the scout cut short could show the same stuck shipments again, with less to say.
   others = if sightings.is_empty() {
-    faults.find(small, explored)
+    faults.find(small, explored, history)
   } else {
-    faults.leftovers(small, explored)
+    faults.leftovers(small, explored).map(fault => history.retold(fault))
   }
 
-  found += confirmed(net, small, others.map(fault => history.retold(fault)), explored)
+  found += confirmed(net, small, others, explored)
 
   prove if found.size > 0 { not is_sound(net) } by {
     unsoundness.real_faults_are_unsound(net, found[0])
@@ -123,6 +125,29 @@ fn explore_or_scout(net: Net, max_states: Int?, scout_after: Int) -> (Space, Lis
 
   if sightings.is_empty() { search.go_on(net, max_states) }
   (search.finish(), sightings)
+}
+
+// Each of the clerk's steps that makes a blamed choice, if there is one, with its sighting's
+// position.
+fn in_typed_order(sightings: [Sighting], history: History) -> List<(Size?, Size)> {
+  claim result.size >= sightings.size
+
+  choosers = history.choosers()
+  var told = List<(Size?, Size)>()
+  for at, sighting in sightings {
+    if sighting.fault.kind is :stuck(some(choice), _, _) {
+      steps = choosers[sighting.fault.route[choice.at]]
+      if steps.is_empty() {
+        panic("each step that's left begins with one of the clerk's")
+      }
+
+      for step in steps { told.push((step, at)) }
+    } else {
+      told.push((none, at))
+    }
+  }
+
+  told.sorted_by(((step, _)) => step else 0)
 }
 
 // Returns the faults, once they have passed the proved check. The space is one of the small net,

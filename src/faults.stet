@@ -1,6 +1,7 @@
 // Picks out a short example of each fault. One mistake can spoil thousands of states, so an example
 // is kept only if it shows something new.
 import ./bag { Bag, Document }
+import ./history { History }
 import ./net { Net }
 import ./space { Space, State }
 import ./stuck
@@ -22,10 +23,12 @@ pub type Kind =
 // waits for. Its rivals wouldn't have.
 pub data Choice { at: Size, rivals: List<Size>, rules_out: Document? }
 
-pub fn find(net: Net, space: Space) -> List<Fault> {
+// The net is the simplified one, and the faults are told in the clerk's steps.
+pub fn find(net: Net, space: Space, history: History) -> List<Fault> {
   claim if succeeds and space.pumps.size > 0 { result.size > 0 }
 
-  stuck.find(net, space) + leftovers(net, space) + endless_loops(space)
+  others = leftovers(net, space) + endless_loops(space)
+  stuck.find(net, space, history) + others.map(fault => history.retold(fault))
 }
 
 fn steps_to(space: Space, state: State) -> List<Size> {

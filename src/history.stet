@@ -1,28 +1,36 @@
 // Remembers which of the clerk's steps each step of a simplified net stands for, so that findings
 // can be told in the clerk's terms.
 import ./faults { Choice, Fault }
+import ./net { Step }
 
 // The numbers are positions in `origins`. Sharing them keeps this small when one step follows many.
 type Origin =
   | written  // Its position is the original step's.
   | sequence(first: Size, second: Size)
-  | merged(kept: Size, dropped: Size)  // Whenever one can happen, so can the other.
+  | either(usual: Size, other: Size)   // The two have the same effect.
+  | with_idle(kept: Size, idle: Size)  // Whenever one can happen, so can the other.
 
 pub type History {
   origins: List<Origin>,
   current: List<Size>,       // the origin of each step that's left
   opening: List<Size> = [],  // what leads from the clerk's start to the simplified net's
 
+  // The original steps, apart from those that were typed with the same effect as an earlier one.
+  pub readonly distinct: List<Size>,
+
   // For each original step, the one that's left that makes the same choice. A step that always
   // follows, or that changes nothing, makes none.
   pub readonly stand_ins: List<Size?>,
 }
 
-pub fn History.new(step_count: Size) -> History {
+pub fn History.new(steps: [Step]) -> History {
+  numbers = List.filled_by(steps.size, step => Size(step))
+  var seen = Set<Step>()
   History {
-    origins: List.filled(step_count, Origin.written),
-    current: List.filled_by(step_count, step => Size(step)),
-    stand_ins: List.filled_by(step_count, step => some(Size(step))),
+    origins: List.filled(steps.size, Origin.written),
+    current: numbers,
+    distinct: numbers.filter(step => seen.add(steps[step])),
+    stand_ins: List.filled_by(steps.size, step => some(Size(step))),
   }
 }
 
@@ -42,7 +50,8 @@ pub fn History.fuse(edit self, follower: Size, is_feeder: [Bool]) {
 
 // The heir is a step that's the same as the dropped one, or none if that changes nothing.
 pub fn History.merge(edit self, dropped: Size, kept: Size, heir: Size?) {
-  @set_origin(kept, :merged(@current[kept], @current[dropped]))
+  (usual, other) = (@current[kept], @current[dropped])
+  @set_origin(kept, if heir is none { :with_idle(usual, other) } else { :either(usual, other) })
   @remove(dropped, heir)
 }
 
@@ -75,14 +84,33 @@ fn History.origins_of(self, steps: [Size]) -> List<Size> { steps.map(step => @cu
 // The origins of a route from the start, which comes after the opening.
 fn History.after_opening(self, route: [Size]) -> List<Size> { @opening + @origins_of(route) }
 
+// The origins that can be done by way of this original step.
+fn History.origins_through(self, step: Size) -> Set<Size> {
+  var through = Set.of([step])
+  for at, origin in @origins {
+    is_through = match origin {
+      :written => false
+      :sequence(a, b) | :either(a, b) => through.has(a) or through.has(b)
+      :with_idle(kept, _) => through.has(kept)
+    }
+
+    if is_through { through.add(at) }
+  }
+
+  through
+}
+
 // Original steps that have the same effect as these origins, in turn.
-fn History.expanded(self, origins: [Size]) -> List<Size> {
+fn History.expanded(self, origins: [Size], preferred: Set<Size> = Set()) -> List<Size> {
   var steps = List<Size>(), pending = origins.reversed()
   while pending.pop() is some(at) {
     match @origins[at] {
       :written => steps.push(at)
       :sequence(first, second) => pending.extend([second, first])
-      :merged(kept, _) => pending.push(kept)
+      :either(usual, other) => {
+        pending.push(if preferred.has(other) and not preferred.has(usual) { other } else { usual })
+      }
+      :with_idle(kept, _) => pending.push(kept)
     }
   }
 
@@ -102,7 +130,7 @@ fn History.covered(self, origins: [Size]) -> List<Size> {
     if not is_covered[at] { continue }
     match origin {
       :written => written.push(at)
-      :sequence(a, b) | :merged(a, b) => {
+      :sequence(a, b) | :either(a, b) | :with_idle(a, b) => {
         is_covered[a] = true
         is_covered[b] = true
       }
@@ -126,29 +154,40 @@ pub fn History.represented_by(self, steps: Set<Size>) -> List<Size> {
   written
 }
 
+// For each step that's left, the distinct original steps that make its choice, in order.
+pub fn History.choosers(self) -> List<List<Size>> {
+  var choosers = List.filled(@current.size, List<Size>())
+  for step in @distinct {
+    if @stand_ins[step] is some(at) { choosers[at].push(step) }
+  }
+
+  choosers
+}
+
 // The same route from the start, in the original net.
 pub fn History.retold_route(self, route: [Size]) -> List<Size> { @expanded(@after_opening(route)) }
 
-// The same fault, in the original net.
-pub fn History.retold(self, fault: Fault) -> Fault {
+// The same fault, in the original net. Where ways rejoin, it takes the one that has the step `via`.
+pub fn History.retold(self, fault: Fault, via: Size? = none) -> Fault {
+  preferred = if via is some(step) { @origins_through(step) } else { Set<Size>() }
   Fault {
-    route: @retold_route(fault.route),
+    route: @expanded(@after_opening(fault.route), preferred),
     holds: fault.holds,
     kind: match fault.kind {
       :stuck(choice, futile, most) => {
-        blamed = choice.map(made => @retold_choice(made, fault.route))
+        blamed = choice.map(made => @retold_choice(made, fault.route, preferred))
         :stuck(blamed, @covered(@origins_of(futile)), most)
       }
       :left_behind => :left_behind
-      :endless(cycle, gain) => :endless(@expanded(@origins_of(cycle)), gain)
+      :endless(cycle, gain) => :endless(@expanded(@origins_of(cycle), preferred), gain)
     },
   }
 }
 
 // A sequence is chosen by its first step, since the rest always follow.
-fn History.retold_choice(self, choice: Choice, route: [Size]) -> Choice {
+fn History.retold_choice(self, choice: Choice, route: [Size], preferred: Set<Size>) -> Choice {
   Choice {
-    at: @retold_route(route[..choice.at]).size,
+    at: @expanded(@after_opening(route[..choice.at]), preferred).size,
     rivals: choice.rivals.map(rival => @expanded([@current[rival]])[0]),
     rules_out: choice.rules_out,
   }

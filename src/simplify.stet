@@ -49,7 +49,7 @@ pub fn simplify(original: Net) -> Simplified {
   claim if succeeds { is_sound(result.net) == is_sound(original) }
   claim if succeeds { keeps_losses(original, result.net, result.history.stand_ins) }
 
-  var net = copy original, history = History(original.steps.size), kept = Set<Document>()
+  var net = copy original, history = History(original.steps), kept = Set<Document>()
   collapse(edit net, edit history, original)
 
   // A state has to show all that a shipment holds. So a companion can only be left out if its

@@ -2,6 +2,7 @@
 import graph { Components, Graph }
 import ./bag { Bag, Document }
 import ./faults { Choice, Fault }
+import ./history { History }
 import ./net { Net }
 import ./space { Move, Outlook, Space, State }
 
@@ -16,7 +17,8 @@ type DeadEnds {
   has_way_out: List<Bool>,  // for each component
 }
 
-pub fn find(net: Net, space: Space) -> List<Fault> {
+// The net is the simplified one, and the faults are told in the clerk's steps.
+pub fn find(net: Net, space: Space, history: History) -> List<Fault> {
   closing = space.outlooks(holds => net.is_closed(holds))
   if not closing.has(:impossible) { return [] }
   exact_moves = space.graph.filter_edges((_, edge) => space.is_exact(edge.target))
@@ -29,8 +31,9 @@ pub fn find(net: Net, space: Space) -> List<Fault> {
   }
 
   ends = DeadEnds { net, space, closing, exact_moves, components, has_way_out }
-  found = ends.after_fatal_choices()
-  if found.is_empty() { ends.with_no_good_choice() } else { found }
+  found = ends.after_fatal_choices(history)
+  if not found.is_empty() { return found }
+  ends.with_no_good_choice().map(fault => history.retold(fault))
 }
 
 fn DeadEnds.has(self, state: State) -> Bool {
@@ -40,44 +43,57 @@ fn DeadEnds.has(self, state: State) -> Bool {
 }
 
 // An example for each step that can take a shipment from where it could close to where it can't.
-fn DeadEnds.after_fatal_choices(self) -> List<Fault> {
-  fatal_moves = @fatal_moves()
+fn DeadEnds.after_fatal_choices(self, history: History) -> List<Fault> {
+  fatal_steps = @fatal_steps()
   safe_moves = @space.graph.filter_edges((_, edge) => {
-    @space.is_exact(edge.target) and not fatal_moves.has(@space.step_of(edge))
+    @space.is_exact(edge.target) and not fatal_steps.has(@space.step_of(edge))
   })
+
+  // One step of this net may stand for several of the clerk's, which rejoin.
+  choosers = history.choosers()
+  var culprits = List<(Size, Fatal)>()
+  for step, fatal in fatal_steps { culprits += choosers[step].map(chooser => (chooser, fatal)) }
+  culprits.sort_by(((chooser, fatal)) => (fatal.earliest, chooser))
 
   // Each step that's blamed, with one that came before it, and the dead end that they led to.
   var faults = List<Fault>(), shown = Set<(Size, Size, u32)>()
-  for step, fatal in fatal_moves {
-    before = @space.route_to(fatal.from)
-    route = before + [fatal] + @way_to_dead_end(fatal.to, safe_moves)
+  for (step, Fatal { example, .. }) in culprits {
+    before = @space.route_to(example.from)
+    route = before + [example] + @way_to_dead_end(example.to, safe_moves)
     end = route[route.size - 1].to
 
     // Two choices that clash are one fault, whichever is made first.
     label = @components.labels[end]
-    if before.any(move => shown.has((move.step, step, label))) { continue }
-    for move in before { shown.add((step, move.step, label)) }
-    rivals = @rivals(fatal, @closing).map(move => move.step)
+    earlier = before.map(move => choosers[move.step][0])
+    if earlier.any(other => shown.has((other, step, label))) { continue }
+    for other in earlier { shown.add((step, other, label)) }
+    rivals = @rivals(example, @closing).map(move => move.step)
     choice = Choice { at: before.size, rivals, rules_out: none }
-    faults.push(@fault(route, end, choice))
+    faults.push(history.retold(@fault(route, end, choice), via: step))
   }
 
   faults
 }
 
-// For each step, its earliest fatal move. One that has a rival explains more, so it's preferred.
-fn DeadEnds.fatal_moves(self) -> Map<Size, Move> {
-  var fatal = Map<Size, Move>(), has_rival = Set<Size>()
+// The first state in which a step rules out closing, and the move to show for it.
+data Fatal { earliest: State, example: Move }
+
+// The example is the earliest too, but one that has a rival explains more, so it's preferred.
+fn DeadEnds.fatal_steps(self) -> Map<Size, Fatal> {
+  var steps = Map<Size, Fatal>(), has_rival = Set<Size>()
   for state, outlook in @closing {
     if outlook is not :possible or not @space.is_exact(state) { continue }
     for move in @space.moves(state) {
       if @closing[move.to] is not :impossible or has_rival.has(move.step) { continue }
-      if not @rivals(move, @closing).is_empty() { has_rival.add(move.step) }
-      if has_rival.has(move.step) or not fatal.has(move.step) { fatal[move.step] = move }
+      edit fatal = steps.get_or_insert(move.step, Fatal { earliest: state, example: move })
+      if not @rivals(move, @closing).is_empty() {
+        has_rival.add(move.step)
+        fatal.example = move
+      }
     }
   }
 
-  fatal
+  steps
 }
 
 // The moves that compete with this one for a document, and would have kept the goal in reach.
