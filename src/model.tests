@@ -116,6 +116,59 @@ pub fn Model.losing_steps(self, end: Counts, reachable: Set<Counts>) -> List<Siz
   })
 }
 
+const max_routes = 1000
+
+// The steps that create more of a paper than the rest of their loop uses up. This tries the shortest
+// routes, each until it comes round for the first time.
+pub fn Model.endless_creators(self) -> Set<Size> {
+  var creators = Set<Size>(), routes = List.filled(1, List<Size>()), at = 0
+  while at < min(routes.size, max_routes) {
+    state = @after_all(@start, routes[at]) else panic("the route is real")
+    for step in @all_steps().filter(each => @after(state, each) is not none) {
+      route = routes[at] + [step]
+      rounds = List.filled_by(route.size, first => copy route[first..])
+      if rounds.last_where(round => @can_repeat(round)) is some(round) {
+        if not @has_smaller_loop(round) { creators.extend(@creators(round)) }
+      } else {
+        routes.push(route)
+      }
+    }
+
+    at += 1
+  }
+
+  creators
+}
+
+fn Model.effect(self, step: Size, document: Size) -> Int {
+  @steps[step].1[document] - @steps[step].0[document]
+}
+
+// Whether these steps give back all that they take.
+fn Model.can_repeat(self, round: [Size]) -> Bool {
+  for document in 0..@start.size {
+    if round.sum(step => @effect(step, document)) < 0 { return false }
+  }
+
+  true
+}
+
+fn Model.has_smaller_loop(self, round: [Size]) -> Bool {
+  var parts = List.filled(1, List<Size>())
+  for step in round { parts += parts.map(part => part + [step]) }
+  parts.any(part => 0 < part.size < round.size and @can_repeat(part))
+}
+
+fn Model.creators(self, round: [Size]) -> List<Size> {
+  var creators = List<Size>()
+  for document in 0..@start.size {
+    used_up = round.sum(step => max(-@effect(step, document), 0))
+    creators += round.filter(step => @effect(step, document) > used_up)
+  }
+
+  creators
+}
+
 // Each step that gets a warning, with those on its Blocks line, given the steps that never happen.
 // A step that another would list only keeps its warning if it would list that one too, and is the
 // earlier.
