@@ -53,8 +53,10 @@ None.
 - The equations are a basis, each in lowest terms. Negative terms are moved across the `=`. Each
   ending that doesn't satisfy one is pointed out under it. A name that has a `=` is quoted there.
 - Faults are examples, not a full list: one for each choice that rules out closing, each new pair
-  of ending and leftover document, and each loop. Of steps that have the same effect as typed, a fault
-  names only the first. Two choices that only do harm together are one fault.
+  of ending and leftover document, and each step that creates a loop's extra paper, unless an earlier
+  loop has it. Of steps that have the same effect as typed, a fault names only the first. Two choices
+  that only do harm together are one fault.
+- A loop that joins a shorter one comes after it. Steps are counted as typed.
 - Bad choices that are first open at the same point are shown in typed order, each in its own
   paragraph even if they rejoin. Of good rivals that simplify to one step, only the first is named.
 - A step is `Waiting` if it can never happen, though the shipment has an unfinished paper for it. A

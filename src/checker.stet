@@ -80,7 +80,7 @@ pub fn examine(
 
   // A search that the scout cut short could show the same stuck shipments again, with less to say.
   others = if sightings.is_empty() {
-    faults.find(small, explored, history)
+    faults.find(net, small, history, explored)
   } else {
     faults.leftovers(small, explored).map(fault => history.retold(fault))
   }

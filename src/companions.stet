@@ -79,12 +79,12 @@ fn Companion.gap(self, step: Step, copies: Int) -> Gap? {
   before = weigh(@weights, step.needs)
   change = weigh(@weights, step.gives).sub(before)
   if change.negative {
-    Gap { weight: change.neg(), papers: step.gives.beyond(step.needs) }
+    Gap { weight: change.neg(), papers: step.made() }
   } else if not change.is_zero() {
-    Gap { weight: change, papers: step.needs.beyond(step.gives) }
+    Gap { weight: change, papers: step.used_up() }
   } else if before.negative {
     // The step consults the paper, and needs a carrier for all the copies that lie there.
-    Gap { weight: @weights[@document].mul_int(-copies), papers: step.needs.beyond(step.gives) }
+    Gap { weight: @weights[@document].mul_int(-copies), papers: step.used_up() }
   } else {
     none
   }

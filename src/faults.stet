@@ -2,6 +2,7 @@
 // is kept only if it shows something new.
 import ./bag { Bag, Document }
 import ./history { History }
+import ./loops
 import ./net { Net }
 import ./space { Space, State }
 import ./stuck
@@ -23,16 +24,17 @@ pub type Kind =
 // waits for. Its rivals wouldn't have.
 pub data Choice { at: Size, rivals: List<Size>, rules_out: Document? }
 
-// The net is the simplified one, and the faults are told in the clerk's steps.
-pub fn find(net: Net, space: Space, history: History) -> List<Fault> {
+// The space is the small net's, and the faults are told in the clerk's steps.
+pub fn find(net: Net, small: Net, history: History, space: Space) -> List<Fault> {
   claim if succeeds and space.pumps.size > 0 { result.size > 0 }
 
-  others = leftovers(net, space) + endless_loops(space)
-  stuck.find(net, space, history) + others.map(fault => history.retold(fault))
-}
+  var endless = endless_loops(space).map(fault => history.retold(fault))
+  if not endless.is_empty() and space.is_complete() {
+    endless = loops.with_missed(endless, net, small, history, space)
+  }
 
-fn steps_to(space: Space, state: State) -> List<Size> {
-  space.route_to(state).map(move => move.step)
+  left_behind = leftovers(small, space).map(fault => history.retold(fault))
+  stuck.find(small, space, history) + left_behind + endless
 }
 
 // Each example has a leftover document that the earlier ones for its ending don't.
@@ -45,7 +47,7 @@ pub fn leftovers(net: Net, space: Space) -> List<Fault> {
     left = holds.beyond(net.ends[end]).piles.map(pile => (end, pile.document))
     if left.all(pair => shown.has(pair)) { continue }
     shown.extend(left)
-    faults.push(Fault { route: steps_to(space, state), holds, kind: :left_behind })
+    faults.push(Fault { route: space.steps_to(state), holds, kind: :left_behind })
   }
 
   faults
@@ -55,8 +57,8 @@ pub fn leftovers(net: Net, space: Space) -> List<Fault> {
 fn endless_loops(space: Space) -> List<Fault> {
   var faults = List<Fault>(), shown = List<Set<Size>>()
   for pump in space.pumps {
-    route = steps_to(space, pump.first)
-    cycle = steps_to(space, pump.last)[route.size..] + [pump.step]
+    route = space.steps_to(pump.first)
+    cycle = space.steps_to(pump.last)[route.size..] + [pump.step]
     steps = Set.of(cycle)
     if shown.any(earlier => steps.has_all(earlier)) { continue }
     shown.push(steps)

@@ -16,7 +16,7 @@ pub type History {
   opening: List<Size> = [],  // what leads from the clerk's start to the simplified net's
 
   // The original steps, apart from those that were typed with the same effect as an earlier one.
-  pub readonly distinct: List<Size>,
+  distinct: Set<Size>,
 
   // For each original step, the one that's left that makes the same choice. A step that always
   // follows, or that changes nothing, makes none.
@@ -29,7 +29,7 @@ pub fn History.new(steps: [Step]) -> History {
   History {
     origins: List.filled(steps.size, Origin.written),
     current: numbers,
-    distinct: numbers.filter(step => seen.add(steps[step])),
+    distinct: Set.of(numbers.filter(step => seen.add(steps[step]))),
     stand_ins: List.filled_by(steps.size, step => some(Size(step))),
   }
 }
@@ -119,6 +119,11 @@ fn History.expanded(self, origins: [Size], preferred: Set<Size> = Set()) -> List
 
 // All the original steps that can ever happen, given those of the simplified net that can.
 pub fn History.used(self, steps: [Size]) -> List<Size> { @covered(@after_opening(steps)) }
+
+// The distinct original steps that have gone into this one, in order.
+pub fn History.parts_of(self, step: Size) -> List<Size> {
+  @covered([@current[step]]).filter(part => @distinct.has(part))
+}
 
 // All the original steps that can happen if these origins can, in order.
 fn History.covered(self, origins: [Size]) -> List<Size> {

@@ -118,8 +118,9 @@ pub fn Model.losing_steps(self, end: Counts, reachable: Set<Counts>) -> List<Siz
 
 const max_routes = 1000
 
-// The steps that create more of a paper than the rest of their loop uses up. This tries the shortest
-// routes, each until it comes round for the first time.
+// The steps that create more of a paper than the rest of their loop uses up. This tries the
+// shortest routes, each until it comes round for the first time. So no loop here needs another's
+// papers.
 pub fn Model.endless_creators(self) -> Set<Size> {
   var creators = Set<Size>(), routes = List.filled(1, List<Size>()), at = 0
   while at < min(routes.size, max_routes) {
@@ -128,7 +129,8 @@ pub fn Model.endless_creators(self) -> Set<Size> {
       route = routes[at] + [step]
       rounds = List.filled_by(route.size, first => copy route[first..])
       if rounds.last_where(round => @can_repeat(round)) is some(round) {
-        if not @has_smaller_loop(round) { creators.extend(@creators(round)) }
+        found = @creators(round).filter(each => not creators.has(each))
+        if not found.is_empty() and @loop_count(route) == 1 { creators.extend(found) }
       } else {
         routes.push(route)
       }
@@ -153,10 +155,11 @@ fn Model.can_repeat(self, round: [Size]) -> Bool {
   true
 }
 
-fn Model.has_smaller_loop(self, round: [Size]) -> Bool {
+// In how many ways some of these steps can repeat, with the others left out.
+fn Model.loop_count(self, steps: [Size]) -> Int {
   var parts = List.filled(1, List<Size>())
-  for step in round { parts += parts.map(part => part + [step]) }
-  parts.any(part => 0 < part.size < round.size and @can_repeat(part))
+  for step in steps { parts += parts.map(part => part + [step]) }
+  parts.count(part => not part.is_empty() and @can_repeat(part))
 }
 
 fn Model.creators(self, round: [Size]) -> List<Size> {

@@ -14,6 +14,10 @@ pub fn Step.after(self, state: Bag) -> Bag? {
   state.beyond(@needs).plus(@gives)
 }
 
+// These leave out the papers that the step only consults.
+pub fn Step.made(self) -> Bag { @gives.beyond(@needs) }
+pub fn Step.used_up(self) -> Bag { @needs.beyond(@gives) }
+
 pub fn Net.is_closed(self, state: Bag) -> Bool { @ends.any(end => state.covers(end)) }
 
 pub fn Net.has_leftovers(self, state: Bag) -> Bool { @is_closed(state) and not @ends.has(state) }

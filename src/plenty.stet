@@ -37,7 +37,7 @@ pub fn after(step: Step, state: Bag) -> Bag? {
   counted.plus(endless)
 }
 
-fn plentiful_part(state: Bag) -> Bag {
+pub fn plentiful_part(state: Bag) -> Bag {
   claim if succeeds {
     every document: Document {
       result.count(document) == if is_plenty(state, document) { plenty } else { 0 }
@@ -59,9 +59,7 @@ pub fn flooded(net: Net, take state: Bag, gain: Bag) -> Bag {
   loop {
     var has_grown = false
     for step in net.steps {
-      if is_free(step, state) and flood(edit state, step.gives.beyond(step.needs)) {
-        has_grown = true
-      }
+      if is_free(step, state) and flood(edit state, step.made()) { has_grown = true }
     }
 
     if not has_grown { return state }
@@ -71,7 +69,7 @@ pub fn flooded(net: Net, take state: Bag, gain: Bag) -> Bag {
 // Whether a step can happen, and hands back all that it takes unless there's plenty of that.
 fn is_free(step: Step, state: Bag) -> Bool {
   state.covers(step.needs)
-    and step.needs.beyond(step.gives).piles.all(pile => state.count_of(pile.document) == plenty)
+    and step.used_up().piles.all(pile => state.count_of(pile.document) == plenty)
 }
 
 // Returns whether that changed anything.

@@ -36,7 +36,7 @@ pub fn find(net: Net, max_states: Int = states_in_all) -> List<Sighting> {
 
 // Whether a step uses up a document that's wanted elsewhere. No other can rule out closing.
 fn is_contested(net: Net, step: Size) -> Bool {
-  used_up = net.steps[step].needs.beyond(net.steps[step].gives)
+  used_up = net.steps[step].used_up()
   net.ends.any(end => end.overlaps(used_up))
     or net.steps.count(each => each.needs.overlaps(used_up)) > 1
 }

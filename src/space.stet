@@ -45,6 +45,27 @@ pub fn explore(net: Net, max_states: Int?) -> Space {
   search.finish()
 }
 
+// The steps to the nearest real state that's wanted. This doesn't go on from a pump, and gives up
+// once it has explored as many states as are left.
+pub fn first_route<E>(
+  net: Net,
+  edit states_left: Int,
+  is_wanted: fn(Space, State) -> Bool fails E,
+) -> List<Size>? {
+  var space = Search(net).space, state: State = 0
+  while state < space.states.size and states_left > 0 {
+    if space.is_exact(state) {
+      if is_wanted(space, state) { return space.steps_to(state) }
+      space.add_moves(net, state)
+      states_left -= 1
+    }
+
+    state += 1
+  }
+
+  none
+}
+
 // An exploration that can pause. Its graph only has nodes for the states that are explored.
 pub type Search { space: Space, max_size: Int = Int.max_value() }
 
@@ -146,6 +167,8 @@ pub fn Space.route_to(self, state: State) -> List<Move> {
   route.reverse()
   route
 }
+
+pub fn Space.steps_to(self, state: State) -> List<Size> { @route_to(state).map(move => move.step) }
 
 pub fn Space.outlooks(self, is_goal: fn(Bag) -> Bool) -> List<Outlook> {
   reaches_goal = @graph.ancestors(@states.map(holds => is_goal(holds)))

@@ -134,3 +134,15 @@ awk 'BEGIN {
 expect_report 4 'since no step gives typo999.'
 [ "$(grep -c '^Warning' out)" = 1000 ]
 [ "$(grep -c '^  Blocks:  survey0, settle0, .*, settle999$' out)" = 1000 ]
+
+# A thousand steps each create a copy, and their loops all join the same one.
+awk 'BEGIN {
+  print "start: draft\nend: file\naccept: draft -> file\nreject: draft -> notice + copy"
+  print "amend: notice -> draft\nwaive: notice -> file"
+  for (i = 0; i < 1000; i++) {
+    print "query" i ": draft -> question" i " + copy\nanswer" i ": question" i " -> file"
+    print "escalate" i ": question" i " -> notice"
+  }
+}' > in
+expect_report 1 'Repeat:  query999, escalate999, amend'
+[ "$(grep -c '^ENDLESS PAPERS' out)" = 1001 ]
