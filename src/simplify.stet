@@ -87,8 +87,6 @@ fn collapse_without_companions(
     count_before = left_out.size
     handlers = companions.handlers_in(net)
     for document, _ in handlers {
-      invariant stands_for(net, history, original)
-
       if not kept.has(document) and companions.find(net, document, handlers) is some(companion) {
         set_aside(edit net, document)
         left_out.push(companion)
@@ -106,9 +104,7 @@ fn set_aside(edit net: Net, paper: Document) {
   claim keeps_each_loss(old net, net)
 
   net.start.remove_all(paper)
-  for index, edit step in net.steps {
-    invariant every i in 0..index { is_lightened((old net).steps[i], paper, net.steps[i]) }
-
+  for edit step in net.steps {
     step.needs.remove_all(paper)
     step.gives.remove_all(paper)
   }

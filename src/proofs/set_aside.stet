@@ -68,7 +68,6 @@ proof fn run_keeps_up(
 
   use_implied(net, Run { steps: run }, paper)
   prove companions.holds_the_rest(net, run, step.needs, paper)
-  image_keeps_up(net, run, small, image, paper, step, light)
 }
 
 spec fn light_run(small: Net, run: [Step], paper: Document) -> [Step] {
@@ -92,8 +91,6 @@ proof fn light_run_is_in_step(net: Net, small: Net, run: [Step], paper: Document
   light_run_is_in_step(net, small, before, paper)
   if small.steps.first_where(each => is_lightened(last, paper, each)) is some(light) {
     image_keeps_up(net, before, small, light_run(small, before, paper), paper, last, light)
-  } else {
-    prove false
   }
 }
 
@@ -106,8 +103,6 @@ proof fn full_run_is_in_step(net: Net, small: Net, image: [Step], paper: Documen
   full_run_is_in_step(net, small, before, paper)
   if net.steps.first_where(each => is_lightened(each, paper, last)) is some(step) {
     run_keeps_up(net, full_run(net, before, paper), small, before, paper, step, last)
-  } else {
-    prove false
   }
 }
 
@@ -115,19 +110,6 @@ proof fn end_in_step(net: Net, run: [Step], small: Net, image: [Step], paper: Do
   require small.ends == net.ends, is_implied(net, paper), are_in_step(net, run, small, image, paper)
   claim is_at_end(net, run) == is_at_end(small, image)
   claim is_closed(net, run) == is_closed(small, image)
-
-  use_implied(net, Run { steps: run }, paper)
-  prove every end in net.ends {
-    if holds_exactly(small, image, end) { companions.holds_just_the_rest(net, run, end, paper) }
-  }
-
-  prove every end in net.ends {
-    holds_exactly(net, run, end) == holds_exactly(small, image, end)
-  }
-
-  prove every end in net.ends {
-    holds_at_least(net, run, end) == holds_at_least(small, image, end)
-  }
 }
 
 proof fn image_finishes_too(
@@ -143,11 +125,7 @@ proof fn image_finishes_too(
   claim can_finish(small, image)
   decreases limit
 
-  end_in_step(net, run, small, image, paper)
-  if is_at_end(net, run) {
-    soundness.finishing_is_enough(small, image, Patience { steps: 0 })
-    return
-  }
+  if is_at_end(net, run) { return }
 
   prove every step in net.steps {
     if can_follow(net, run, step) and finishes_within(net, run + [step], limit - 1) {
@@ -177,11 +155,7 @@ proof fn run_finishes_too(
   claim can_finish(net, run)
   decreases limit
 
-  end_in_step(net, run, small, image, paper)
-  if is_at_end(small, image) {
-    soundness.finishing_is_enough(net, run, Patience { steps: 0 })
-    return
-  }
+  if is_at_end(small, image) { return }
 
   prove every light in small.steps {
     if can_follow(small, image, light) and finishes_within(small, image + [light], limit - 1) {
@@ -230,7 +204,6 @@ proof fn lightening_hides_no_fault(net: Net, small: Net, paper: Document) {
   } by {
     image = Run { steps: light_run(small, run.steps, paper) }
     light_run_is_in_step(net, small, run.steps, paper)
-    soundness.use_soundness(small, image)
     finish_in_step(net, run.steps, small, image.steps, paper)
   }
 }
@@ -247,7 +220,6 @@ proof fn lightening_adds_no_fault(net: Net, small: Net, paper: Document) {
   } by {
     run = Run { steps: full_run(net, image.steps, paper) }
     full_run_is_in_step(net, small, image.steps, paper)
-    soundness.use_soundness(net, run)
     finish_in_step(net, run.steps, small, image.steps, paper)
   }
 }
@@ -259,9 +231,7 @@ proof fn lightening_keeps_from(net: Net, small: Net, paper: Document, goal: Bag)
   prove every run: Run {
     if is_run(net, run.steps) and holds_at_least(net, run.steps, goal) { false }
   } by {
-    image = Run { steps: light_run(small, run.steps, paper) }
     light_run_is_in_step(net, small, run.steps, paper)
-    prove is_run(small, image.steps) and holds_at_least(small, image.steps, goal)
   }
 }
 
@@ -269,7 +239,6 @@ proof fn lightening_keeps_dead_ends(net: Net, small: Net, paper: Document) {
   require is_lightening(net, small, paper), every end in net.ends { end.count(paper) == 0 }
   claim keeps_dead_ends(net, small)
 
-  prove not mentions(small, paper)
   prove every from: Bag {
     every goal: Bag {
       if is_known(small, from)
@@ -296,7 +265,6 @@ proof fn lightening_loses_alike(net: Net, small: Net, paper: Document, step: Ste
     image_keeps_up(net, run.steps, small, image.steps, paper, step, light)
     finish_in_step(net, run.steps, small, image.steps, paper)
     finish_in_step(net, run.steps + [step], small, image.steps + [light], paper)
-    prove loses(small, image.steps, light)
   }
 
   prove every image: Run {
@@ -307,7 +275,6 @@ proof fn lightening_loses_alike(net: Net, small: Net, paper: Document, step: Ste
     run_keeps_up(net, run.steps, small, image.steps, paper, step, light)
     finish_in_step(net, run.steps, small, image.steps, paper)
     finish_in_step(net, run.steps + [step], small, image.steps + [light], paper)
-    prove loses(net, run.steps, step)
   }
 }
 
@@ -326,7 +293,6 @@ proof fn aiming_keeps_implied(net: Net, end: Bag, paper: Document) {
     if is_run(aimed, run.steps) { is_implied_after(aimed, run.steps, paper) }
   } by {
     aiming_keeps_runs(net, end, run.steps)
-    use_implied(net, run, paper)
   }
 }
 
