@@ -22,6 +22,13 @@ fn with_tool(scene: fn()) {
   scenarios.run(main, autostart: false, files: [("in", one_step)], scene)
 }
 
+// Checks the workflow on standard input, and expects this exit code and this whole report.
+fn expect_report(input: Str, exit_code: Int, stdout: Str, options: Str = "") {
+  with_tool(() => {
+    expect run_command(options, input: input) == CommandResult { exit_code, stdout }
+  })
+}
+
 fn refusal(message: Str) -> CommandResult {
   CommandResult { exit_code: 2, stderr: "paperwork: {message}\n" }
 }
@@ -86,9 +93,7 @@ test "a typo in what a step needs isn't called sound" with scenarios {
     INCOMPLETE: no fault was found, but not every step can happen.
 
     """
-  with_tool(() => {
-    expect run_command("", input: input) == CommandResult { exit_code: 4, stdout }
-  })
+  expect_report(input, 4, stdout)
 }
 
 test "a step that never gets enough copies withholds SOUND too" with scenarios {
@@ -111,9 +116,7 @@ test "a step that never gets enough copies withholds SOUND too" with scenarios {
     INCOMPLETE: no fault was found, but not every step can happen.
 
     """
-  with_tool(() => {
-    expect run_command("", input: input) == CommandResult { exit_code: 4, stdout }
-  })
+  expect_report(input, 4, stdout)
 }
 
 test "a fault outranks a step that can never happen" with scenarios {
@@ -141,9 +144,7 @@ test "a fault outranks a step that can never happen" with scenarios {
     NOT SOUND: this paperwork doesn't always finish cleanly.
 
     """
-  with_tool(() => {
-    expect run_command("", input: input) == CommandResult { exit_code: 1, stdout }
-  })
+  expect_report(input, 1, stdout)
 }
 
 test "input that can't be used ends with 2" with scenarios {
@@ -204,9 +205,7 @@ test "other Japanese names may have numbers, and a step's may end in a count" wi
     SOUND: closing always stays possible, and leaves nothing behind.
 
     """
-  with_tool(() => {
-    expect run_command("", input: input) == CommandResult { stdout }
-  })
+  expect_report(input, 0, stdout)
 }
 
 test "a report that nobody receives isn't a verdict" with scenarios {
@@ -255,9 +254,7 @@ test "Waiting leaves out a paper that can still arrive" with scenarios {
     NOT SOUND: this paperwork doesn't always finish cleanly.
 
     """
-  with_tool(() => {
-    expect run_command("", input: input) == CommandResult { exit_code: 1, stdout }
-  })
+  expect_report(input, 1, stdout)
 }
 
 test "Waiting names papers that can each arrive, but never together" with scenarios {
@@ -292,9 +289,7 @@ test "Waiting names papers that can each arrive, but never together" with scenar
     NOT SOUND: this paperwork doesn't always finish cleanly.
 
     """
-  with_tool(() => {
-    expect run_command("", input: input) == CommandResult { exit_code: 1, stdout }
-  })
+  expect_report(input, 1, stdout)
 }
 
 test "the same leftover is shown for each ending" with scenarios {
@@ -326,9 +321,7 @@ test "the same leftover is shown for each ending" with scenarios {
     NOT SOUND: this paperwork doesn't always finish cleanly.
 
     """
-  with_tool(() => {
-    expect run_command("", input: input) == CommandResult { exit_code: 1, stdout }
-  })
+  expect_report(input, 1, stdout)
 }
 
 test "a shipment that holds several endings closes as the first that leaves the fewest papers"
@@ -365,9 +358,7 @@ test "a shipment that holds several endings closes as the first that leaves the 
     NOT SOUND: this paperwork doesn't always finish cleanly.
 
     """
-  with_tool(() => {
-    expect run_command("", input: input) == CommandResult { exit_code: 1, stdout }
-  })
+  expect_report(input, 1, stdout)
 }
 
 test "a paper that only some endings have can keep a step waiting" with scenarios {
@@ -399,9 +390,7 @@ test "a paper that only some endings have can keep a step waiting" with scenario
     NOT SOUND: this paperwork doesn't always finish cleanly.
 
     """
-  with_tool(() => {
-    expect run_command("", input: input) == CommandResult { exit_code: 1, stdout }
-  })
+  expect_report(input, 1, stdout)
 }
 
 test "endings that clash are refused" with scenarios {
@@ -494,9 +483,7 @@ test "each ending has a route, and is lost even by steps with the same effect" w
     SOUND: closing always stays possible, and leaves nothing behind.
 
     """
-  with_tool(() => {
-    expect run_command("", input: input) == CommandResult { stdout }
-  })
+  expect_report(input, 0, stdout)
 }
 
 test "an ending isn't lost by a step that can be undone" with scenarios {
@@ -528,9 +515,7 @@ test "an ending isn't lost by a step that can be undone" with scenarios {
     SOUND: closing always stays possible, and leaves nothing behind.
 
     """
-  with_tool(() => {
-    expect run_command("", input: input) == CommandResult { stdout }
-  })
+  expect_report(input, 0, stdout)
 }
 
 test "an ending may include a smaller one, and one that can't be reached withholds SOUND"
@@ -569,9 +554,7 @@ test "an ending may include a smaller one, and one that can't be reached withhol
     INCOMPLETE: no fault was found, but not every ending can be reached.
 
     """
-  with_tool(() => {
-    expect run_command("", input: input) == CommandResult { exit_code: 4, stdout }
-  })
+  expect_report(input, 4, stdout)
 }
 
 test "one slip gets one warning, which lists the steps that it blocks" with scenarios {
@@ -600,9 +583,7 @@ test "one slip gets one warning, which lists the steps that it blocks" with scen
     INCOMPLETE: no fault was found, but not every step can happen.
 
     """
-  with_tool(() => {
-    expect run_command("", input: input) == CommandResult { exit_code: 4, stdout }
-  })
+  expect_report(input, 4, stdout)
 }
 
 test "Blocks lists each step once in typed order, and an ending's warning follows" with scenarios {
@@ -640,9 +621,7 @@ test "Blocks lists each step once in typed order, and an ending's warning follow
     INCOMPLETE: no fault was found, but not every step can happen.
 
     """
-  with_tool(() => {
-    expect run_command("", input: input) == CommandResult { exit_code: 4, stdout }
-  })
+  expect_report(input, 4, stdout)
 }
 
 test "a step that stems from two warnings is listed under each" with scenarios {
@@ -672,9 +651,7 @@ test "a step that stems from two warnings is listed under each" with scenarios {
     INCOMPLETE: no fault was found, but not every step can happen.
 
     """
-  with_tool(() => {
-    expect run_command("", input: input) == CommandResult { exit_code: 4, stdout }
-  })
+  expect_report(input, 4, stdout)
 }
 
 test "a blocked step that may have a second slip keeps its warning" with scenarios {
@@ -705,9 +682,7 @@ test "a blocked step that may have a second slip keeps its warning" with scenari
     INCOMPLETE: no fault was found, but not every step can happen.
 
     """
-  with_tool(() => {
-    expect run_command("", input: input) == CommandResult { exit_code: 4, stdout }
-  })
+  expect_report(input, 4, stdout)
 }
 
 test "a NOT SOUND report folds its warnings too" with scenarios {
@@ -739,9 +714,7 @@ test "a NOT SOUND report folds its warnings too" with scenarios {
     NOT SOUND: this paperwork doesn't always finish cleanly.
 
     """
-  with_tool(() => {
-    expect run_command("", input: input) == CommandResult { exit_code: 1, stdout }
-  })
+  expect_report(input, 1, stdout)
 }
 
 test "an impossible step doesn't block those whose documents have another source" with scenarios {
@@ -770,9 +743,7 @@ test "an impossible step doesn't block those whose documents have another source
     INCOMPLETE: no fault was found, but not every step can happen.
 
     """
-  with_tool(() => {
-    expect run_command("", input: input) == CommandResult { exit_code: 4, stdout }
-  })
+  expect_report(input, 4, stdout)
 }
 
 test "a slip in a Japanese workflow gets one warning" with scenarios {
@@ -807,9 +778,7 @@ test "a slip in a Japanese workflow gets one warning" with scenarios {
     INCOMPLETE: no fault was found, but not every step can happen.
 
     """
-  with_tool(() => {
-    expect run_command("", input: input) == CommandResult { exit_code: 4, stdout }
-  })
+  expect_report(input, 4, stdout)
 }
 
 test "steps that only wait for one another still get a warning" with scenarios {
@@ -861,9 +830,7 @@ test "other comments may have numbers or look like steps" with scenarios {
     SOUND: closing always stays possible, and leaves nothing behind.
 
     """
-  with_tool(() => {
-    expect run_command("", input: input) == CommandResult { stdout }
-  })
+  expect_report(input, 0, stdout)
 }
 
 test "good choices aren't blamed for a misspelling" with scenarios {
@@ -907,9 +874,7 @@ test "good choices aren't blamed for a misspelling" with scenarios {
     NOT SOUND: this paperwork doesn't always finish cleanly.
 
     """
-  with_tool(() => {
-    expect run_command("", input: input) == CommandResult { exit_code: 1, stdout }
-  })
+  expect_report(input, 1, stdout)
 }
 
 test "a choice isn't blamed for the waiting of its rival's next step" with scenarios {
@@ -948,9 +913,7 @@ test "a choice isn't blamed for the waiting of its rival's next step" with scena
     NOT SOUND: this paperwork doesn't always finish cleanly.
 
     """
-  with_tool(() => {
-    expect run_command("", input: input) == CommandResult { exit_code: 1, stdout }
-  })
+  expect_report(input, 1, stdout)
 }
 
 test "a search that stops early doesn't blame a good choice in place of a bad one" with scenarios {
@@ -985,9 +948,7 @@ test "a search that stops early doesn't blame a good choice in place of a bad on
     NOT SOUND: this paperwork doesn't always finish cleanly.
 
     """
-  with_tool(() => {
-    expect run_command("--max-states 7", input: input) == CommandResult { exit_code: 1, stdout }
-  })
+  expect_report(input, 1, stdout, options: "--max-states 7")
 }
 
 test "both alternatives are blamed if one step needs the results of both" with scenarios {
@@ -1024,9 +985,7 @@ test "both alternatives are blamed if one step needs the results of both" with s
     NOT SOUND: this paperwork doesn't always finish cleanly.
 
     """
-  with_tool(() => {
-    expect run_command("", input: input) == CommandResult { exit_code: 1, stdout }
-  })
+  expect_report(input, 1, stdout)
 }
 
 test "bad choices that later lead to the same paper are each blamed" with scenarios {
@@ -1059,9 +1018,7 @@ test "bad choices that later lead to the same paper are each blamed" with scenar
     NOT SOUND: this paperwork doesn't always finish cleanly.
 
     """
-  with_tool(() => {
-    expect run_command("", input: input) == CommandResult { exit_code: 1, stdout }
-  })
+  expect_report(input, 1, stdout)
 }
 
 test "a loop that creates papers is shown even if it joins a shorter one" with scenarios {
@@ -1098,9 +1055,7 @@ test "a loop that creates papers is shown even if it joins a shorter one" with s
     NOT SOUND: this paperwork doesn't always finish cleanly.
 
     """
-  with_tool(() => {
-    expect run_command("", input: input) == CommandResult { exit_code: 1, stdout }
-  })
+  expect_report(input, 1, stdout)
 }
 
 test "the examples" with scenarios {
