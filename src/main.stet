@@ -22,7 +22,7 @@ Options is cli.Cli { file as "FILE", max_states as "--max-states N" }
 // Prints the message on standard error, and returns the exit code for a run that has no verdict.
 fn give_up(message: Str) -> u8 { io.report(2, "paperwork: {system.unquoted_line(message)}") }
 
-fn main() -> u8 {
+pub fn main() -> u8 {
   options = cli.read<Options>("paperwork") catch e { return cli.report(e) }
   bytes = io.reader_or_stdin(options.file?.path()).read_all() catch e { return give_up("{e}") }
   text = bytes.utf8() else return give_up("the workflow has to be saved as UTF-8")

@@ -1,5 +1,6 @@
 // These tests run the real main on a simulated machine.
 import server/scenarios { CommandResult, run_command, start_command, write_file }
+import ./cases/command { expect_report, one_step, with_tool }
 import ./clerk
 import ./helpers {
   Papers, SmallEnds, SmallSteps, bag_of, document_count, forked_net, grown_net, net_of,
@@ -15,23 +16,6 @@ const three_endings: [u8] = embed "../examples/endings.flow"
 const three_endings_report: [u8] = embed "../examples/endings.out"
 const faulty: [u8] = embed "../examples/faulty.flow"
 const faulty_report: [u8] = embed "../examples/faulty.out"
-
-const one_step = "start: order\nend: closed file\nship: order -> closed file\n"
-
-fn with_tool(scene: fn()) {
-  scenarios.run(main, autostart: false, files: [("in", one_step)], scene)
-}
-
-// Checks the workflow on standard input, and expects this exit code and this whole report.
-fn expect_report(input: Str, exit_code: Int, stdout: Str, options: Str = "") {
-  with_tool(() => {
-    expect run_command(options, input: input) == CommandResult { exit_code, stdout }
-  })
-}
-
-fn refusal(message: Str) -> CommandResult {
-  CommandResult { exit_code: 2, stderr: "paperwork: {message}\n" }
-}
 
 test "reads a file or standard input" with scenarios {
   stdout = """
@@ -145,67 +129,6 @@ test "a fault outranks a step that can never happen" with scenarios {
 
     """
   expect_report(input, 1, stdout)
-}
-
-test "input that can't be used ends with 2" with scenarios {
-  with_tool(() => {
-    expect run_command("x") == refusal("\"x\": no such file or folder")
-    expect run_command("", input: "start: a") == refusal("there's no \"end:\" line")
-    expect run_command("", input: "start: a\nend: 0 x b")
-      == refusal("line 2: a count has to be from 1 to 9,223,372,036,854,775,807")
-
-    expect run_command("", input: "start: a + b\nend: z\ns: a -> 9223372036854775807 x b")
-      == refusal("a shipment can hold more copies of a document than can be counted")
-
-    shift_jis: List<u8> = [0x8a, 0x4a, 0x8e, 0x6e]
-    write_file("old", shift_jis)
-    expect run_command("old") == refusal("the workflow has to be saved as UTF-8")
-    expect run_command("--help").stdout.contains("usage")
-  })
-}
-
-test "a Japanese count isn't taken for one paper" with scenarios {
-  bills = """
-    開始：注文書
-    終了：完了届
-    船積：注文書→船荷証券３通
-    完了：船荷証券３通→完了届
-    """
-  photos = """
-    開始：注文書
-    終了：完了届
-    検品：注文書→写真（二枚）
-    完了：写真（二枚）→完了届
-    """
-  expected =
-    refusal(`line 3: write a count as "3 x invoice", and a name with a number as "40ft list"`)
-  with_tool(() => {
-    expect run_command("", input: bills) == expected
-    expect run_command("", input: photos) == expected
-  })
-}
-
-test "other Japanese names may have numbers, and a step's may end in a count" with scenarios {
-  input = """
-    開始：注文書
-    終了：完了届
-    発行3通：注文書→船荷証券×3＋第2通知＋控え営業2部
-    完了：船荷証券×3＋第2通知＋控え営業2部→完了届
-    """
-  stdout = """
-    The workflow has 5 documents and 2 steps.
-
-    Every step conserves:
-      3 x 注文書 + 3 x 完了届 + 船荷証券 = 3
-      注文書 + 完了届 + 第2通知 = 1
-      注文書 + 完了届 + 控え営業2部 = 1
-
-    Simplified it to 1 step, and explored 2 states.
-
-    SOUND: closing always stays possible, and leaves nothing behind.
-
-    """
-  expect_report(input, 0, stdout)
 }
 
 test "a report that nobody receives isn't a verdict" with scenarios {
@@ -391,28 +314,6 @@ test "a paper that only some endings have can keep a step waiting" with scenario
 
     """
   expect_report(input, 1, stdout)
-}
-
-test "endings that clash are refused" with scenarios {
-  mixed = """
-    start: contract
-    end cancelled: void notice
-    cancel: contract -> void notice
-    end: receipt
-    collect: contract -> receipt
-    """
-  same = """
-    start: contract
-    end paid: receipt + 2 x BL
-    end settled: BL + Receipt + BL
-    collect: contract -> receipt + 2 x BL
-    """
-  with_tool(() => {
-    expect run_command("", input: mixed)
-      == refusal(`line 4: a workflow has either one plain "end:" or named endings, but not both`)
-    expect run_command("", input: same)
-      == refusal("line 3: an earlier ending has the same documents and counts")
-  })
 }
 
 test "an ending's warning follows those about steps, which keep the last line" with scenarios {
@@ -800,37 +701,6 @@ test "steps that only wait for one another still get a warning" with scenarios {
     run = run_command("", input: "{one_step}{circle}")
     expect run.exit_code == 4 and run.stdout.ends_with(last_lines)
   })
-}
-
-test "a step that's numbered with # isn't taken for a comment" with scenarios {
-  input = "start: order\nend: file\nclose: order -> file\n＃２ lose: order -> slip\n"
-  with_tool(() => {
-    expect run_command("", input: input)
-      == refusal("line 4: remove the # for a step, or put a space after it for a comment")
-  })
-}
-
-test "other comments may have numbers or look like steps" with scenarios {
-  input = """
-    start: order
-    end: file
-    close: order -> file
-    # 2 lose: order -> slip
-    #mislay: order -> slip
-    #3 was dropped: see the manual
-    """
-  stdout = """
-    The workflow has 2 documents and 1 step.
-
-    Every step conserves:
-      order + file = 1
-
-    Simplified it to 1 step, and explored 2 states.
-
-    SOUND: closing always stays possible, and leaves nothing behind.
-
-    """
-  expect_report(input, 0, stdout)
 }
 
 test "good choices aren't blamed for a misspelling" with scenarios {
