@@ -1,14 +1,6 @@
-// These tests run the real main on a simulated machine.
+// The command line, the exit codes and the examples. What a report says is tested in cases/.
 import server/scenarios { CommandResult, run_command, start_command, write_file }
-import ./cases/command { expect_report, one_step, with_tool }
-import ./clerk
-import ./helpers {
-  Papers, SmallEnds, SmallSteps, bag_of, document_count, forked_net, grown_net, net_of,
-  with_more_ends,
-}
-import ./model { Model }
-import ./net { Net, Step }
-import ./typist { typed }
+import ./cases/command { one_step, with_tool }
 
 const export: [u8] = embed "../examples/export.flow"
 const import_in_japanese: [u8] = embed "../examples/yunyu.flow"
@@ -63,43 +55,6 @@ test "a search that stops early says so" with scenarios {
   })
 }
 
-test "a loop that creates papers is shown even if it joins a shorter one" with scenarios {
-  input = """
-    start: draft
-    end: file
-    accept: draft -> file
-    reject: draft -> notice + copy
-    amend: notice -> draft
-    waive: notice -> file
-    query: draft -> question + copy
-    answer: question -> file
-    escalate: question -> notice
-    """
-  stdout = """
-    The workflow has 5 documents and 7 steps.
-
-    Every step conserves:
-      draft + file + notice + question = 1
-
-    Simplified it to 7 steps, and explored 9 states.
-
-    LEFT BEHIND: a shipment can close while it still holds copy.
-      After:   reject, waive
-
-    ENDLESS PAPERS: each round of a loop creates another copy.
-      After:   (the start)
-      Repeat:  reject, amend
-
-    ENDLESS PAPERS: each round of a loop creates another copy.
-      After:   (the start)
-      Repeat:  query, escalate, amend
-
-    NOT SOUND: this paperwork doesn't always finish cleanly.
-
-    """
-  expect_report(input, 1, stdout)
-}
-
 test "the examples" with scenarios {
   with_tool(() => {
     write_file("export", export)
@@ -113,115 +68,5 @@ test "the examples" with scenarios {
     write_file("endings", three_endings)
     ended = run_command("endings")
     expect ended.exit_code == 0 and ended.stdout.bytes == three_endings_report
-  })
-}
-
-// Types a net into the tool, and has a clerk try all that its report says. Returns the report.
-fn tried_by_clerk(net: Net, width: Size, seed: u64) -> Text {
-  run = run_command("", input: typed(net, seed))
-  expect run.stderr == ""
-  clerk.expect_true(run.stdout, run.exit_code, Model(net, width))
-  run.stdout
-}
-
-test "the report on an arbitrary workflow is true" (
-  steps: SmallSteps,
-  start: Papers,
-  end: Papers,
-  seed: u64,
-) with scenarios {
-  net = Net {
-    ..net_of(steps),
-    start: bag_of([0]).plus(bag_of(start.map(paper => Int(paper)))),
-    ends: [bag_of([1]).plus(bag_of(end.map(paper => Int(paper))))],
-  }
-
-  with_tool(() => { _ = tried_by_clerk(net, document_count, seed) })
-}
-
-test "the report on a nearly sound workflow is true" with scenarios {
-  set_time_limit(120s)
-  with_tool(() => {
-    var reports = List<Text>()
-    for seed in 0..3000 {
-      (net, width) = grown_net(u64(seed))
-      reports.push(tried_by_clerk(net, width, u64(seed)))
-    }
-
-    // Each kind of line has been tried several times.
-    for words in [
-      "\nSOUND",
-      "INCOMPLETE",
-      "STUCK",
-      "instead of",
-      "later step without",
-      "Waiting:",
-      "Futile:",
-      " times)",
-      "LEFT BEHIND",
-      "ENDLESS PAPERS",
-      "Warning:",
-      "since no step gives",
-      "Blocks:",
-      "don't satisfy",
-    ] {
-      expect reports.count(report => report.contains(words)) >= 5
-    }
-  })
-}
-
-test "the report is true if closing needs a paper that's lost, and others that come and go" (
-  steps: SmallSteps,
-  others: Papers,
-  seed: u64,
-) with scenarios {
-  (form, cover, file) = (document_count, document_count + 1, document_count + 2)
-  lose = Step { needs: bag_of([form]), gives: bag_of([]) }
-  close = Step {
-    needs: bag_of(others.map(paper => Int(paper)) + [form, cover]),
-    gives: bag_of([file]),
-  }
-
-  net = Net {
-    start: bag_of([0, 1, form, cover]),
-    ends: [bag_of([file])],
-    steps: net_of(steps).steps + [lose, close],
-  }
-
-  with_tool(() => { _ = tried_by_clerk(net, file + 1, seed) })
-}
-
-test "the report on an arbitrary workflow with several endings is true" (
-  steps: SmallSteps,
-  ends: SmallEnds,
-  seed: u64,
-) with scenarios {
-  with_tool(() => {
-    _ = tried_by_clerk(with_more_ends(net_of(steps), ends), document_count, seed)
-  })
-}
-
-test "the report on a nearly sound workflow with several endings is true" with scenarios {
-  set_time_limit(120s)
-  with_tool(() => {
-    var reports = List<Text>()
-    for seed in 0..1000 {
-      (net, width) = forked_net(u64(seed))
-      reports.push(tried_by_clerk(net, width, u64(seed)))
-    }
-
-    for words in [
-      "\nSOUND",
-      "STUCK",
-      "Waiting:",
-      "LEFT BEHIND",
-      "ENDLESS PAPERS",
-      "doesn't satisfy",
-      "ENDING",
-      "Lost by:",
-      "can reach the ending",
-    ] {
-      expect reports.count(report => report.contains(words)) >= 5
-    }
   })
 }
