@@ -189,3 +189,66 @@ test "a search that stops early doesn't blame a good choice in place of a bad on
     """
   expect_report(input, 1, stdout, options: "--max-states 7")
 }
+
+test "two choices that only do harm together share a paragraph" with scenarios {
+  input = """
+    start: order
+    end: file
+    open: order -> quote + request
+    bill yen: quote -> yen invoice
+    bill dollars: quote -> dollar invoice
+    credit yen: request -> yen credit
+    credit dollars: request -> dollar credit
+    settle yen: yen invoice + yen credit -> file
+    settle dollars: dollar invoice + dollar credit -> file
+    """
+  stdout = """
+    The workflow has 8 documents and 7 steps.
+
+    Every step conserves:
+      order + file + quote + yen invoice + dollar invoice = 1
+      order + file + request + yen credit + dollar credit = 1
+
+    Simplified it to 7 steps, and explored 11 states.
+
+    STUCK: choosing "credit dollars" instead of "credit yen" can make closing impossible.
+      After:   open, bill yen, credit dollars
+      Holds:   yen invoice + dollar credit
+      Waiting: "settle yen" waits forever for yen credit
+      Waiting: "settle dollars" waits forever for dollar invoice
+
+    STUCK: choosing "credit yen" instead of "credit dollars" can make closing impossible.
+      After:   open, bill dollars, credit yen
+      Holds:   dollar invoice + yen credit
+      Waiting: "settle yen" waits forever for yen invoice
+      Waiting: "settle dollars" waits forever for dollar credit
+
+    NOT SOUND: this paperwork doesn't always finish cleanly.
+
+    """
+  expect_report(input, 1, stdout)
+}
+
+test "a step that has no rival is blamed alone, even after closing" with scenarios {
+  input = """
+    start: order
+    end: file
+    close: order -> file
+    shred: file -> nothing
+    """
+  stdout = """
+    The workflow has 2 documents and 2 steps.
+
+    No quantity is conserved by every step.
+
+    Simplified it to 2 steps, and explored 3 states.
+
+    STUCK: "shred" can make closing impossible.
+      After:   close, shred
+      Holds:   nothing
+
+    NOT SOUND: this paperwork doesn't always finish cleanly.
+
+    """
+  expect_report(input, 1, stdout)
+}

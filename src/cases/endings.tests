@@ -143,3 +143,24 @@ test "an ending's warning follows those about steps, which keep the last line" w
     expect both.stdout.ends_with("{kept}{about_step}{warnings} step can happen.\n")
   })
 }
+
+test "an UNDECIDED report has no endings and no warnings" with scenarios {
+  input = """
+    start: order
+    end paid: receipt
+    collect: order -> receipt
+    rush: oder -> receipt
+    """
+  stdout = """
+    The workflow has 3 documents and 2 steps.
+
+    Every step conserves:
+      order + receipt + oder = 1
+
+    Simplified it to 1 step, and explored 1 state.
+
+    UNDECIDED: no fault was found before --max-states stopped the search.
+
+    """
+  expect_report(input, 3, stdout, options: "--max-states 1")
+}

@@ -2,6 +2,35 @@
 import server/scenarios
 import ./command { expect_report }
 
+test "each document that can be left behind gets a paragraph" with scenarios {
+  input = """
+    start: order
+    end: file
+    issue: order -> 3 x BL
+    endorse: BL -> endorsed
+    close: 2 x endorsed -> file
+    """
+  stdout = """
+    The workflow has 4 documents and 3 steps.
+
+    Every step conserves:
+      3 x order + 2 x file + BL + endorsed = 3
+        The end documents don't satisfy this, so no shipment can close cleanly.
+
+    Simplified it to 3 steps, and explored 7 states.
+
+    LEFT BEHIND: a shipment can close while it still holds BL.
+      After:   issue, endorse (2 times), close
+
+    LEFT BEHIND: a shipment can close while it still holds endorsed.
+      After:   issue, endorse (3 times), close
+
+    NOT SOUND: this paperwork doesn't always finish cleanly.
+
+    """
+  expect_report(input, 1, stdout)
+}
+
 test "the same leftover is shown for each ending" with scenarios {
   input = """
     start: contract

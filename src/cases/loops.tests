@@ -38,3 +38,36 @@ test "a loop that creates papers is shown even if it joins a shorter one" with s
     """
   expect_report(input, 1, stdout)
 }
+
+test "loops that share the step that finishes their extra paper are each shown" with scenarios {
+  input = """
+    start: draft
+    end: file
+    accept: draft -> file
+    print: request -> copy
+    reject: draft -> notice + request
+    query: draft -> question + request
+    escalate: question -> notice
+    amend: notice -> draft
+    """
+  stdout = """
+    The workflow has 6 documents and 6 steps.
+
+    Every step conserves:
+      draft + file + notice + question = 1
+
+    Simplified it to 2 steps, and explored 4 states.
+
+    ENDLESS PAPERS: each round of a loop creates another copy.
+      After:   (the start)
+      Repeat:  reject, print, amend
+
+    ENDLESS PAPERS: each round of a loop creates another copy.
+      After:   (the start)
+      Repeat:  query, print, escalate, amend
+
+    NOT SOUND: this paperwork doesn't always finish cleanly.
+
+    """
+  expect_report(input, 1, stdout)
+}

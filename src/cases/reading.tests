@@ -98,6 +98,13 @@ test "other comments may have numbers or look like steps" with scenarios {
   expect_report(input, 0, stdout)
 }
 
+test "an arrow with a stroke attached is refused" with scenarios {
+  with_tool(() => {
+    expect run_command("", input: "start: order\nend: file\nclose: order --> file\n")
+      == refusal(`line 3: a step needs one plain arrow, as in "step name: needs -> gives"`)
+  })
+}
+
 test "endings that clash are refused" with scenarios {
   mixed = """
     start: contract

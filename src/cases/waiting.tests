@@ -102,3 +102,32 @@ test "a paper that only some endings have can keep a step waiting" with scenario
     """
   expect_report(input, 1, stdout)
 }
+
+test "a consulted paper is still held, and keeps each of its steps waiting" with scenarios {
+  input = """
+    start: order
+    end: file
+    open: order -> invoice + list
+    check: invoice + list -> checked + list
+    submit: checked + list -> file
+    lose: invoice -> nothing
+    """
+  stdout = """
+    The workflow has 5 documents and 4 steps.
+
+    Every step conserves:
+      order + file + list = 1
+
+    Simplified it to 4 steps, and explored 5 states.
+
+    STUCK: choosing "lose" instead of "check" can make closing impossible.
+      After:   open, lose
+      Holds:   list
+      Waiting: "check" waits forever for invoice
+      Waiting: "submit" waits forever for checked
+
+    NOT SOUND: this paperwork doesn't always finish cleanly.
+
+    """
+  expect_report(input, 1, stdout)
+}

@@ -329,3 +329,29 @@ test "a NOT SOUND report folds its warnings too" with scenarios {
     """
   expect_report(input, 1, stdout)
 }
+
+test "a circle's warning goes to its first step, and not to one that follows it" with scenarios {
+  input = """
+    start: order
+    end: file
+    close: order -> file
+    clear customs: permit -> file
+    get licence: permit -> licence
+    get permit: licence -> permit
+    """
+  stdout = """
+    The workflow has 4 documents and 4 steps.
+
+    Every step conserves:
+      order + file + permit + licence = 1
+
+    Simplified it to 1 step, and explored 2 states.
+
+    Warning: "get licence" can never happen.
+      Blocks:  clear customs, get permit
+
+    INCOMPLETE: no fault was found, but not every step can happen.
+
+    """
+  expect_report(input, 4, stdout)
+}
