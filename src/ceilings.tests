@@ -1,10 +1,8 @@
-import ./helpers { bag_of }
+import ./helpers { a_to_z, bag_of }
 import ./space
-import ./workflow
 
-// The documents are numbered a = 0, z = 1 and b = 2.
 fn keeps_from_closing(steps: Str, ceilings: [Ceiling]) -> Bool {
-  net = workflow.parse("start: a\nend: z\n{steps}").net
+  net = a_to_z(steps)
   Ceilings.of(net, copy ceilings)?.rule_out(net.start, net.ends) else false
 }
 
@@ -38,7 +36,7 @@ test "only plenty is high enough for papers that a loop keeps creating" {
 }
 
 test "the search gives ceilings that are accepted" {
-  net = workflow.parse("start: a\nend: z\ncopy: a -> a + b\nspend: a + 3 x b -> c").net
+  net = a_to_z("copy: a -> a + b\nspend: a + 3 x b -> c")
   ceilings =
     Ceilings.of(net, space.explore(net, none).ceilings([net.start])) else panic("they're accepted")
 

@@ -1,12 +1,10 @@
 import ./faults { Kind }
-import ./helpers { bag_of }
+import ./helpers { a_to_z, bag_of }
 import ./simplify { simplify }
 import ./space
-import ./workflow
 
-// The documents are numbered a = 0, z = 1 and b = 2.
 fn accepts(steps: Str, states: [Bag], distances: [Size]) -> Bool {
-  shows_soundness(workflow.parse("start: a\nend: z\n{steps}").net, Set.of(states), distances)
+  shows_soundness(a_to_z(steps), Set.of(states), distances)
 }
 
 test "a wrong account of the states is refused" {
@@ -25,13 +23,13 @@ test "a wrong account of the states is refused" {
 }
 
 test "a route is followed only as far as its documents allow" {
-  net = workflow.parse("start: a\nend: z\nclose: a -> z\nreject: a -> b\namend: b -> a").net
+  net = a_to_z("close: a -> z\nreject: a -> b\namend: b -> a")
   expect replay(net, []) == net.start and replay(net, [1, 2, 0]) == net.ends[0]
   expect replay(net, [1, 0]) is none and replay(net, [3]) is none
 }
 
 fn accepts_fault(steps: Str, route: [Size], holds: [Int], kind: Kind) -> Bool {
-  net = workflow.parse("start: a\nend: z\n{steps}").net
+  net = a_to_z(steps)
   small = simplify(net).net
   ceilings = Ceilings.of(small, space.explore(small, none).ceilings([small.start]))
     else panic("the search is right")

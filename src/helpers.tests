@@ -1,12 +1,19 @@
 import random { Rng }
 import ./bag { Bag }
 import ./net { Net, Step }
+import ./workflow
 
 // A bag with one document for each time that it's listed.
 pub fn bag_of(documents: [Int]) -> Bag {
   var bag = Bag()
   for document in documents { bag.add(document, 1) }
   bag
+}
+
+// The net that goes from a to z by these steps, which have a line each or ";" between them. The
+// documents are numbered a = 0, z = 1, and then in the order that they're met.
+pub fn a_to_z(steps: Str) -> Net {
+  workflow.parse("start: a\nend: z\n{steps.replace(";", "\n")}").net
 }
 
 // A generated net has five documents and at most seven steps, so that the steps often meet.

@@ -1,10 +1,8 @@
-import ./helpers { Papers, SmallSteps, bag_of, document_count, net_of }
+import ./helpers { Papers, SmallSteps, a_to_z, bag_of, document_count, net_of }
 import ./model { Model, counts }
-import ./workflow
 
-// The documents are numbered a = 0, z = 1 and b = 2.
 fn distance_to_close(steps: Str, holds: [Int]) -> Size? {
-  net = workflow.parse("start: a\nend: z\n{steps}").net
+  net = a_to_z(steps)
   Optimist(net).distance(bag_of(holds), net.ends[0])
 }
 

@@ -1,9 +1,7 @@
 import ./blocks { block_net }
-import ./workflow
+import ./helpers { a_to_z }
 
-fn steps_left(steps: Str) -> Int {
-  simplify(workflow.parse("start: a\nend: z\n{steps.replace(";", "\n")}").net).net.steps.size
-}
+fn steps_left(steps: Str) -> Int { simplify(a_to_z(steps)).net.steps.size }
 
 test "sequences, parallel work, choices and amendment loops collapse" {
   expect steps_left("1: a -> b; 2: b -> c; 3: c -> z") == 1

@@ -1,13 +1,11 @@
 import ./bag { TooMany }
-import ./helpers { SmallSteps, net_of }
+import ./helpers { SmallSteps, a_to_z, net_of }
 import ./workflow
-
-fn net_in(steps: Str) -> Net { workflow.parse("start: a\nend: z\n{steps}").net }
 
 const diamond = "split: a -> b + c\nleft: b -> d\nright: c -> e\njoin: d + e -> z\nidle: b + d -> a"
 
 test "parallel work is explored in every order" {
-  net = net_in(diamond)
+  net = a_to_z(diamond)
   space = explore(net, none)
   expect space.is_complete() and space.states.size == 6 and space.pumps.is_empty()
   expect space.moves(1).map(move => move.step) == [1, 2]
@@ -20,7 +18,7 @@ test "parallel work is explored in every order" {
 }
 
 test "nothing is concluded about what lies past the limit" {
-  net = net_in("drop: a -> y\n{diamond}")
+  net = a_to_z("drop: a -> y\n{diamond}")
   space = explore(net, 2)
   expect not space.is_complete() and space.explored_count == 2
   expect space.outlooks(holds => net.ends.has(holds)) == [Outlook.unknown, :impossible, :unknown]
@@ -40,19 +38,19 @@ test "a loop that creates papers is found, however long it is" {
   length = each(1, 2, 63, 64, 65, 200)
   var steps = "enter: a -> d0\nagain: d{length - 1} -> d0 + copy\n"
   for i in 1..length { steps.add("s{i}: d{i - 1} -> d{i}\n") }
-  space = explore(net_in(steps), none)
+  space = explore(a_to_z(steps), none)
   [pump] = space.pumps else panic("expected one pump")
   expect space.route_to(pump.last).size + 1 - space.route_to(pump.first).size == length
 }
 
 test "growth that comes to an end isn't a pump" {
-  space = explore(net_in("issue: a -> 500 x b\ncopy: b -> 2 x c"), none)
+  space = explore(a_to_z("issue: a -> 500 x b\ncopy: b -> 2 x c"), none)
   expect space.is_complete() and space.states.size == 502
 }
 
 test "a real count is never mistaken for plenty" {
-  expect explore(net_in("issue: a -> {Int.max_value()} x b"), none) fails TooMany {}
-  expect explore(net_in("issue: a -> {Int.max_value() - 1} x b"), none).states.size == 2
+  expect explore(a_to_z("issue: a -> {Int.max_value()} x b"), none) fails TooMany {}
+  expect explore(a_to_z("issue: a -> {Int.max_value() - 1} x b"), none).states.size == 2
 }
 
 test "a tangle of loops doesn't keep the search busy once the verdict is known" {
