@@ -134,12 +134,7 @@ fn compared_with_model(net: Net, width: Size) -> Verdict {
 }
 
 test "arbitrary nets agree with the model" (steps: SmallSteps, start: Papers, end: Papers) {
-  net = Net {
-    ..net_of(steps),
-    start: bag_of([0]).plus(bag_of(start.map(paper => Int(paper)))),
-    ends: [bag_of([1]).plus(bag_of(end.map(paper => Int(paper))))],
-  }
-
+  net = net_of(steps, start, end)
   _ = compared_with_model(net_of(steps), document_count)
   _ = compared_with_model(net, document_count)
 }

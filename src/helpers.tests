@@ -26,24 +26,25 @@ pub type SmallSteps = List<SmallStep> where it.size <= 7
 
 pub type SmallEnds = List<Papers> where it.size <= 3
 
+pub fn bag_of_papers(papers: [Paper]) -> Bag { bag_of(papers.map(paper => Int(paper))) }
+
 // The same net, with those of these endings that a workflow could have as well.
 pub fn with_more_ends(take net: Net, ends: [Papers]) -> Net {
   for papers in ends {
-    if not papers.is_empty() {
-      net.ends.push_unique(bag_of(papers.map(paper => Int(paper))))
-    }
+    if not papers.is_empty() { net.ends.push_unique(bag_of_papers(papers)) }
   }
 
   net
 }
 
-pub fn net_of(steps: [SmallStep]) -> Net {
+// It starts with document 0 and ends with document 1, beside any other papers that are given.
+pub fn net_of(steps: [SmallStep], start: [Paper] = [], end: [Paper] = []) -> Net {
   Net {
-    start: bag_of([0]),
-    ends: [bag_of([1])],
+    start: bag_of([0]).plus(bag_of_papers(start)),
+    ends: [bag_of([1]).plus(bag_of_papers(end))],
     steps: steps.map(step => Step {
-      needs: bag_of(step.needs.map(paper => Int(paper))),
-      gives: bag_of(step.gives.map(paper => Int(paper))),
+      needs: bag_of_papers(step.needs),
+      gives: bag_of_papers(step.gives),
     }),
   }
 }

@@ -1,4 +1,4 @@
-import ./helpers { Papers, SmallSteps, a_to_z, bag_of, document_count, net_of }
+import ./helpers { Papers, SmallSteps, a_to_z, bag_of, bag_of_papers, document_count, net_of }
 import ./model { Model, counts }
 
 fn distance_to_close(steps: Str, holds: [Int]) -> Size? {
@@ -18,7 +18,7 @@ test "consulting a document doesn't make up for a lost copy" {
 }
 
 test "an optimist never gives up on what can be had" (steps: SmallSteps, papers: Papers) {
-  (net, goal) = (net_of(steps), bag_of(papers.map(paper => Int(paper))))
+  (net, goal) = (net_of(steps), bag_of_papers(papers))
   (optimist, plain) = (Optimist(net), Model(net, document_count))
   distance = optimist.distance(net.start, goal)
   expect (distance == 0) == net.start.covers(goal)

@@ -2,8 +2,8 @@
 import server/scenarios { run_command }
 import ../clerk
 import ../helpers {
-  Papers, SmallEnds, SmallSteps, bag_of, document_count, forked_net, grown_net, net_of,
-  with_more_ends,
+  Papers, SmallEnds, SmallSteps, bag_of, bag_of_papers, document_count, forked_net, grown_net,
+  net_of, with_more_ends,
 }
 import ../model { Model }
 import ../net { Net, Step }
@@ -24,12 +24,7 @@ test "the report on an arbitrary workflow is true" (
   end: Papers,
   seed: u64,
 ) with scenarios {
-  net = Net {
-    ..net_of(steps),
-    start: bag_of([0]).plus(bag_of(start.map(paper => Int(paper)))),
-    ends: [bag_of([1]).plus(bag_of(end.map(paper => Int(paper))))],
-  }
-
+  net = net_of(steps, start, end)
   with_tool(() => { _ = tried_by_clerk(net, document_count, seed) })
 }
 
@@ -71,11 +66,7 @@ test "the report is true if closing needs a paper that's lost, and others that c
 ) with scenarios {
   (form, cover, file) = (document_count, document_count + 1, document_count + 2)
   lose = Step { needs: bag_of([form]), gives: bag_of([]) }
-  close = Step {
-    needs: bag_of(others.map(paper => Int(paper)) + [form, cover]),
-    gives: bag_of([file]),
-  }
-
+  close = Step { needs: bag_of_papers(others).plus(bag_of([form, cover])), gives: bag_of([file]) }
   net = Net {
     start: bag_of([0, 1, form, cover]),
     ends: [bag_of([file])],
