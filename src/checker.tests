@@ -3,7 +3,7 @@ import ./blocks { block_net }
 import ./faults { Choice }
 import ./helpers {
   Papers, SmallEnds, SmallSteps, bag_of, document_count, forked_net, grown_net, net_of,
-  with_more_ends,
+  side_by_side, with_more_ends,
 }
 import ./model { Counts, Model, counts }
 import ./net { Step }
@@ -255,49 +255,47 @@ test "nested blocks beside a choice of endings agree with the model" {
   }
 }
 
-test "sixty parallel documents, each with an amendment loop, take two states" {
-  var drafts = List<Text>(), approvals = List<Text>(), text = "start: order\nend: file\n"
-  for i in 0..60 {
-    drafts.push("draft {i}")
-    approvals.push("approved {i}")
-    text.add("reject {i}: draft {i} -> notice {i}\namend {i}: notice {i} -> draft {i}\n")
-    text.add("approve {i}: draft {i} -> approved {i}\n")
+// The workflow is sound and collapses to one step, whichever way round its lines are typed.
+fn expect_two_states(text: Str) {
+  for lines in [text.lines(), text.lines().reversed()] {
+    findings = examine(workflow.parse(lines.join("\n")).net, 100)
+    expect findings.verdict is :sound and findings.explored_states == 2
+    expect findings.dead_steps.is_empty()
   }
+}
 
-  text.add("open: order -> {drafts.join(" + ")}\nclose: {approvals.join(" + ")} -> file")
-  findings = examine(workflow.parse(text).net)
-  expect findings.verdict is :sound and findings.explored_states == 2
-  expect findings.dead_steps.is_empty()
+test "sixty parallel documents, each with an amendment loop, take two states" {
+  expect_two_states(
+    side_by_side(
+      60,
+      "draft N",
+      """
+        reject N: draft N -> notice N
+        amend N: notice N -> draft N
+        approve N: draft N -> permit N
+        """,
+    )
+  )
 }
 
 test "documents that the shipment starts with are simplified like any others" {
-  var drafts = List<Text>(), approvals = List<Text>(), text = "end: file\n"
-  for i in 0..25 {
-    drafts.push("draft {i}")
-    approvals.push("approved {i}")
-    text.add("approve {i}: draft {i} -> approved {i}\n")
-  }
-
-  text.add("start: {drafts.join(" + ")}\nclose: {approvals.join(" + ")} -> file")
-  findings = examine(workflow.parse(text).net, 100)
-  expect findings.verdict is :sound and findings.explored_states == 2
-  expect findings.dead_steps.is_empty()
+  opened = side_by_side(25, "draft N", "approve N: draft N -> permit N")
+  expect_two_states(opened.replace("start: order\n", "").replace("open: order ->", "start:"))
 }
 
 test "an amendment loop is simplified even if the next step needs other documents too" {
-  var orders = List<Text>(), permits = List<Text>(), text = "start: order\nend: file\n"
-  for i in 0..25 {
-    orders.push("lot {i}")
-    permits.push("permit {i}")
-    text.add("prepare {i}: lot {i} -> invoice {i} + packing list {i}\n")
-    text.add("reject {i}: invoice {i} -> notice {i}\namend {i}: notice {i} -> invoice {i}\n")
-    text.add("declare {i}: invoice {i} + packing list {i} -> permit {i}\n")
-  }
-
-  text.add("open: order -> {orders.join(" + ")}\nclose: {permits.join(" + ")} -> file")
-  findings = examine(workflow.parse(text).net, 100)
-  expect findings.verdict is :sound and findings.explored_states == 2
-  expect findings.dead_steps.is_empty()
+  expect_two_states(
+    side_by_side(
+      25,
+      "lot N",
+      """
+        prepare N: lot N -> invoice N + packing list N
+        reject N: invoice N -> notice N
+        amend N: notice N -> invoice N
+        declare N: invoice N + packing list N -> permit N
+        """,
+    )
+  )
 }
 
 const consulting_branch = """
@@ -312,29 +310,14 @@ const optional_branch = """
   resubmit N: copy N + list N -> permit N
   """
 
-// Fourteen branches, which each open with these papers and end with a permit. N is their number.
-fn side_by_side(papers: Str, steps: Str) -> Text {
-  numbers = List.filled_by(14, i => "{i}")
-  opened = numbers.map(n => papers.replace("N", n)).join(" + ")
-  permits = numbers.map(n => "permit {n}").join(" + ")
-  branches = numbers.map(n => steps.replace("N", n)).join("\n")
-  "start: order\nend: file\nopen: order -> {opened}\n{branches}\nclose: {permits} -> file\n"
-}
-
 test "branches that consult a paper of their own, or have an optional step, take two states" {
-  text = each(
-    side_by_side("invoice N + list N", consulting_branch),
-    side_by_side("form N", optional_branch),
-  )
-
-  findings = examine(workflow.parse(text).net, 100)
-  expect findings.verdict is :sound and findings.explored_states == 2
+  expect_two_states(side_by_side(14, "invoice N + list N", consulting_branch))
+  expect_two_states(side_by_side(14, "form N", optional_branch))
 }
 
 test "a branch that gets stuck still shows its list, and the others still collapse" {
-  text =
-    side_by_side("invoice N + list N", consulting_branch).replace("check 7: ", "check 7: stamp + ")
-  flow = workflow.parse(text)
+  text = side_by_side(14, "invoice N + list N", consulting_branch)
+  flow = workflow.parse(text.replace("check 7: ", "check 7: stamp + "))
   findings = examine(flow.net, 100)
   [fault] = findings.faults else panic("there's one slip")
   expect findings.is_complete and findings.explored_states == 2

@@ -16,6 +16,16 @@ pub fn a_to_z(steps: Str) -> Net {
   workflow.parse("start: a\nend: z\n{steps.replace(";", "\n")}").net
 }
 
+// A workflow whose branches each open with these papers, and lead by these steps to "permit N". N
+// is the branch's number, from 1. The steps have a line each or ";" between them.
+pub fn side_by_side(count: Size, papers: Str, steps: Str) -> Text {
+  numbers = List.filled_by(count, i => "{i + 1}")
+  opened = numbers.map(n => papers.replace("N", n)).join(" + ")
+  permits = numbers.map(n => "permit {n}").join(" + ")
+  branches = numbers.map(n => steps.replace(";", "\n").replace("N", n)).join("\n")
+  "start: order\nend: file\nopen: order -> {opened}\nclose: {permits} -> file\n{branches}\n"
+}
+
 // A generated net has five documents and at most seven steps, so that the steps often meet.
 pub const document_count = 5
 

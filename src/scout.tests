@@ -1,23 +1,14 @@
 import random
+import ./helpers { side_by_side }
 import ./workflow { Workflow }
 
-// Twenty forms that can each be lost. Each has these other steps too, where N is its number.
+// The lines of a workflow with a seal, and twenty forms that can each be lost. Each has these other
+// steps too, where N is its number.
 fn forms(others: Str) -> List<Text> {
-  numbers = List.filled_by(20, i => i + 1)
-  var lines: List<Text> = [
-    "start: order + seal",
-    "end: file + seal",
-    "open: order -> {numbers.map(n => "form {n}").join(" + ")}",
-    "close: {numbers.map(n => "permit {n}").join(" + ")} -> file",
-  ]
-
-  for n in numbers {
-    for line in "lose N: form N -> nothing;{others}".split(';') {
-      lines.push(line.replace("N", "{n}"))
-    }
-  }
-
-  lines
+  side_by_side(20, "form N", "lose N: form N -> nothing;{others}")
+    .replace("start: order\nend: file", "start: order + seal\nend: file + seal")
+    .lines()
+    .map(line => copy line)
 }
 
 fn names(flow: Workflow, steps: [Size]) -> List<Text> { steps.map(step => flow.step_names[step]) }
