@@ -31,28 +31,20 @@ fn is_torn(plain: Model, chosen: Counts, rival: Counts, lost: Size) -> Bool {
   false
 }
 
-// The choice rules its goal out, and each of its rivals could be taken and wouldn't.
+// The chosen step rules out closing. Each rival could be taken instead, and would keep in reach
+// what the choice is blamed for: closing, or else more of the lost document.
 fn expect_to_blame(choice: Choice, fault: Fault, plain: Model) {
   before = plain.after_all(plain.start, fault.route[..choice.at]) else panic("the route is real")
-  expect choice.rivals.all(rival => plain.after(before, rival) is not none)
-  after = plain.after(before, fault.route[choice.at]) else panic("the route is real")
-  expect not plain.ends.any(end => plain.can_come_to_hold(after, end))
-  if choice.rules_out is some(lost) {
-    others = choice.rivals.filter_map(rival => plain.after(before, rival))
-    expect others.any(other => is_torn(plain, after, other, lost))
-  }
+  after_choice = plain.after(before, fault.route[choice.at]) else panic("the route is real")
+  expect not plain.can_close(after_choice)
 
-  for step in [fault.route[choice.at]].map(chosen => chosen) + choice.rivals {
-    next = plain.after(before, step) else panic("the step can happen")
-    later = plain.reachable(next) else continue
-    is_rival = choice.rivals.has(step)
-    if choice.rules_out is some(document) {
-      most = later.map(state => state[document]).max() else 0
-      expect plain.steps.any(((needs, _)) => needs[document] > most) or is_rival
-      expect most > fault.holds.count_of(document) or not is_rival
-    } else {
-      expect later.any(state => plain.is_closed(state)) == is_rival
-    }
+  after_rivals = choice.rivals.filter_map(rival => plain.after(before, rival))
+  expect after_rivals.size == choice.rivals.size
+  if choice.rules_out is some(lost) {
+    expect after_rivals.all(state => can_get(plain, state, lost, fault.holds.count_of(lost) + 1))
+    expect after_rivals.any(state => is_torn(plain, after_choice, state, lost))
+  } else {
+    expect after_rivals.all(state => plain.can_close(state))
   }
 }
 

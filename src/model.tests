@@ -86,6 +86,10 @@ pub fn Model.can_come_to_hold(self, from: Counts, goal: Counts) -> Bool {
 
 pub fn Model.is_closed(self, state: Counts) -> Bool { @ends.any(end => includes(state, end)) }
 
+pub fn Model.can_close(self, from: Counts) -> Bool {
+  @ends.any(end => @can_come_to_hold(from, end))
+}
+
 // Some ending can always still be reached, and every closed shipment is at one exactly.
 pub fn Model.is_sound(self, reachable: Set<Counts>) -> Bool {
   reachable.all(state => @ends.has(state) or not @is_closed(state))

@@ -1,19 +1,15 @@
 import random
 import ./checker
 import ./helpers { bag_of, detour_count, grown_net, with_detours }
-import ./model { Counts, Model }
+import ./model { Model }
 import ./net { Step }
-
-fn can_close(plain: Model, state: Counts) -> Bool {
-  plain.nearby(state).any(later => plain.is_closed(later))
-}
 
 // Each step that can rule out closing is blamed, or else it sets up a choice that is. Of steps that
 // are typed alike, that's the first.
 fn expect_no_choice_missed(net: Net, width: Size) {
   plain = Model(net, width)
   states = plain.reachable(plain.start) else return
-  hopeful = states.filter(state => can_close(plain, state))
+  hopeful = states.filter(state => plain.can_close(state))
   var shown = Set<Size>(), blamed = Set<Size>()
   for fault in checker.examine(net).faults {
     :stuck(some(choice), _, _) = fault.kind else continue
