@@ -1,11 +1,11 @@
 import random
-import ./blocks { block_net }
 import ./faults { Choice }
 import ./helpers {
   Papers, SmallEnds, SmallSteps, bag_of, document_count, forked_net, grown_net, net_of,
   side_by_side, with_more_ends,
 }
 import ./model { Counts, Model, counts }
+import ./nested { nested_net }
 import ./net { Step }
 import ./workflow
 
@@ -220,7 +220,7 @@ test "nested blocks with one slip agree with the model" {
   has_side_papers = each(false, true)
   for seed in 0..1000 {
     var rng = random.new(u64(seed))
-    var (net, width) = block_net(u64(seed), 1 + seed % 2, 1, has_side_papers)
+    var (net, width) = nested_net(u64(seed), 1 + seed % 2, 1, has_side_papers)
     needs = net.steps[rng.below(net.steps.size)].needs
     gives = bag_of(List.filled_by(rng.below(3), _ => rng.below(width)))
     slip = Step { needs: if rng.below(2) == 0 { needs } else { bag_of([rng.below(width)]) }, gives }
@@ -235,7 +235,7 @@ test "nested blocks beside a choice of endings agree with the model" {
   has_side_papers = each(false, true)
   for seed in 0..200 {
     var rng = random.new(u64(seed))
-    var (net, width) = block_net(u64(seed), 1, 1, has_side_papers)
+    var (net, width) = nested_net(u64(seed), 1, 1, has_side_papers)
     [form, draft, notice, paid, void] =
       List.filled_by(5, i => bag_of([width + i])) else panic("there are five")
     net.start = net.start.plus(form)

@@ -1,5 +1,5 @@
-import ./blocks { block_net }
 import ./helpers { a_to_z }
+import ./nested { nested_net }
 
 fn steps_left(steps: Str) -> Int { simplify(a_to_z(steps)).net.steps.size }
 
@@ -21,19 +21,19 @@ test "a sequence that could hide a fault is left alone" {
 
 test "those blocks collapse to one step, however they're nested" {
   for seed in 0..300 {
-    expect simplify(block_net(u64(seed), 1, 3).0).net.steps.size == 1
+    expect simplify(nested_net(u64(seed), 1, 3).0).net.steps.size == 1
   }
 }
 
 test "they do so too if the shipment starts with several branches" {
   for seed in 0..300 {
-    expect simplify(block_net(u64(seed), 3, 2).0).net.steps.size == 1
+    expect simplify(nested_net(u64(seed), 3, 2).0).net.steps.size == 1
   }
 }
 
 test "they do so too if they keep papers on the side, to consult or to pass by" {
   for seed in 0..300 {
-    expect simplify(block_net(u64(seed), 1, 3, has_side_papers: true).0).net.steps.size == 1
-    expect simplify(block_net(u64(seed), 3, 2, has_side_papers: true).0).net.steps.size == 1
+    expect simplify(nested_net(u64(seed), 1, 3, has_side_papers: true).0).net.steps.size == 1
+    expect simplify(nested_net(u64(seed), 3, 2, has_side_papers: true).0).net.steps.size == 1
   }
 }

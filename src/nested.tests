@@ -1,12 +1,12 @@
-// Builds sound workflows out of the blocks that README.md says are simplified away: sequences,
+// Builds sound workflows out of the pieces that README.md says are simplified away: sequences,
 // parallel work, choices that rejoin and amendment loops, nested in any way.
 import random { Rng }
 import ./bag { Bag }
 import ./net { Net, Step }
 
 // The shipment starts with the documents of this many branches. Returns the number of documents
-// too. With `has_side_papers`, a block may keep papers on the side, for its steps to consult.
-pub fn block_net(
+// too. With `has_side_papers`, a piece may keep papers on the side, for its steps to consult.
+pub fn nested_net(
   seed: u64,
   branches: Int,
   depth: Int,
@@ -39,15 +39,15 @@ fn Builder.stage(edit self, depth: Int) -> Bag fails bag.TooMany {
     amended.add(papers.piles[0].document, 1)
     if @rng.below(2) == 0 { amended = papers }
     notice = @stage(depth - 1)
-    @block(amended, notice, depth - 1)
-    @block(notice, amended, depth - 1)
+    @piece(amended, notice, depth - 1)
+    @piece(notice, amended, depth - 1)
   }
 
   papers
 }
 
 // Its steps may consult the side papers, unless they're in parallel and would have to share them.
-fn Builder.block(edit self, needs: Bag, gives: Bag, depth: Int, side: Bag = Bag())
+fn Builder.piece(edit self, needs: Bag, gives: Bag, depth: Int, side: Bag = Bag())
     fails bag.TooMany {
   match if depth > 0 {
     @rng.below(if @has_side_papers { 6 } else { 4 })
@@ -64,12 +64,12 @@ fn Builder.block(edit self, needs: Bag, gives: Bag, depth: Int, side: Bag = Bag(
     }
     1 => {
       middle = @stage(depth - 1)
-      @block(needs, middle, depth - 1, side)
-      @block(middle, gives, depth - 1, side)
+      @piece(needs, middle, depth - 1, side)
+      @piece(middle, gives, depth - 1, side)
     }
     2 => {
-      @block(needs, gives, depth - 1, side)
-      @block(needs, gives, depth - 1, side)
+      @piece(needs, gives, depth - 1, side)
+      @piece(needs, gives, depth - 1, side)
     }
     3 => {
       drafts = @parallel(2, gives, depth - 1)
@@ -78,7 +78,7 @@ fn Builder.block(edit self, needs: Bag, gives: Bag, depth: Int, side: Bag = Bag(
     else => {
       (papers, draft, finished) = (@documents(), @stage(depth - 1), @stage(depth - 1))
       @steps.push(Step { needs, gives: draft.plus(papers) })
-      @block(draft, finished, depth - 1, side.plus(papers))
+      @piece(draft, finished, depth - 1, side.plus(papers))
       @steps.push(Step { needs: finished.plus(papers), gives })
 
       // The work in between may be optional.
@@ -92,7 +92,7 @@ fn Builder.parallel(edit self, branches: Int, gives: Bag, depth: Int) -> Bag fai
   var drafts = Bag(), results = Bag()
   for _ in 0..branches {
     (draft, finished) = (@stage(depth), @stage(depth))
-    @block(draft, finished, depth)
+    @piece(draft, finished, depth)
     drafts = drafts.plus(draft)
     results = results.plus(finished)
   }
