@@ -4,7 +4,7 @@ import big { Integer }
 import graph
 import ./bag { Bag, Document, Pile }
 import ./conservation { Equation, Weights, dense, is_tidy, weigh, weight, weight_of }
-import ./net { Net, Step }
+import ./net { Net, Step, StepsByDocument }
 import ./soundness { Run, held, is_run }
 import ./vectors { dot, holdings, item }
 
@@ -15,22 +15,12 @@ part proofs/companions
 pub data Companion { document: Document, weights: Weights }
 
 // For each document, the steps that need or give it.
-pub type Handlers = Map<Document, List<Size>>
-
-pub fn handlers_in(net: Net) -> Handlers {
-  var handlers = Map<Document, List<Size>>()
-  for index, step in net.steps {
-    for pile in step.needs.piles + step.gives.piles {
-      edit steps = handlers.get_or_insert(pile.document, [])
-      if steps.last() != index { steps.push(index) }
-    }
-  }
-
-  handlers
+pub fn handlers_in(net: Net) -> StepsByDocument {
+  net.steps_by_document(step => step.needs.piles + step.gives.piles)
 }
 
 // The carriers are guessed and then checked, so this may miss a companion but never invents one.
-pub fn find(net: Net, document: Document, handlers: Handlers) -> Companion? {
+pub fn find(net: Net, document: Document, handlers: StepsByDocument) -> Companion? {
   claim if result is not none { is_implied(net, document) }
 
   // A paper that only one step needs is in no sequence's way.
@@ -49,7 +39,7 @@ data Doubt { is_loose: Bool = false, choices: Size = 0 }
 Doubt is Ordered
 
 // Adds carriers until no step has a gap, always going on from the step that leaves the least doubt.
-fn guess(net: Net, document: Document, copies: Int, handlers: Handlers) -> Companion? {
+fn guess(net: Net, document: Document, copies: Int, handlers: StepsByDocument) -> Companion? {
   var companion = Companion { document, weights: Map.of_pairs([(document, Integer.from_int(-1))]) }
   var queue = Heap<(Doubt, Size)>()
   for step in handlers[document] { queue.push((Doubt {}, step), (a, b) => a < b) }

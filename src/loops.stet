@@ -6,7 +6,7 @@ import ./bag { Bag, Document }
 import ./confirm
 import ./faults { Fault }
 import ./history { History }
-import ./net { Net, Step }
+import ./net { Net, Step, StepsByDocument }
 import ./plenty
 import ./space { Space }
 
@@ -26,7 +26,7 @@ pub fn with_missed(
   claim if succeeds { result.size >= (old shown).size }
 
   endless = plenty.plentiful_part(explored.most_ahead(0))
-  makers = makers_in(small)
+  makers = small.steps_by_document(step => step.made().piles)
   var named = Set.of(shown.flat_map(fault => cycle_of(fault))), allowance = states_in_all
   for index, step in small.steps {
     if not step.made().overlaps(endless) { continue }
@@ -81,34 +81,23 @@ fn creates_gain(net: Net, creator: Size, fault: Fault) -> Bool {
   false
 }
 
-// For each document, the steps that give more of it than they need.
-type Makers = Map<Document, List<Size>>
-
-fn makers_in(net: Net) -> Makers {
-  var makers = Map.of(net.documents().keys(), document => (document, List<Size>()))
-  for index, step in net.steps {
-    for pile in step.made().piles { makers[pile.document].push(index) }
-  }
-
-  makers
-}
-
 // A loop can be begun at any of its steps, so this tries each state in which the creator can
 // happen. It only takes steps that can lead back to the creator, which leaves any parallel work out
 // of it.
 fn loop_through(
   creator: Size,
   net: Net,
-  makers: Makers,
+  makers: StepsByDocument,
   explored: Space,
   edit states_left: Int,
 ) -> Fault? {
   first = net.steps[creator]
   needed = graph.reachable(documents_in(first.needs), document => {
-    makers[document].flat_map(step => documents_in(net.steps[step].needs))
+    (makers.get(document) else []).flat_map(step => documents_in(net.steps[step].needs))
   })
 
-  helpers = Set.of(needed.keys().flat_map(document => makers[document])).into_list().sorted()
+  helpers =
+    Set.of(needed.keys().flat_map(document => makers.get(document) else [])).into_list().sorted()
   var rest = Net { start: Bag(), ends: [], steps: helpers.map(step => net.steps[step]) }
   var tried = Set<Bag>()
   for state in 0..explored.states.size {

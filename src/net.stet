@@ -64,6 +64,23 @@ pub fn add_documents(edit known: Set<Document>, documents: Bag) {
   for pile in documents.piles { known.add(pile.document) }
 }
 
+// For each document, the steps that have some part in it, in order. A document with none is absent.
+pub type StepsByDocument = Map<Document, List<Size>>
+
+// Lists each step under the documents that `piles_of` picks from it. Those come in the order that
+// they're met.
+pub fn Net.steps_by_document(self, piles_of: fn(Step) -> List<Pile>) -> StepsByDocument {
+  var by_document = Map<Document, List<Size>>()
+  for index, step in @steps {
+    for pile in piles_of(step) {
+      edit steps = by_document.get_or_insert(pile.document, [])
+      if steps.last() != index { steps.push(index) }
+    }
+  }
+
+  by_document
+}
+
 pub data Wait { step: Size, missing: Bag }
 
 // The steps that have some of their documents but lack others, apart from the futile ones, which

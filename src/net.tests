@@ -1,4 +1,4 @@
-import ./helpers { bag_of }
+import ./helpers { a_to_z, bag_of }
 
 test "a step uses up what it needs, and adds what it gives" {
   step = Step { needs: bag_of([0, 0, 1]), gives: bag_of([1, 2]) }
@@ -41,4 +41,11 @@ test "a net's documents are those at its ends and in its steps" {
   step = Step { needs: bag_of([2]), gives: bag_of([3]) }
   net = Net { start: bag_of([0]), ends: [bag_of([1])], steps: [step] }
   expect net.documents().into_list() == [0, 1, 2, 3]
+}
+
+test "a step is listed once under each document that's picked from it" {
+  net = a_to_z("check: a + b -> c + b; close: c + b -> z")
+  handlers = net.steps_by_document(step => step.needs.piles + step.gives.piles)
+  expect handlers.keys() == [0, 2, 3, 1] and handlers[2] == [0, 1] and handlers[1] == [1]
+  expect net.steps_by_document(step => step.made().piles).keys() == [3, 1]
 }

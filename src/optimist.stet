@@ -2,20 +2,15 @@
 // pass over the net, however many states there are. What it rules out is truly out of reach.
 import graph
 import ./bag { Bag, Document }
-import ./net { Net }
+import ./net { Net, StepsByDocument }
 
 pub type Optimist {
   net: read Net,
-  users: Map<Document, List<Size>>,  // the steps that need each document
+  users: StepsByDocument,  // the steps that need each document
 }
 
 pub fn Optimist.new(net: Net) -> Optimist {
-  var users = Map<Document, List<Size>>()
-  for index, step in net.steps {
-    for pile in step.needs.piles { users.get_or_insert(pile.document, []).push(index) }
-  }
-
-  Optimist { net, users }
+  Optimist { net, users: net.steps_by_document(step => step.needs.piles) }
 }
 
 // The steps that may yet happen, and the first of them to gain each document.
