@@ -38,7 +38,7 @@ fn traced(net: Net, end: Bag, history: History, space: Space, chart: Chart) -> E
   claim if succeeds and result is some(ending) { is_true(net, end, ending) }
 
   state = try space.states.position(end)
-  route = history.retold_route(space.steps_to(state))
+  route = history.retold_route(space.routes.steps_to(state))
   if confirm.replay(net, route) != end { panic("the search found a route that misses its ending") }
   losing =
     chart.losing_steps(end, space.distances([end])) else panic("the search misjudged a distance")

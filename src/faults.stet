@@ -4,7 +4,7 @@ import ./bag { Bag, Document }
 import ./history { History }
 import ./loops
 import ./net { Net }
-import ./space { Space, State }
+import ./space { Space }
 import ./stuck
 
 // The steps of `route` lead from the start to a shipment that `holds` these documents.
@@ -47,7 +47,7 @@ pub fn leftovers(net: Net, space: Space) -> List<Fault> {
     left = holds.beyond(net.ends[end]).piles.map(pile => (end, pile.document))
     if left.all(pair => shown.has(pair)) { continue }
     shown.extend(left)
-    faults.push(Fault { route: space.steps_to(state), holds, kind: :left_behind })
+    faults.push(Fault { route: space.routes.steps_to(state), holds, kind: :left_behind })
   }
 
   faults
@@ -57,8 +57,8 @@ pub fn leftovers(net: Net, space: Space) -> List<Fault> {
 fn endless_loops(space: Space) -> List<Fault> {
   var faults = List<Fault>(), shown = List<Set<Size>>()
   for pump in space.pumps {
-    route = space.steps_to(pump.first)
-    cycle = space.steps_to(pump.last)[route.size..] + [pump.step]
+    route = space.routes.steps_to(pump.first)
+    cycle = space.routes.steps_to(pump.last)[route.size..] + [pump.step]
     steps = Set.of(cycle)
     if shown.any(earlier => steps.has_all(earlier)) { continue }
     shown.push(steps)

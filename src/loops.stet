@@ -107,13 +107,13 @@ fn loop_through(
     rest.start = first.after(from) else panic("it has the documents")
     way_back = space.first_route(rest, edit states_left, (ahead, last) => {
       ahead.holds(last).covers(from)
-        and has_own_gain(first, ahead.steps_to(last).map(step => rest.steps[step]))
+        and has_own_gain(first, ahead.routes.steps_to(last).map(step => rest.steps[step]))
     })
 
     if way_back is some(steps) {
       return from_its_entry(
         net,
-        explored.steps_to(state),
+        explored.routes.steps_to(state),
         [creator] + steps.map(step => helpers[step]),
       )
     }

@@ -5,6 +5,7 @@ import ./faults { Choice, Fault }
 import ./net { Net }
 import ./optimist { Optimist }
 import ./plenty
+import ./routes { Routes, State }
 import ./space { Space }
 
 // A stuck shipment, and all the states that can follow it.
@@ -128,32 +129,21 @@ fn Scout.walk_to_fewer_steps(edit self, from: Bag) -> Walk? {
 // Looks for a state that scores below the target, always going on from the lowest so far. A state
 // with no score is passed over.
 fn Scout.walk_below(edit self, from: Bag, target: Size, score: fn(Bag) -> Size?) -> Walk? {
-  var seen = Set.of([from]), arrivals = Map<Size, (Size, Size)>(), queue = Heap<(Size, Size)>()
+  var seen = Set.of([from]), routes = Routes(), queue = Heap<(Size, State)>()
   queue.push((try score(from), 0), (a, b) => a < b)
   while queue.pop((a, b) => a < b) is some((points, state)) {
     holds = copy seen.key_at(state)
-    if points < target { return Walk { route: route_to(arrivals, state), holds } }
+    if points < target { return Walk { route: routes.steps_to(state), holds } }
     if seen.size >= states_per_walk or @states_left <= 0 { return none }
     for index, step in @net.steps {
       next = plenty.after(step, holds) else continue
       if seen.has(next) { continue }
       if score(next) is some(next_points) { queue.push((next_points, seen.size), (a, b) => a < b) }
-      arrivals[seen.size] = (state, index)
+      routes.add(state, index)
       seen.put(next)
       @states_left -= 1
     }
   }
 
   none
-}
-
-// Each state but the first has an arrival: the state that it was reached from, and by which step.
-fn route_to(arrivals: Map<Size, (Size, Size)>, last: Size) -> List<Size> {
-  var route = List<Size>(), state = last
-  while arrivals.get(state) is some((parent, step)) {
-    route.push(step)
-    state = parent
-  }
-
-  route.reversed()
 }

@@ -4,11 +4,7 @@ import ./bag { Bag }
 import ./ceilings { Ceiling }
 import ./net { Net }
 import ./plenty
-
-// A state's position in the order of discovery. The start is 0.
-pub type State = Size
-
-pub data Move { from: State, step: Size, to: State }
+import ./routes { Move, Routes, State }
 
 // The steps from `first` to `last`, and then `step`, give back all that they take and `gain` too.
 // So they can be repeated forever.
@@ -17,15 +13,12 @@ pub data Pump { first: State, last: State, step: Size, gain: Bag }
 // Whether a goal can be reached from a state. It's unknown if that depends on unexplored states.
 pub type Outlook = possible | unknown | impossible
 
-// How a state was first reached. The start is its own parent.
-data Arrival { parent: State, step: Size, depth: Size }
-
 pub type Space {
   pub readonly states: Set<Bag>,
   pub readonly graph: Graph = Graph(),
   pub readonly pumps: List<Pump> = [],
-  pub readonly explored_count: Size = 0,  // The moves of the states after these aren't known.
-  arrivals: List<Arrival> = [Arrival { parent: 0, step: 0, depth: 0 }],
+  pub readonly explored_count: Size = 0,   // The moves of the states after these aren't known.
+  pub readonly routes: Routes = Routes(),  // Each is as short as any.
   edge_steps: List<Size> = [],
 }
 
@@ -55,7 +48,7 @@ pub fn first_route<E>(
   var space = Search(net).space, state: State = 0
   while state < space.states.size and states_left > 0 {
     if space.is_exact(state) {
-      if is_wanted(space, state) { return space.steps_to(state) }
+      if is_wanted(space, state) { return space.routes.steps_to(state) }
       space.add_moves(net, state)
       states_left -= 1
     }
@@ -120,7 +113,7 @@ fn Space.arrive(edit self, net: Net, from: State, step: Size, take holds: Bag) -
     if @states.position(holds) is some(known) { return known }
   }
 
-  @arrivals.push(Arrival { parent: from, step, depth: @arrivals[from].depth + 1 })
+  @routes.add(from, step)
   @states.put(holds)
   @states.size - 1
 }
@@ -129,12 +122,12 @@ fn Space.arrive(edit self, net: Net, from: State, step: Size, take holds: Bag) -
 // only done at depths that are powers of two. It's enough: by Dickson's lemma, the states at those
 // depths on an endless route include one that covers an earlier one.
 fn Space.covered_ancestor(self, parent: State, holds: Bag) -> State? {
-  depth = @arrivals[parent].depth + 1
+  depth = @routes.depth(parent) + 1
   is_power_of_two = (depth & (depth - 1)) == 0
   var ancestor = parent
   for _ in 0..if is_power_of_two { depth } else { min(depth, short_look) } {
     if holds.covers(@holds(ancestor)) { return ancestor }
-    ancestor = @arrivals[ancestor].parent
+    ancestor = @routes.parent(ancestor)
   }
 
   none
@@ -154,21 +147,6 @@ pub fn Space.moves(self, from: State) -> List<Move> {
   targets = @graph.successors(from)
   List.filled_by(targets.size, i => Move { from, step: @edge_steps[first + i], to: targets[i] })
 }
-
-// A shortest way from the start to a state.
-pub fn Space.route_to(self, state: State) -> List<Move> {
-  var route = List<Move>(), to = state
-  while to != 0 {
-    arrival = @arrivals[to]
-    route.push(Move { from: arrival.parent, step: arrival.step, to })
-    to = arrival.parent
-  }
-
-  route.reverse()
-  route
-}
-
-pub fn Space.steps_to(self, state: State) -> List<Size> { @route_to(state).map(move => move.step) }
 
 pub fn Space.outlooks(self, is_goal: fn(Bag) -> Bool) -> List<Outlook> {
   reaches_goal = @graph.ancestors(@states.map(holds => is_goal(holds)))

@@ -9,7 +9,7 @@ test "parallel work is explored in every order" {
   space = explore(net, none)
   expect space.is_complete() and space.states.size == 6 and space.pumps.is_empty()
   expect space.moves(1).map(move => move.step) == [1, 2]
-  expect space.route_to(5).map(move => move.step) == [0, 1, 2, 3]
+  expect space.routes.moves_to(5).map(move => move.step) == [0, 1, 2, 3]
   expect space.outlooks(holds => net.ends.has(holds)).all(outlook => outlook is :possible)
   expect space.distances_to(net.ends) == [4, 3, 2, 2, 1, 0]
   expect space.distances_to([net.start]) is none
@@ -40,7 +40,8 @@ test "a loop that creates papers is found, however long it is" {
   for i in 1..length { steps.add("s{i}: d{i - 1} -> d{i}\n") }
   space = explore(a_to_z(steps), none)
   [pump] = space.pumps else panic("expected one pump")
-  expect space.route_to(pump.last).size + 1 - space.route_to(pump.first).size == length
+  expect space.routes.moves_to(pump.last).size + 1 - space.routes.moves_to(pump.first).size
+    == length
 }
 
 test "growth that comes to an end isn't a pump" {

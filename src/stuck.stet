@@ -4,7 +4,8 @@ import ./bag { Bag, Document }
 import ./faults { Choice, Fault }
 import ./history { History }
 import ./net { Net }
-import ./space { Move, Outlook, Space, State }
+import ./routes { Move, State }
+import ./space { Outlook, Space }
 
 // A dead end is a set of states that can't close, that all lead to each other, and that have no way
 // out. Every stuck shipment can reach one. Most are a single state in which nothing can happen.
@@ -58,7 +59,7 @@ fn DeadEnds.after_fatal_choices(self, history: History) -> List<Fault> {
   // Each step that's blamed, with one that came before it, and the dead end that they led to.
   var faults = List<Fault>(), shown = Set<(Size, Size, u32)>()
   for (step, Fatal { example, .. }) in culprits {
-    before = @space.route_to(example.from)
+    before = @space.routes.moves_to(example.from)
     route = before + [example] + @way_to_dead_end(example.to, safe_moves)
     end = route[route.size - 1].to
 
@@ -135,7 +136,7 @@ fn DeadEnds.with_no_good_choice(self) -> List<Fault> {
 
     news.retain(item => shown.add(item))
     if news.is_empty() and not faults.is_empty() { continue }
-    route = @space.route_to(state)
+    route = @space.routes.moves_to(state)
     faults.push(@fault(route, state, @first_choice_against(route, news)))
   }
 
