@@ -176,7 +176,8 @@ fn verdict(net: Net, explored: Space, found: [Fault], has_warning: Bool) -> Verd
 
   if not found.is_empty() { return :unsound }
   if not explored.is_complete() { return :undecided }
-  distances = explored.distances_to(net.ends) else panic("the search missed a stuck state")
+  distances =
+    explored.distances_if_all_reach(net.ends) else panic("the search missed a stuck state")
   if not confirm.shows_soundness(net, explored.states, distances) {
     panic("the search missed a fault")
   }

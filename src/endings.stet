@@ -40,8 +40,8 @@ fn traced(net: Net, end: Bag, history: History, space: Space, chart: Chart) -> E
   state = try space.states.position(end)
   route = history.retold_route(space.routes.steps_to(state))
   if confirm.replay(net, route) != end { panic("the search found a route that misses its ending") }
-  losing =
-    chart.losing_steps(end, space.distances([end])) else panic("the search misjudged a distance")
+  losing = chart.losing_steps(end, space.distances_where_reachable([end]))
+    else panic("the search misjudged a distance")
   lost_by = history.represented_by(losing)
   prove every index, step in net.steps { lost_by.has(index) == rules_out(net, step, end) } by {
     cases history.stand_ins[index] is none

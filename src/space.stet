@@ -201,14 +201,8 @@ pub fn Space.most_ahead(self, from: State) -> Bag {
 // The steps that were seen to happen.
 pub fn Space.used_steps(self) -> List<Size> { Set.of(@edge_steps).into_list() }
 
-// The fewest steps from each state to a goal, or none if some state can't reach any.
-pub fn Space.distances_to(self, goals: [Bag]) -> List<Size>? {
-  distances = @distances(goals)
-  if distances.has(none) { none } else { distances.filter_map(distance => distance) }
-}
-
-// The same, with none for each state that can't.
-pub fn Space.distances(self, goals: [Bag]) -> List<Size?> {
+// The fewest steps from each state to a goal, with none for each state that can't reach any.
+pub fn Space.distances_where_reachable(self, goals: [Bag]) -> List<Size?> {
   backward = @graph.reversed()
   var distances = List<Size?>.filled(@states.size, none), queue = Deque<(State, Size)>()
   for goal in goals {
@@ -226,4 +220,10 @@ pub fn Space.distances(self, goals: [Bag]) -> List<Size?> {
   }
 
   distances
+}
+
+// The same distances, but only if every state has one.
+pub fn Space.distances_if_all_reach(self, goals: [Bag]) -> List<Size>? {
+  distances = @distances_where_reachable(goals)
+  if distances.has(none) { none } else { distances.filter_map(distance => distance) }
 }

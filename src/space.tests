@@ -11,9 +11,9 @@ test "parallel work is explored in every order" {
   expect space.moves(1).map(move => move.step) == [1, 2]
   expect space.routes.moves_to(5).map(move => move.step) == [0, 1, 2, 3]
   expect space.outlooks(holds => net.ends.has(holds)).all(outlook => outlook is :possible)
-  expect space.distances_to(net.ends) == [4, 3, 2, 2, 1, 0]
-  expect space.distances_to([net.start]) is none
-  expect space.distances_to([net.start, Bag(), net.ends[0]]) == [0, 3, 2, 2, 1, 0]
+  expect space.distances_if_all_reach(net.ends) == [4, 3, 2, 2, 1, 0]
+  expect space.distances_if_all_reach([net.start]) is none
+  expect space.distances_if_all_reach([net.start, Bag(), net.ends[0]]) == [0, 3, 2, 2, 1, 0]
   expect space.used_steps() == [0, 1, 2, 3]
 }
 
