@@ -141,14 +141,8 @@ fn reachable_end(flow: Workflow, name: Str, ending: Ending) -> Text {
 
 // A document that has no source is often a misspelling, so it's named.
 fn dead_step(flow: Workflow, warning: Warning) -> Text {
-  net = flow.net
-  sourceless = net.steps[warning.step].needs.piles.filter(pile => {
-    net.start.count_of(pile.document) == 0
-      and net.steps.all(other => other.gives.count_of(pile.document) == 0)
-  })
-
-  names = sourceless.map(pile => flow.documents[pile.document]).join(" or ")
-  reason = if sourceless.is_empty() { "" } else { ", since no step gives {names}" }
+  names = warning.sourceless.map(document => flow.documents[document]).join(" or ")
+  reason = if warning.sourceless.is_empty() { "" } else { ", since no step gives {names}" }
   var text = "Warning: {quoted(flow, warning.step)} can never happen{reason}.\n"
   if not warning.blocks.is_empty() { text.add(detail("Blocks", steps(flow, warning.blocks))) }
   text

@@ -8,7 +8,8 @@ part proofs/warnings
 
 pub data Warning {
   step: Size,
-  blocks: List<Size>,  // the knock-on steps that stem from it, in order
+  sourceless: List<Document>,  // what it needs that's neither in the start nor given by any step
+  blocks: List<Size>,          // the knock-on steps that stem from it, in order
 }
 
 // For each document that's cut off, the knock-on steps that need it.
@@ -19,7 +20,8 @@ type KnockOns = Map<Document, List<Size>>
 pub fn fold(net: Net, dead_steps: [Size]) -> List<Warning> {
   claim are_folded(net, dead_steps, result)
 
-  knock_ons = find_knock_ons(net, dead_steps)
+  with_source = supplied(net, Set<Size>())
+  knock_ons = find_knock_ons(net, dead_steps, with_source)
   var warnings = List<Warning>(), named = Set<Size>()
   for at, step in dead_steps {
     invariant every warning in warnings {
@@ -43,6 +45,7 @@ pub fn fold(net: Net, dead_steps: [Size]) -> List<Warning> {
     warnings.retain(warning => not stemming.has(warning.step))
     warnings.push(Warning {
       step,
+      sourceless: sourceless_needs(net.steps[step], with_source),
       blocks: dead_steps.filter(other => other != step and stemming.has(other)),
     })
   }
@@ -50,18 +53,17 @@ pub fn fold(net: Net, dead_steps: [Size]) -> List<Warning> {
   warnings
 }
 
-fn find_knock_ons(net: Net, dead_steps: [Size]) -> KnockOns {
+fn find_knock_ons(net: Net, dead_steps: [Size], with_source: Set<Document>) -> KnockOns {
+  proved require every document in with_source { has_source(net, document) }
   claim every _, users in result {
     every step in users { dead_steps.has(step) and is_knock_on(net, dead_steps, step) }
   }
 
-  with_source = supplied(net, Set<Size>())
   with_live_source = supplied(net, Set.of(dead_steps))
   var knock_ons = Map<Document, List<Size>>()
   for step in dead_steps {
-    needs = net.steps[step].needs.piles
-    if not needs.all(pile => with_source.has(pile.document)) { continue }
-    for pile in needs {
+    if not sourceless_needs(net.steps[step], with_source).is_empty() { continue }
+    for pile in net.steps[step].needs.piles {
       if not with_live_source.has(pile.document) {
         knock_ons.get_or_insert(pile.document, []).push(step)
       }
@@ -69,6 +71,14 @@ fn find_knock_ons(net: Net, dead_steps: [Size]) -> KnockOns {
   }
 
   knock_ons
+}
+
+fn sourceless_needs(step: Step, with_source: Set<Document>) -> List<Document> {
+  claim if result.is_empty() {
+    every pile in step.needs.piles { with_source.has(pile.document) }
+  }
+
+  step.needs.piles.filter(pile => not with_source.has(pile.document)).map(pile => pile.document)
 }
 
 // The documents that are in the start, or are given by a step that isn't left out.
