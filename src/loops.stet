@@ -3,6 +3,7 @@
 // missed.
 import graph
 import ./bag { Bag, Document }
+import ./balance { Balance }
 import ./confirm
 import ./faults { Fault }
 import ./history { History }
@@ -41,7 +42,7 @@ pub fn with_missed(
     for part in parts {
       if named.has(part) { continue }
       fault = history.retold(found, via: part)
-      if not creates_gain(net, part, fault) { continue }
+      if not makes_extra_paper(net, part, fault) { continue }
       named.extend(cycle_of(fault))
       shown.insert(place_for(fault, shown), fault)
     }
@@ -66,8 +67,10 @@ fn place_for(fault: Fault, shown: [Fault]) -> Size {
   at
 }
 
-// Whether a step makes one of a loop's extra papers, or one that later steps only turn into those.
-fn creates_gain(net: Net, creator: Size, fault: Fault) -> Bool {
+// A loop is found for a simplified step that creates papers, but some of the typed steps in that
+// one may only pass papers on. This picks out those that a clerk has to mend: they make one of the
+// loop's extra papers, or one that later steps only turn into those.
+fn makes_extra_paper(net: Net, creator: Size, fault: Fault) -> Bool {
   :endless(cycle, gain) = fault.kind else panic("it's a loop")
   var extra = copy gain
   for index in reverse cycle {
@@ -107,7 +110,7 @@ fn loop_through(
     rest.start = first.after(from) else panic("it has the documents")
     way_back = space.first_route(rest, edit states_left, (ahead, last) => {
       ahead.holds(last).covers(from)
-        and has_own_gain(first, ahead.routes.steps_to(last).map(step => rest.steps[step]))
+        and needs_no_other_loop(first, ahead.routes.steps_to(last).map(step => rest.steps[step]))
     })
 
     if way_back is some(steps) {
@@ -135,31 +138,28 @@ fn part_among(papers: Bag, documents: Set<Document>) -> Bag {
   part
 }
 
-// All that these steps need, and all that they give.
-fn total(steps: [Step]) -> Step {
-  var needs = Bag(), gives = Bag()
-  for step in steps {
-    needs = needs.plus(step.needs)
-    gives = gives.plus(step.gives)
-  }
-
-  Step { needs, gives }
+// On its way back, a round may go through other loops, and pass their papers off as its own. Say
+// that "issue" makes a copy and "void" uses it up again. With a "reject, amend" loop in between
+// that makes a copy too, the round gains one, but there's nothing to mend in "issue". So a round
+// only counts if it uses up none of the other loops' papers, and on top of those gains one that its
+// first step makes.
+fn needs_no_other_loop(first: Step, rest: [Step]) -> Bool {
+  from_others = other_loops(first, rest).gained
+  gain = Balance.of([first] + rest).gained
+  gain.covers(from_others) and gain.beyond(from_others).overlaps(first.made())
 }
 
-// A round may have other loops mixed in: they're what's left without its first step, and all that
-// depend on that. This is whether it can do without their papers, and gains one that the first
-// makes.
-fn has_own_gain(first: Step, rest: [Step]) -> Bool {
-  var others = rest.filter(step => step != first)
-  var (spare, lacking) = (total(others).made(), total(others).used_up())
-  while others.find_where(step => step.used_up().overlaps(lacking)) is some(at) {
-    dropped = others.remove(at)
-    left = Step { needs: lacking.plus(dropped.gives), gives: spare.plus(dropped.needs) }
-    (spare, lacking) = (left.made(), left.used_up())
+// The balance of those steps of a round that could be repeated without its first. Taking that one
+// out leaves some papers short, so the steps that use those up go too, and so on until none is
+// short.
+fn other_loops(first: Step, rest: [Step]) -> Balance {
+  var steps = rest.filter(step => step != first)
+  var balance = Balance.of(steps)
+  while steps.find_where(step => step.used_up().overlaps(balance.lost)) is some(at) {
+    balance = balance.without(steps.remove(at))
   }
 
-  gain = total([first, total(rest)]).made()
-  gain.covers(spare) and gain.beyond(spare).overlaps(first.made())
+  balance
 }
 
 // Turns the cycle back to where the route entered it.
@@ -170,5 +170,6 @@ fn from_its_entry(net: Net, take route: List<Size>, take cycle: List<Size>) -> F
   }
 
   holds = confirm.replay(net, route) else panic("the search took this route")
-  Fault { route, holds, kind: :endless(cycle, total(cycle.map(step => net.steps[step])).made()) }
+  gain = Balance.of(cycle.map(step => net.steps[step])).gained
+  Fault { route, holds, kind: :endless(cycle, gain) }
 }
