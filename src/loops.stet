@@ -26,19 +26,11 @@ pub fn with_missed(
 ) -> List<Fault> {
   claim if succeeds { result.size >= (old shown).size }
 
-  endless = plenty.plentiful_part(explored.most_ahead(0))
-  makers = small.steps_by_document(step => step.made().piles)
-  var named = Set.of(shown.flat_map(fault => cycle_of(fault))), allowance = states_in_all
-  for index, step in small.steps {
-    if not step.made().overlaps(endless) { continue }
-    parts = history.parts_of(index)
+  var finder = LoopFinder(small, explored), named = Set.of(shown.flat_map(fault => cycle_of(fault)))
+  for creator in finder.creators() {
+    parts = history.parts_of(creator)
     if parts.all(part => named.has(part)) { continue }
-    var states_left = max(allowance, fewest_states)
-    found = loop_through(index, small, makers, explored, edit states_left) else {
-      allowance = states_left
-      continue
-    }
-
+    found = finder.loop_through(creator) else continue
     for part in parts {
       if named.has(part) { continue }
       fault = history.retold(found, via: part)
@@ -84,59 +76,93 @@ fn makes_extra_paper(net: Net, creator: Size, fault: Fault) -> Bool {
   false
 }
 
+pub type LoopFinder {
+  small: read Net,
+  explored: read Space,
+  makers: StepsByDocument,  // the steps that give more of each document than they need
+  allowance: Int = states_in_all,
+}
+
+// The space has to be all of the small net's.
+pub fn LoopFinder.new(small: Net, explored: Space) -> LoopFinder {
+  LoopFinder { small, explored, makers: small.steps_by_document(step => step.made().piles) }
+}
+
+// The steps that make a paper of which a shipment can get any number. Not all of them are in a
+// loop.
+pub fn LoopFinder.creators(self) -> List<Size> {
+  endless = plenty.plentiful_part(@explored.most_ahead(0))
+  steps = List.filled_by(@small.steps.size, step => Size(step))
+  steps.filter(step => @small.steps[step].made().overlaps(endless))
+}
+
 // A loop can be begun at any of its steps, so this tries each state in which the creator can
-// happen. It only takes steps that can lead back to the creator, which leaves any parallel work out
-// of it.
-fn loop_through(
-  creator: Size,
-  net: Net,
-  makers: StepsByDocument,
-  explored: Space,
-  edit states_left: Int,
-) -> Fault? {
-  first = net.steps[creator]
-  needed = graph.reachable(documents_in(first.needs), document => {
-    (makers.get(document) else []).flat_map(step => documents_in(net.steps[step].needs))
-  })
-
-  helpers =
-    Set.of(needed.keys().flat_map(document => makers.get(document) else [])).into_list().sorted()
-  var rest = Net { start: Bag(), ends: [], steps: helpers.map(step => net.steps[step]) }
+// happen.
+pub fn LoopFinder.loop_through(edit self, creator: Size) -> Fault? {
+  var supply = @supply_for(creator)
   var tried = Set<Bag>()
-  for state in 0..explored.states.size {
-    if not explored.holds(state).covers(first.needs) or not explored.is_exact(state) { continue }
-    from = part_among(explored.holds(state), needed)
+  var states_left = max(@allowance, fewest_states)
+  for state in 0..@explored.states.size {
+    from = supply.starting_papers(@explored.holds(state)) else continue
     if not tried.add(from) { continue }
-    rest.start = first.after(from) else panic("it has the documents")
-    way_back = space.first_route(rest, edit states_left, (ahead, last) => {
-      ahead.holds(last).covers(from)
-        and needs_no_other_loop(first, ahead.routes.steps_to(last).map(step => rest.steps[step]))
-    })
-
-    if way_back is some(steps) {
-      return from_its_entry(
-        net,
-        explored.routes.steps_to(state),
-        [creator] + steps.map(step => helpers[step]),
-      )
+    if supply.way_back(from, edit states_left) is some(steps) {
+      return from_its_entry(@small, @explored.routes.steps_to(state), [creator] + steps)
     }
 
     if states_left <= 0 { break }
   }
 
+  // Only a step that has no loop to show for its states is charged for them.
+  @allowance = states_left
   none
 }
 
-fn documents_in(papers: Bag) -> List<Document> { papers.piles.map(pile => pile.document) }
+// The part of the small net that can lead back to a creator. A search that keeps to it leaves out
+// any parallel work.
+type Supply {
+  creator: Step,
+  documents: Set<Document>,  // what the creator needs, what their makers need, and so on
+  part: Net,                 // It has only the makers of those, and each search sets its start.
+  positions: List<Size>,     // where each of the part's steps is in the small net
+}
 
-fn part_among(papers: Bag, documents: Set<Document>) -> Bag {
-  var part = Bag()
-  for pile in papers.piles {
-    if documents.has(pile.document) { part.add(pile.document, pile.count) }
+fn LoopFinder.supply_for(self, creator: Size) -> Supply {
+  steps = @small.steps
+  documents = graph.reachable(documents_in(steps[creator].needs), document => {
+    @makers_of(document).flat_map(step => documents_in(steps[step].needs))
+  })
+
+  makers = Set.of(documents.keys().flat_map(document => @makers_of(document)))
+  positions = makers.into_list().sorted()
+  part = Net { start: Bag(), ends: [], steps: positions.map(step => steps[step]) }
+  Supply { creator: steps[creator], documents, part, positions }
+}
+
+fn LoopFinder.makers_of(self, document: Document) -> List<Size> { @makers.get(document) else [] }
+
+// The papers of a state that matter to a round, or none if no real shipment can begin one there.
+fn Supply.starting_papers(self, holds: Bag) -> Bag? {
+  if not holds.covers(@creator.needs) or not plenty.is_exact(holds) { return none }
+  var papers = Bag()
+  for pile in holds.piles {
+    if @documents.has(pile.document) { papers.add(pile.document, pile.count) }
   }
 
-  part
+  papers
 }
+
+// The fewest steps that bring back these papers, once the creator has been taken with them.
+fn Supply.way_back(edit self, from: Bag, edit states_left: Int) -> List<Size>? {
+  @part.start = @creator.after(from) else panic("it has the documents")
+  route = try space.first_route(@part, edit states_left, (ahead, last) => {
+    if not ahead.holds(last).covers(from) { return false }
+    needs_no_other_loop(@creator, ahead.routes.steps_to(last).map(step => @part.steps[step]))
+  })
+
+  route.map(step => @positions[step])
+}
+
+fn documents_in(papers: Bag) -> List<Document> { papers.piles.map(pile => pile.document) }
 
 // On its way back, a round may go through other loops, and pass their papers off as its own. Say
 // that "issue" makes a copy and "void" uses it up again. With a "reject, amend" loop in between
