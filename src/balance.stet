@@ -19,7 +19,7 @@ pub fn Balance.of(steps: [Step]) -> Balance {
 }
 
 // The balance once one of its steps is taken out.
-pub fn Balance.without(self, step: Step) -> Balance {
+pub fn Balance.without(take self, step: Step) -> Balance {
   between(@gained.plus(step.needs), @lost.plus(step.gives))
 }
 
