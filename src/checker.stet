@@ -112,18 +112,18 @@ pub fn examine(
 }
 
 // A long search pauses once for the scout, and ends there if that finds a stuck shipment.
-fn explore_or_scout(net: Net, max_states: Int?, scout_after: Int) -> (Space, List<Sighting>) {
+fn explore_or_scout(small: Net, max_states: Int?, scout_after: Int) -> (Space, List<Sighting>) {
   claim if succeeds and max_states is none {
     result.0.is_complete() or result.0.pumps.size > 0 or result.1.size > 0
   }
 
-  var search = Search(net), sightings = List<Sighting>()
+  var search = Search(small), sightings = List<Sighting>()
   if max_states is not some(limit) or limit > scout_after {
-    search.go_on(net, scout_after)
-    if not search.is_settled() { sightings = scout.find(net) }
+    search.go_on(small, scout_after)
+    if not search.is_settled() { sightings = scout.find(small) }
   }
 
-  if sightings.is_empty() { search.go_on(net, max_states) }
+  if sightings.is_empty() { search.go_on(small, max_states) }
   (search.finish(), sightings)
 }
 
@@ -169,16 +169,16 @@ fn confirmed(net: Net, small: Net, take found: List<Fault>, explored: Space) -> 
   found
 }
 
-fn verdict(net: Net, explored: Space, found: [Fault], has_warning: Bool) -> Verdict {
-  claim if succeeds and result is :sound | :incomplete { is_sound(net) }
+fn verdict(small: Net, explored: Space, found: [Fault], has_warning: Bool) -> Verdict {
+  claim if succeeds and result is :sound | :incomplete { is_sound(small) }
   claim if succeeds { (result is :unsound) == (found.size > 0) }
   claim if succeeds and explored.is_complete() { result is not :undecided }
 
   if not found.is_empty() { return :unsound }
   if not explored.is_complete() { return :undecided }
   distances =
-    explored.distances_if_all_reach(net.ends) else panic("the search missed a stuck state")
-  if not confirm.shows_soundness(net, explored.states, distances) {
+    explored.distances_if_all_reach(small.ends) else panic("the search missed a stuck state")
+  if not confirm.shows_soundness(small, explored.states, distances) {
     panic("the search missed a fault")
   }
 

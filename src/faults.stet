@@ -7,9 +7,15 @@ import ./net { Net }
 import ./space { Space }
 import ./stuck
 
-// The steps of `route` lead from the start to a shipment that `holds` these documents.
+// The steps of `route` lead from the start to a shipment that `holds` these documents. Every step
+// is numbered as the clerk typed it.
 pub data Fault { route: List<Size>, holds: Bag, kind: Kind }
 
+// A fault as it's found, with every step numbered as in the simplified net, which is always called
+// `small`. Only `History.retold` turns it into a Fault. Documents have the same numbers in both.
+pub data SmallFault { route: List<Size>, holds: Bag, kind: Kind }
+
+// Its steps are numbered like those of the route that it goes with.
 pub type Kind =
   // The shipment can never close. Only the futile steps can still happen, and `most` has as many of
   // each document as they can ever bring it. That leaves out the documents that were simplified
@@ -38,24 +44,24 @@ pub fn find(net: Net, small: Net, history: History, space: Space) -> List<Fault>
 }
 
 // Each example has a leftover document that the earlier ones for its ending don't.
-pub fn leftovers(net: Net, space: Space) -> List<Fault> {
-  var faults = List<Fault>(), shown = Set<(Size, Document)>()
+pub fn leftovers(small: Net, space: Space) -> List<SmallFault> {
+  var faults = List<SmallFault>(), shown = Set<(Size, Document)>()
   for state in 0..space.states.size {
     holds = space.holds(state)
-    if not net.has_leftovers(holds) or not space.is_exact(state) { continue }
-    end = net.closed_as(holds) else panic("only a closed shipment has leftovers")
-    left = holds.beyond(net.ends[end]).piles.map(pile => (end, pile.document))
+    if not small.has_leftovers(holds) or not space.is_exact(state) { continue }
+    end = small.closed_as(holds) else panic("only a closed shipment has leftovers")
+    left = holds.beyond(small.ends[end]).piles.map(pile => (end, pile.document))
     if left.all(pair => shown.has(pair)) { continue }
     shown.extend(left)
-    faults.push(Fault { route: space.routes.steps_to(state), holds, kind: :left_behind })
+    faults.push(SmallFault { route: space.routes.steps_to(state), holds, kind: :left_behind })
   }
 
   faults
 }
 
 // A loop is left out if it's an earlier one in another order, or with detours.
-fn endless_loops(space: Space) -> List<Fault> {
-  var faults = List<Fault>(), shown = List<Set<Size>>()
+fn endless_loops(space: Space) -> List<SmallFault> {
+  var faults = List<SmallFault>(), shown = List<Set<Size>>()
   for pump in space.pumps {
     route = space.routes.steps_to(pump.first)
     cycle = space.routes.steps_to(pump.last)[route.size..] + [pump.step]
@@ -63,7 +69,7 @@ fn endless_loops(space: Space) -> List<Fault> {
     if shown.any(earlier => steps.has_all(earlier)) { continue }
     shown.push(steps)
     holds = space.holds(pump.first)
-    faults.push(Fault { route, holds, kind: :endless(cycle, pump.gain) })
+    faults.push(SmallFault { route, holds, kind: :endless(cycle, pump.gain) })
   }
 
   faults

@@ -1,6 +1,6 @@
 // Remembers which of the clerk's steps each step of a simplified net stands for, so that findings
 // can be told in the clerk's terms.
-import ./faults { Choice, Fault }
+import ./faults { Choice, Fault, SmallFault }
 import ./net { Step }
 
 // The numbers are positions in `origins`. Sharing them keeps this small when one step follows many.
@@ -173,7 +173,7 @@ pub fn History.choosers(self) -> List<List<Size>> {
 pub fn History.retold_route(self, route: [Size]) -> List<Size> { @expanded(@after_opening(route)) }
 
 // The same fault, in the original net. Where ways rejoin, it takes the one that has the step `via`.
-pub fn History.retold(self, fault: Fault, via: Size? = none) -> Fault {
+pub fn History.retold(self, fault: SmallFault, via: Size? = none) -> Fault {
   preferred = if via is some(step) { @origins_through(step) } else { Set<Size>() }
   Fault {
     route: @expanded(@after_opening(fault.route), preferred),

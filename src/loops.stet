@@ -5,7 +5,7 @@ import graph
 import ./bag { Bag, Document }
 import ./balance { Balance }
 import ./confirm
-import ./faults { Fault }
+import ./faults { Fault, SmallFault }
 import ./history { History }
 import ./net { Net, Step, StepsByDocument }
 import ./plenty
@@ -98,7 +98,7 @@ pub fn LoopFinder.creators(self) -> List<Size> {
 
 // A loop can be begun at any of its steps, so this tries each state in which the creator can
 // happen.
-pub fn LoopFinder.loop_through(edit self, creator: Size) -> Fault? {
+pub fn LoopFinder.loop_through(edit self, creator: Size) -> SmallFault? {
   var supply = @supply_for(creator)
   var tried = Set<Bag>()
   var states_left = max(@allowance, fewest_states)
@@ -123,7 +123,7 @@ type Supply {
   creator: Step,
   documents: Set<Document>,  // what the creator needs, what their makers need, and so on
   part: Net,                 // It has only the makers of those, and each search sets its start.
-  positions: List<Size>,     // where each of the part's steps is in the small net
+  positions: List<Size>,     // where each of the part's steps is in the small small
 }
 
 fn LoopFinder.supply_for(self, creator: Size) -> Supply {
@@ -189,13 +189,13 @@ fn other_loops(first: Step, rest: [Step]) -> Balance {
 }
 
 // Turns the cycle back to where the route entered it.
-fn from_its_entry(net: Net, take route: List<Size>, take cycle: List<Size>) -> Fault {
+fn from_its_entry(small: Net, take route: List<Size>, take cycle: List<Size>) -> SmallFault {
   while route.last() is some(step) and cycle.last() == step {
     _ = route.pop()
     cycle = [step] + cycle[..cycle.size - 1]
   }
 
-  holds = confirm.replay(net, route) else panic("the search took this route")
-  gain = Balance.of(cycle.map(step => net.steps[step])).gained
-  Fault { route, holds, kind: :endless(cycle, gain) }
+  holds = confirm.replay(small, route) else panic("the search took this route")
+  gain = Balance.of(cycle.map(step => small.steps[step])).gained
+  SmallFault { route, holds, kind: :endless(cycle, gain) }
 }

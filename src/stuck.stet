@@ -1,7 +1,7 @@
 // Finds where shipments get stuck, and which choice is to blame.
 import graph { Components, Graph }
 import ./bag { Bag, Document }
-import ./faults { Choice, Fault }
+import ./faults { Choice, Fault, SmallFault }
 import ./history { History }
 import ./net { Net }
 import ./routes { Move, State }
@@ -10,7 +10,7 @@ import ./space { Outlook, Space }
 // A dead end is a set of states that can't close, that all lead to each other, and that have no way
 // out. Every stuck shipment can reach one. Most are a single state in which nothing can happen.
 type DeadEnds {
-  net: read Net,
+  small: read Net,
   space: read Space,
   closing: List<Outlook>,
   exact_moves: Graph,  // An example has to stay among these, to be a route that a clerk can follow.
@@ -18,9 +18,9 @@ type DeadEnds {
   has_way_out: List<Bool>,  // for each component
 }
 
-// The net is the simplified one, and the faults are told in the clerk's steps.
-pub fn find(net: Net, space: Space, history: History) -> List<Fault> {
-  closing = space.outlooks(holds => net.is_closed(holds))
+// The faults are told in the clerk's steps.
+pub fn find(small: Net, space: Space, history: History) -> List<Fault> {
+  closing = space.outlooks(holds => small.is_closed(holds))
   if not closing.has(:impossible) { return [] }
   exact_moves = space.graph.filter_edges((_, edge) => space.is_exact(edge.target))
   components = exact_moves.strongly_connected_components()
@@ -31,7 +31,7 @@ pub fn find(net: Net, space: Space, history: History) -> List<Fault> {
     }
   }
 
-  ends = DeadEnds { net, space, closing, exact_moves, components, has_way_out }
+  ends = DeadEnds { small, space, closing, exact_moves, components, has_way_out }
   found = ends.after_fatal_choices(history)
   if not found.is_empty() { return found }
   ends.with_no_good_choice().map(fault => history.retold(fault))
@@ -99,9 +99,9 @@ fn DeadEnds.fatal_steps(self) -> Map<Size, Fatal> {
 
 // The moves that compete with this one for a document, and would have kept the goal in reach.
 fn DeadEnds.rivals(self, chosen: Move, outlooks: [Outlook]) -> List<Move> {
-  needs = @net.steps[chosen.step].needs
+  needs = @small.steps[chosen.step].needs
   @space.moves(chosen.from).filter(move => {
-    outlooks[move.to] is :possible and @net.steps[move.step].needs.overlaps(needs)
+    outlooks[move.to] is :possible and @small.steps[move.step].needs.overlaps(needs)
   })
 }
 
@@ -119,12 +119,12 @@ fn DeadEnds.way_to_dead_end(self, from: State, safe_moves: Graph) -> List<Move> 
 
 // When no choice is known to close, as when one step needs the results of two alternatives, there's
 // an example for each thing that a step waits for. If none waits, it's for each stranded document.
-fn DeadEnds.with_no_good_choice(self) -> List<Fault> {
-  var faults = List<Fault>(), shown = Set<(Size?, Document)>(), visited = Set<u32>()
+fn DeadEnds.with_no_good_choice(self) -> List<SmallFault> {
+  var faults = List<SmallFault>(), shown = Set<(Size?, Document)>(), visited = Set<u32>()
   for state, label in @components.labels {
     if not @has(state) or not visited.add(label) { continue }
     holds = @space.holds(state)
-    waits = @net.waits(holds, @space.steps_ahead(state))
+    waits = @small.waits(holds, @space.steps_ahead(state))
     var news = List<(Size?, Document)>()
     for wait in waits {
       for pile in wait.missing.piles { news.push((wait.step, pile.document)) }
@@ -148,7 +148,7 @@ fn DeadEnds.with_no_good_choice(self) -> List<Fault> {
 fn DeadEnds.first_choice_against(self, route: [Move], awaited: [(Size?, Document)]) -> Choice? {
   for (waiting_step, document) in awaited {
     step = waiting_step else continue
-    needs = @net.steps[step].needs
+    needs = @small.steps[step].needs
     outlooks = @outlooks_for(document, needs)
     at = route.find_where(move => outlooks[move.to] is :impossible) else continue
     rivals = @rivals(route[at], outlooks)
@@ -173,8 +173,8 @@ fn DeadEnds.outlooks_for(self, document: Document, needs: Bag) -> List<Outlook> 
   @space.outlooks(holds => holds.count_of(document) >= needed)
 }
 
-fn DeadEnds.fault(self, route: [Move], end: State, choice: Choice?) -> Fault {
-  Fault {
+fn DeadEnds.fault(self, route: [Move], end: State, choice: Choice?) -> SmallFault {
+  SmallFault {
     route: route.map(move => move.step),
     holds: @space.holds(end),
     kind: :stuck(choice, @space.steps_ahead(end), @space.most_ahead(end)),
