@@ -5,10 +5,12 @@ import ./endings { Ending }
 import ./faults { Fault }
 import ./history { History }
 import ./net { Net }
+import ./retell
 import ./scout { Sighting }
 import ./simplify { Simplified, keeps_dead_ends, simplify }
 import ./soundness { is_sound }
 import ./space { Search, Space }
+import ./stuck { Example }
 import ./unsoundness { is_real }
 import ./warnings { Warning }
 
@@ -73,16 +75,16 @@ pub fn examine(
   Simplified { net: small, history } = simplify(net)
   (explored, sightings) = explore_or_scout(small, max_states, scout_after)
   var found = List<Fault>()
-  for (chooser, at) in in_typed_order(sightings, history) {
-    sighting = sightings[at]
-    found += confirmed(net, small, [history.retold(sighting.fault, chooser)], sighting.ahead)
+  examples = sightings.map(sighting => Example { fault: sighting.fault })
+  for told in retell.each_choice(examples, history) {
+    found += confirmed(net, small, [told.fault], sightings[told.example].ahead)
   }
 
   // A search that the scout cut short could show the same stuck shipments again, with less to say.
   others = if sightings.is_empty() {
     faults.find(net, small, history, explored)
   } else {
-    faults.leftovers(small, explored).map(fault => history.retold(fault))
+    retell.one_each(faults.leftovers(small, explored), history)
   }
 
   found += confirmed(net, small, others, explored)
@@ -125,29 +127,6 @@ fn explore_or_scout(small: Net, max_states: Int?, scout_after: Int) -> (Space, L
 
   if sightings.is_empty() { search.go_on(small, max_states) }
   (search.finish(), sightings)
-}
-
-// Each of the clerk's steps that makes a blamed choice, if there is one, with its sighting's
-// position.
-fn in_typed_order(sightings: [Sighting], history: History) -> List<(Size?, Size)> {
-  claim result.size >= sightings.size
-
-  choosers = history.choosers()
-  var told = List<(Size?, Size)>()
-  for at, sighting in sightings {
-    if sighting.fault.kind is :stuck(some(choice), _, _) {
-      steps = choosers[sighting.fault.route[choice.at]]
-      if steps.is_empty() {
-        panic("each step that's left begins with one of the clerk's")
-      }
-
-      for step in steps { told.push((step, at)) }
-    } else {
-      told.push((none, at))
-    }
-  }
-
-  told.sorted_by(((step, _)) => step else 0)
 }
 
 // Returns the faults, once they have passed the proved check. The space is one of the small net,

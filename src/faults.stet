@@ -4,6 +4,7 @@ import ./bag { Bag, Document }
 import ./history { History }
 import ./loops
 import ./net { Net }
+import ./retell
 import ./space { Space }
 import ./stuck
 
@@ -34,13 +35,15 @@ pub data Choice { at: Size, rivals: List<Size>, rules_out: Document? }
 pub fn find(net: Net, small: Net, history: History, space: Space) -> List<Fault> {
   claim if succeeds and space.pumps.size > 0 { result.size > 0 }
 
-  var endless = endless_loops(space).map(fault => history.retold(fault))
+  var endless = retell.one_each(endless_loops(space), history)
   if not endless.is_empty() and space.is_complete() {
     endless = loops.with_missed(endless, net, small, history, space)
   }
 
-  left_behind = leftovers(small, space).map(fault => history.retold(fault))
-  stuck.find(small, space, history) + left_behind + endless
+  left_behind = retell.one_each(leftovers(small, space), history)
+  retell.each_choice(stuck.find(small, space), history).map(told => told.fault)
+    + left_behind
+    + endless
 }
 
 // Each example has a leftover document that the earlier ones for its ending don't.

@@ -1,11 +1,17 @@
 // Finds where shipments get stuck, and which choice is to blame.
 import graph { Components, Graph }
 import ./bag { Bag, Document }
-import ./faults { Choice, Fault, SmallFault }
-import ./history { History }
+import ./faults { Choice, SmallFault }
 import ./net { Net }
 import ./routes { Move, State }
 import ./space { Outlook, Space }
+
+// A stuck shipment, with what decides its place in the report.
+pub data Example {
+  fault: SmallFault,
+  first_open: State = 0,  // the first state in which its choice rules out closing, if that's known
+  is_repeat: Bool = false,  // An earlier one has the same two clashing choices, in the other order.
+}
 
 // A dead end is a set of states that can't close, that all lead to each other, and that have no way
 // out. Every stuck shipment can reach one. Most are a single state in which nothing can happen.
@@ -18,8 +24,7 @@ type DeadEnds {
   has_way_out: List<Bool>,  // for each component
 }
 
-// The faults are told in the clerk's steps.
-pub fn find(small: Net, space: Space, history: History) -> List<Fault> {
+pub fn find(small: Net, space: Space) -> List<Example> {
   closing = space.outlooks(holds => small.is_closed(holds))
   if not closing.has(:impossible) { return [] }
   exact_moves = space.graph.filter_edges((_, edge) => space.is_exact(edge.target))
@@ -32,9 +37,9 @@ pub fn find(small: Net, space: Space, history: History) -> List<Fault> {
   }
 
   ends = DeadEnds { small, space, closing, exact_moves, components, has_way_out }
-  found = ends.after_fatal_choices(history)
+  found = ends.after_fatal_choices()
   if not found.is_empty() { return found }
-  ends.with_no_good_choice().map(fault => history.retold(fault))
+  ends.with_no_good_choice().map(fault => Example { fault })
 }
 
 fn DeadEnds.has(self, state: State) -> Bool {
@@ -44,52 +49,49 @@ fn DeadEnds.has(self, state: State) -> Bool {
 }
 
 // An example for each step that can take a shipment from where it could close to where it can't.
-fn DeadEnds.after_fatal_choices(self, history: History) -> List<Fault> {
+fn DeadEnds.after_fatal_choices(self) -> List<Example> {
   fatal_steps = @fatal_steps()
   safe_moves = @space.graph.filter_edges((_, edge) => {
     @space.is_exact(edge.target) and not fatal_steps.has(@space.step_of(edge))
   })
 
-  // One step of this net may stand for several of the clerk's, which rejoin.
-  choosers = history.choosers()
-  var culprits = List<(Size, Fatal)>()
-  for step, fatal in fatal_steps { culprits += choosers[step].map(chooser => (chooser, fatal)) }
-  culprits.sort_by(((chooser, fatal)) => (fatal.earliest, chooser))
-
   // Each step that's blamed, with one that came before it, and the dead end that they led to.
-  var faults = List<Fault>(), shown = Set<(Size, Size, u32)>()
-  for (step, Fatal { example, .. }) in culprits {
-    before = @space.routes.moves_to(example.from)
-    route = before + [example] + @way_to_dead_end(example.to, safe_moves)
+  var examples = List<Example>(), shown = Set<(Size, Size, u32)>()
+  for step, Fatal { first_open, move } in fatal_steps {
+    before = @space.routes.moves_to(move.from)
+    route = before + [move] + @way_to_dead_end(move.to, safe_moves)
     end = route[route.size - 1].to
 
     // Two choices that clash are one fault, whichever is made first.
     label = @components.labels[end]
-    earlier = before.map(move => choosers[move.step][0])
-    if earlier.any(other => shown.has((other, step, label))) { continue }
-    for other in earlier { shown.add((step, other, label)) }
-    rivals = @rivals(example, @closing).map(move => move.step)
+    is_repeat = before.any(other => shown.has((other.step, step, label)))
+    if not is_repeat {
+      for other in before { shown.add((step, other.step, label)) }
+    }
+
+    rivals = @rivals(move, @closing).map(rival => rival.step)
     choice = Choice { at: before.size, rivals, rules_out: none }
-    faults.push(history.retold(@fault(route, end, choice), via: step))
+    examples.push(Example { fault: @fault(route, end, choice), first_open, is_repeat })
   }
 
-  faults
+  examples
 }
 
 // The first state in which a step rules out closing, and the move to show for it.
-data Fatal { earliest: State, example: Move }
+data Fatal { first_open: State, move: Move }
 
-// The example is the earliest too, but one that has a rival explains more, so it's preferred.
+// They're in the order that they're first open. Each move is the earliest too, but one that has a
+// rival explains more, so it's preferred.
 fn DeadEnds.fatal_steps(self) -> Map<Size, Fatal> {
   var steps = Map<Size, Fatal>(), has_rival = Set<Size>()
   for state, outlook in @closing {
     if outlook is not :possible or not @space.is_exact(state) { continue }
     for move in @space.moves(state) {
       if @closing[move.to] is not :impossible or has_rival.has(move.step) { continue }
-      edit fatal = steps.get_or_insert(move.step, Fatal { earliest: state, example: move })
+      edit fatal = steps.get_or_insert(move.step, Fatal { first_open: state, move })
       if not @rivals(move, @closing).is_empty() {
         has_rival.add(move.step)
-        fatal.example = move
+        fatal.move = move
       }
     }
   }
