@@ -2,7 +2,6 @@
 // is kept only if it shows something new.
 import ./bag { Bag, Document }
 import ./history { History }
-import ./loops
 import ./net { Net }
 import ./retell
 import ./space { Space }
@@ -35,15 +34,9 @@ pub data Choice { at: Size, rivals: List<Size>, rules_out: Document? }
 pub fn find(net: Net, small: Net, history: History, space: Space) -> List<Fault> {
   claim if succeeds and space.pumps.size > 0 { result.size > 0 }
 
-  var endless = retell.one_each(endless_loops(space), history)
-  if not endless.is_empty() and space.is_complete() {
-    endless = loops.with_missed(endless, net, small, history, space)
-  }
-
-  left_behind = retell.one_each(leftovers(small, space), history)
   retell.each_choice(stuck.find(small, space), history).map(told => told.fault)
-    + left_behind
-    + endless
+    + retell.one_each(leftovers(small, space), history)
+    + retell.each_loop(net, small, history, space)
 }
 
 // Each example has a leftover document that the earlier ones for its ending don't.
@@ -57,22 +50,6 @@ pub fn leftovers(small: Net, space: Space) -> List<SmallFault> {
     if left.all(pair => shown.has(pair)) { continue }
     shown.extend(left)
     faults.push(SmallFault { route: space.routes.steps_to(state), holds, kind: :left_behind })
-  }
-
-  faults
-}
-
-// A loop is left out if it's an earlier one in another order, or with detours.
-fn endless_loops(space: Space) -> List<SmallFault> {
-  var faults = List<SmallFault>(), shown = List<Set<Size>>()
-  for pump in space.pumps {
-    route = space.routes.steps_to(pump.first)
-    cycle = space.routes.steps_to(pump.last)[route.size..] + [pump.step]
-    steps = Set.of(cycle)
-    if shown.any(earlier => steps.has_all(earlier)) { continue }
-    shown.push(steps)
-    holds = space.holds(pump.first)
-    faults.push(SmallFault { route, holds, kind: :endless(cycle, pump.gain) })
   }
 
   faults

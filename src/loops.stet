@@ -1,81 +1,36 @@
-// The search only sees a loop that lies on its first route to each state, and simplifying keeps
-// just one of the ways that rejoin. This finds a loop for each step that creates papers and was
-// missed.
+// Finds the loops of the small net that create papers.
 import graph
 import ./bag { Bag, Document }
 import ./balance { Balance }
 import ./confirm
-import ./faults { Fault, SmallFault }
-import ./history { History }
+import ./faults { SmallFault }
 import ./net { Net, Step, StepsByDocument }
 import ./plenty
 import ./space { Space }
+
+// The loops that the search came upon. One is left out if it's an earlier one in another order, or
+// with detours.
+pub fn seen_in(space: Space) -> List<SmallFault> {
+  var faults = List<SmallFault>(), shown = List<Set<Size>>()
+  for pump in space.pumps {
+    route = space.routes.steps_to(pump.first)
+    cycle = space.routes.steps_to(pump.last)[route.size..] + [pump.step]
+    steps = Set.of(cycle)
+    if shown.any(earlier => steps.has_all(earlier)) { continue }
+    shown.push(steps)
+    holds = space.holds(pump.first)
+    faults.push(SmallFault { route, holds, kind: :endless(cycle, pump.gain) })
+  }
+
+  faults
+}
 
 // Showing that a step has no loop can take far longer than the search did, and the verdict is
 // settled by now. So such steps share one allowance, and each gets only a little once that's spent.
 const states_in_all = 50_000
 const fewest_states = 100
 
-// The shown loops and the result are in the clerk's steps. The space is all of the small net's.
-pub fn with_missed(
-  take shown: List<Fault>,
-  net: Net,
-  small: Net,
-  history: History,
-  explored: Space,
-) -> List<Fault> {
-  claim if succeeds { result.size >= (old shown).size }
-
-  var finder = LoopFinder(small, explored), named = Set.of(shown.flat_map(fault => cycle_of(fault)))
-  for creator in finder.creators() {
-    parts = history.parts_of(creator)
-    if parts.all(part => named.has(part)) { continue }
-    found = finder.loop_through(creator) else continue
-    for part in parts {
-      if named.has(part) { continue }
-      fault = history.retold(found, via: part)
-      if not makes_extra_paper(net, part, fault) { continue }
-      named.extend(cycle_of(fault))
-      shown.insert(place_for(fault, shown), fault)
-    }
-  }
-
-  shown
-}
-
-fn cycle_of(fault: Fault) -> List<Size> {
-  :endless(cycle, _) = fault.kind else panic("it's a loop")
-  cycle
-}
-
-// A loop comes after the shorter ones that it joins, and then before the first that's longer.
-fn place_for(fault: Fault, shown: [Fault]) -> Size {
-  cycle = cycle_of(fault)
-  others = shown.map(other => cycle_of(other))
-  joined =
-    others.find_last_where(other => other.size <= cycle.size and other.any(step => cycle.has(step)))
-  var at = joined else 0
-  while at < others.size and others[at].size <= cycle.size { at += 1 }
-  at
-}
-
-// A loop is found for a simplified step that creates papers, but some of the typed steps in that
-// one may only pass papers on. This picks out those that a clerk has to mend: they make one of the
-// loop's extra papers, or one that later steps only turn into those.
-fn makes_extra_paper(net: Net, creator: Size, fault: Fault) -> Bool {
-  :endless(cycle, gain) = fault.kind else panic("it's a loop")
-  var extra = copy gain
-  for index in reverse cycle {
-    made = net.steps[index].made()
-    if index == creator and made.overlaps(extra) { return true }
-    if not made.is_empty() and extra.covers(made) {
-      extra = extra.beyond(made).plus(net.steps[index].used_up())
-    }
-  }
-
-  false
-}
-
+// The search only sees a loop that lies on its first route to each state. This finds the others.
 pub type LoopFinder {
   small: read Net,
   explored: read Space,

@@ -7,10 +7,14 @@ import ./workflow
 // Each loop that's shown, as its route and its cycle.
 fn loops_in(steps: [Str]) -> List<Text> {
   flow = workflow.parse("start: draft + pad\nend: file\n{steps.join("\n")}")
-  checker.examine(flow.net).faults.filter(fault => fault.kind is :endless(_, _)).map(fault => {
-    lines = [fault.route, cycle_of(fault)]
-    lines.map(line => line.map(step => flow.step_names[step]).join(", ")).join(" | ")
-  })
+  var shown = List<Text>()
+  for fault in checker.examine(flow.net).faults {
+    :endless(cycle, _) = fault.kind else continue
+    lines = [fault.route, cycle].map(line => line.map(step => flow.step_names[step]).join(", "))
+    shown.push(lines.join(" | "))
+  }
+
+  shown
 }
 
 const amendable = "accept: draft -> file\nreject: draft -> notice + copy\namend: notice -> draft"
