@@ -4,6 +4,7 @@ import ./confirm
 import ./endings { Ending }
 import ./faults { Fault }
 import ./history { History }
+import ./leftovers
 import ./net { Net }
 import ./retell
 import ./scout { Sighting }
@@ -74,35 +75,24 @@ pub fn examine(
 
   Simplified { net: small, history } = simplify(net)
   (explored, sightings) = explore_or_scout(small, max_states, scout_after)
-  var found = List<Fault>()
-  examples = sightings.map(sighting => Example { fault: sighting.fault })
-  for told in retell.each_choice(examples, history) {
-    found += confirmed(net, small, [told.fault], sightings[told.example].ahead)
-  }
-
-  // A search that the scout cut short could show the same stuck shipments again, with less to say.
-  others = if sightings.is_empty() {
-    faults.find(net, small, history, explored)
+  found = if sightings.is_empty() {
+    searched_faults(net, small, history, explored)
   } else {
-    retell.one_each(faults.leftovers(small, explored), history)
+    scouted_faults(net, small, history, explored, sightings)
   }
-
-  found += confirmed(net, small, others, explored)
 
   prove if found.size > 0 { not is_sound(net) } by {
     unsoundness.real_faults_are_unsound(net, found[0])
   }
 
   is_complete = explored.is_complete()
-  used = Set.of(history.used(explored.used_steps()))
-  unused = List.filled_by(net.steps.size, step => Size(step)).filter(step => not used.has(step))
-  dead_steps = if is_complete { unused } else { List<Size>() }
+  dead_steps = if is_complete { unused_steps(net, history, explored) } else { List<Size>() }
 
   // A route can be far longer than the workflow, so none is worked out for a plain end.
   shows_endings = has_named_ends and is_complete and found.is_empty()
   traced = if shows_endings { endings.find(net, small, history, explored) } else { List<Ending?>() }
   Findings {
-    verdict: verdict(small, explored, found, not unused.is_empty() or traced.has(none)),
+    verdict: verdict(small, explored, found, not dead_steps.is_empty() or traced.has(none)),
     faults: found,
     simplified_steps: small.steps.size,
     explored_states: explored.explored_count,
@@ -129,6 +119,44 @@ fn explore_or_scout(small: Net, max_states: Int?, scout_after: Int) -> (Space, L
   (search.finish(), sightings)
 }
 
+fn searched_faults(net: Net, small: Net, history: History, explored: Space) -> List<Fault> {
+  proved require keeps_dead_ends(net, small)
+  claim if succeeds and explored.pumps.size > 0 { result.size > 0 }
+  claim if succeeds {
+    every fault in result { is_real(net, fault) }
+  }
+
+  found = retell.each_choice(stuck.find(small, explored), history).map(told => told.fault)
+    + retell.one_each(leftovers.find(small, explored), history)
+    + retell.each_loop(net, small, history, explored)
+  confirmed(net, small, found, explored)
+}
+
+// The search that the scout cut short adds only its leftovers. It has seen no loop, and could only
+// show the same stuck shipments again, with less to say.
+fn scouted_faults(
+  net: Net,
+  small: Net,
+  history: History,
+  explored: Space,
+  sightings: [Sighting],
+) -> List<Fault> {
+  proved require keeps_dead_ends(net, small)
+  claim if succeeds { result.size >= sightings.size }
+  claim if succeeds {
+    every fault in result { is_real(net, fault) }
+  }
+
+  var found = List<Fault>()
+  examples = sightings.map(sighting => Example { fault: sighting.fault })
+  for told in retell.each_choice(examples, history) {
+    found += confirmed(net, small, [told.fault], sightings[told.example].ahead)
+  }
+
+  left_behind = retell.one_each(leftovers.find(small, explored), history)
+  found + confirmed(net, small, left_behind, explored)
+}
+
 // Returns the faults, once they have passed the proved check. The space is one of the small net,
 // and has to have all that can follow each stuck shipment.
 fn confirmed(net: Net, small: Net, take found: List<Fault>, explored: Space) -> List<Fault> {
@@ -146,6 +174,12 @@ fn confirmed(net: Net, small: Net, take found: List<Fault>, explored: Space) -> 
   }
 
   found
+}
+
+// The typed steps that weren't seen to happen.
+fn unused_steps(net: Net, history: History, explored: Space) -> List<Size> {
+  used = Set.of(history.used(explored.used_steps()))
+  List.filled_by(net.steps.size, step => Size(step)).filter(step => not used.has(step))
 }
 
 fn verdict(small: Net, explored: Space, found: [Fault], has_warning: Bool) -> Verdict {

@@ -1,11 +1,6 @@
-// Picks out a short example of each fault. One mistake can spoil thousands of states, so an example
-// is kept only if it shows something new.
+// What can go wrong with a shipment. One mistake can spoil thousands of states, so a fault is one
+// short example. They're found by stuck, leftovers, loops and scout, and then go through retell.
 import ./bag { Bag, Document }
-import ./history { History }
-import ./net { Net }
-import ./retell
-import ./space { Space }
-import ./stuck
 
 // The steps of `route` lead from the start to a shipment that `holds` these documents. Every step
 // is numbered as the clerk typed it.
@@ -29,28 +24,3 @@ pub type Kind =
 // The step at this position in the route rules out closing, or else a document that a later step
 // waits for. Its rivals wouldn't have.
 pub data Choice { at: Size, rivals: List<Size>, rules_out: Document? }
-
-// The space is the small net's, and the faults are told in the clerk's steps.
-pub fn find(net: Net, small: Net, history: History, space: Space) -> List<Fault> {
-  claim if succeeds and space.pumps.size > 0 { result.size > 0 }
-
-  retell.each_choice(stuck.find(small, space), history).map(told => told.fault)
-    + retell.one_each(leftovers(small, space), history)
-    + retell.each_loop(net, small, history, space)
-}
-
-// Each example has a leftover document that the earlier ones for its ending don't.
-pub fn leftovers(small: Net, space: Space) -> List<SmallFault> {
-  var faults = List<SmallFault>(), shown = Set<(Size, Document)>()
-  for state in 0..space.states.size {
-    holds = space.holds(state)
-    if not small.has_leftovers(holds) or not space.is_exact(state) { continue }
-    end = small.closed_as(holds) else panic("only a closed shipment has leftovers")
-    left = holds.beyond(small.ends[end]).piles.map(pile => (end, pile.document))
-    if left.all(pair => shown.has(pair)) { continue }
-    shown.extend(left)
-    faults.push(SmallFault { route: space.routes.steps_to(state), holds, kind: :left_behind })
-  }
-
-  faults
-}
