@@ -1,5 +1,6 @@
-// Finds papers that only go along with others, as a list does that stays with the invoice while
-// it's checked. No step ever waits for such a paper alone, so the search can do without it.
+// Finds companions: papers that only go along with others, as a list does that stays with the
+// invoice while it's checked. No step ever waits for a companion alone, so simplifying can leave it
+// out.
 import big { Integer }
 import graph
 import ./bag { Bag, Document, Pile }
@@ -21,14 +22,14 @@ pub fn handlers_in(net: Net) -> StepsByDocument {
 
 // The carriers are guessed and then checked, so this may miss a companion but never invents one.
 pub fn find(net: Net, document: Document, handlers: StepsByDocument) -> Companion? {
-  claim if result is not none { is_implied(net, document) }
+  claim if result is not none { is_companion(net, document) }
 
   // A paper that only one step needs is in no sequence's way.
   needed = handlers[document].map(step => net.steps[step].needs.count_of(document))
   if needed.count(count => count > 0) < 2 { return none }
   copies = needed.max() else panic("two steps need it")
   companion = try guess(net, document, copies, handlers)
-  if goes_along(net, document, companion.weights) { companion } else { none }
+  if shows_companion(net, document, companion.weights) { companion } else { none }
 }
 
 // How unsure a step leaves it which of its papers is the carrier. A step that consults the
@@ -94,8 +95,8 @@ fn Companion.add_carrier(edit self, pile: Pile, total: Integer) {
 
 // Whether the paper is held just when its carriers are, and no step or ending needs it without
 // them.
-fn goes_along(net: Net, document: Document, weights: Weights) -> Bool {
-  claim if result { is_implied(net, document) }
+fn shows_companion(net: Net, document: Document, weights: Weights) -> Bool {
+  claim if result { is_companion(net, document) }
 
   equation = Equation { weights, total: weigh(weights, net.start) }
   last = weights.keys().max() else return false
@@ -108,7 +109,7 @@ fn goes_along(net: Net, document: Document, weights: Weights) -> Bool {
     and net.ends.all(end => end.count_of(document) == 0 and weigh(weights, end).is_zero())
     and net.steps.all(step => keeps_together(weights, step))
   if is_carried {
-    proof carried_is_implied(net, document, equation, size)
+    proof carried_paper_is_companion(net, document, equation, size)
   }
 
   is_carried

@@ -1,7 +1,7 @@
 // Shrinks a net without changing whether it's sound. Parallel work multiplies the states, so each
 // branch that collapses here saves the search a factor.
 import ./bag { Bag, Document }
-import ./companions { Companion, is_implied, is_implied_after }
+import ./companions { Companion, is_companion, is_companion_after }
 import ./history { History, renumbered }
 import ./net { Net, Step }
 import ./soundness {
@@ -11,7 +11,7 @@ import ./soundness {
 }
 import ./unsoundness { never_holds, restarted }
 
-part proofs/simplify, proofs/dead_ends, proofs/head_start, proofs/losses, proofs/set_aside
+part proofs/simplify, proofs/dead_ends, proofs/head_start, proofs/losses, proofs/leaving_out
 
 // Documents keep their numbers, so each state of the small net is also a state of the original.
 pub data Simplified { net: Net, history: History }
@@ -88,7 +88,7 @@ fn collapse_without_companions(
     handlers = companions.handlers_in(net)
     for document, _ in handlers {
       if not kept.has(document) and companions.find(net, document, handlers) is some(companion) {
-        set_aside(edit net, document)
+        leave_out_companion(edit net, document)
         left_out.push(companion)
       }
     }
@@ -98,8 +98,8 @@ fn collapse_without_companions(
   }
 }
 
-fn set_aside(edit net: Net, paper: Document) {
-  proved require is_implied(net, paper)
+fn leave_out_companion(edit net: Net, paper: Document) {
+  proved require is_companion(net, paper)
   claim is_sound(net) == is_sound(old net) and keeps_dead_ends(old net, net)
   claim keeps_each_loss(old net, net)
 
@@ -109,10 +109,10 @@ fn set_aside(edit net: Net, paper: Document) {
     step.gives.remove_all(paper)
   }
 
-  proof lightening_hides_no_fault(old net, net, paper)
-  proof lightening_adds_no_fault(old net, net, paper)
-  proof lightening_keeps_dead_ends(old net, net, paper)
-  proof lightening_keeps_each_loss(old net, net, paper)
+  proof leaving_out_hides_no_fault(old net, net, paper)
+  proof leaving_out_adds_no_fault(old net, net, paper)
+  proof leaving_out_keeps_dead_ends(old net, net, paper)
+  proof leaving_out_keeps_each_loss(old net, net, paper)
 }
 
 // Fuses safe sequences and drops needless steps, until there are none.

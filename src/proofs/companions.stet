@@ -1,4 +1,4 @@
-// Why a paper's carriers tell all that there is to know of it.
+// What it means to be a companion, and why a paper that has carriers is one.
 part of companions
 
 pub spec fn holds_the_rest(net: Net, run: [Step], documents: Bag, paper: Document) -> Bool {
@@ -14,7 +14,7 @@ pub spec fn holds_just_the_rest(net: Net, run: [Step], documents: Bag, paper: Do
 }
 
 // No step waits for this paper alone, and it's never all that's left over.
-pub spec fn is_implied_after(net: Net, run: [Step], paper: Document) -> Bool {
+pub spec fn is_companion_after(net: Net, run: [Step], paper: Document) -> Bool {
   (every step in net.steps {
     if holds_the_rest(net, run, step.needs, paper) {
       held(net, run, paper) >= step.needs.count(paper)
@@ -25,9 +25,9 @@ pub spec fn is_implied_after(net: Net, run: [Step], paper: Document) -> Bool {
     }
 }
 
-pub spec fn is_implied(net: Net, paper: Document) -> Bool {
+pub spec fn is_companion(net: Net, paper: Document) -> Bool {
   (every end in net.ends { end.count(paper) == 0 }) and every run: Run {
-    if is_run(net, run.steps) { is_implied_after(net, run.steps, paper) }
+    if is_run(net, run.steps) { is_companion_after(net, run.steps, paper) }
   }
 }
 
@@ -85,7 +85,7 @@ proof fn rest_brings_paper(
   }
 }
 
-proof fn carried_is_implied(net: Net, paper: Document, equation: Equation, size: Size) {
+proof fn carried_paper_is_companion(net: Net, paper: Document, equation: Equation, size: Size) {
   spec weights = equation.weights
 
   require is_tidy(weights, size), is_only_negative(weights, paper)
@@ -93,10 +93,10 @@ proof fn carried_is_implied(net: Net, paper: Document, equation: Equation, size:
   require every step in net.steps { weight(weights, step.needs) >= 0 }
   require every end in net.ends { end.count(paper) == 0 and weight(weights, end) == 0 }
 
-  claim is_implied(net, paper)
+  claim is_companion(net, paper)
 
   prove every run: Run {
-    if is_run(net, run.steps) { is_implied_after(net, run.steps, paper) }
+    if is_run(net, run.steps) { is_companion_after(net, run.steps, paper) }
   } by {
     conservation.holds_after(net, equation, size, run.steps)
     prove every step in net.steps {

@@ -1,322 +1,0 @@
-// Why a net behaves the same without an implied paper. Each run of either has an image in the
-// other, step for step, that holds the same apart from that paper.
-part of simplify
-
-spec fn is_without(documents: Bag, paper: Document, rest: Bag) -> Bool {
-  every each: Document {
-    rest.count(each) == if each == paper { 0 } else { documents.count(each) }
-  }
-}
-
-spec fn is_lightened(step: Step, paper: Document, light: Step) -> Bool {
-  is_without(step.needs, paper, light.needs) and is_without(step.gives, paper, light.gives)
-}
-
-spec fn is_lightening(net: Net, small: Net, paper: Document) -> Bool {
-  is_without(net.start, paper, small.start)
-    and small.ends == net.ends
-    and (every step in net.steps {
-      any light in small.steps { is_lightened(step, paper, light) }
-    })
-    and every light in small.steps {
-      any step in net.steps { is_lightened(step, paper, light) }
-    }
-}
-
-spec fn are_in_step(net: Net, run: [Step], small: Net, image: [Step], paper: Document) -> Bool {
-  is_run(net, run)
-    and is_run(small, image)
-    and held(net, run, paper) >= 0
-    and every each: Document {
-      held(small, image, each) == if each == paper { 0 } else { held(net, run, each) }
-    }
-}
-
-proof fn image_keeps_up(
-  net: Net,
-  run: [Step],
-  small: Net,
-  image: [Step],
-  paper: Document,
-  step: Step,
-  light: Step,
-) {
-  require are_in_step(net, run, small, image, paper), is_lightened(step, paper, light)
-  require can_follow(net, run, step), small.steps.has(light)
-  claim can_follow(small, image, light)
-  claim are_in_step(net, run + [step], small, image + [light], paper)
-}
-
-proof fn use_implied(net: Net, run: Run, paper: Document) {
-  require is_implied(net, paper), is_run(net, run.steps)
-  claim is_implied_after(net, run.steps, paper)
-}
-
-proof fn run_keeps_up(
-  net: Net,
-  run: [Step],
-  small: Net,
-  image: [Step],
-  paper: Document,
-  step: Step,
-  light: Step,
-) {
-  require are_in_step(net, run, small, image, paper), is_lightened(step, paper, light)
-  require can_follow(small, image, light), net.steps.has(step), is_implied(net, paper)
-  claim can_follow(net, run, step)
-  claim are_in_step(net, run + [step], small, image + [light], paper)
-
-  use_implied(net, Run { steps: run }, paper)
-  prove companions.holds_the_rest(net, run, step.needs, paper)
-}
-
-spec fn light_run(small: Net, run: [Step], paper: Document) -> [Step] {
-  last = run.last() else return []
-  light = small.steps.first_where(each => is_lightened(last, paper, each)) else last
-  light_run(small, run[..run.size - 1], paper) + [light]
-}
-
-spec fn full_run(net: Net, image: [Step], paper: Document) -> [Step] {
-  last = image.last() else return []
-  step = net.steps.first_where(each => is_lightened(each, paper, last)) else last
-  full_run(net, image[..image.size - 1], paper) + [step]
-}
-
-proof fn light_run_is_in_step(net: Net, small: Net, run: [Step], paper: Document) {
-  require is_lightening(net, small, paper), is_run(net, run)
-  claim are_in_step(net, run, small, light_run(small, run, paper), paper)
-
-  last = run.last() else return
-  before = run[..run.size - 1]
-  light_run_is_in_step(net, small, before, paper)
-  if small.steps.first_where(each => is_lightened(last, paper, each)) is some(light) {
-    image_keeps_up(net, before, small, light_run(small, before, paper), paper, last, light)
-  }
-}
-
-proof fn full_run_is_in_step(net: Net, small: Net, image: [Step], paper: Document) {
-  require is_lightening(net, small, paper), is_implied(net, paper), is_run(small, image)
-  claim are_in_step(net, full_run(net, image, paper), small, image, paper)
-
-  last = image.last() else return
-  before = image[..image.size - 1]
-  full_run_is_in_step(net, small, before, paper)
-  if net.steps.first_where(each => is_lightened(each, paper, last)) is some(step) {
-    run_keeps_up(net, full_run(net, before, paper), small, before, paper, step, last)
-  }
-}
-
-proof fn end_in_step(net: Net, run: [Step], small: Net, image: [Step], paper: Document) {
-  require small.ends == net.ends, is_implied(net, paper), are_in_step(net, run, small, image, paper)
-  claim is_at_end(net, run) == is_at_end(small, image)
-  claim is_closed(net, run) == is_closed(small, image)
-}
-
-proof fn image_finishes_too(
-  net: Net,
-  run: [Step],
-  small: Net,
-  image: [Step],
-  paper: Document,
-  limit: Int,
-) {
-  require is_lightening(net, small, paper), is_implied(net, paper)
-  require are_in_step(net, run, small, image, paper), finishes_within(net, run, limit)
-  claim can_finish(small, image)
-  decreases limit
-
-  if is_at_end(net, run) { return }
-
-  prove every step in net.steps {
-    if can_follow(net, run, step) and finishes_within(net, run + [step], limit - 1) {
-      can_finish(small, image)
-    }
-  } by {
-    prove every light in small.steps {
-      if is_lightened(step, paper, light) { can_finish(small, image) }
-    } by {
-      image_keeps_up(net, run, small, image, paper, step, light)
-      image_finishes_too(net, run + [step], small, image + [light], paper, limit - 1)
-      soundness.step_back(small, image, light)
-    }
-  }
-}
-
-proof fn run_finishes_too(
-  net: Net,
-  run: [Step],
-  small: Net,
-  image: [Step],
-  paper: Document,
-  limit: Int,
-) {
-  require is_lightening(net, small, paper), is_implied(net, paper)
-  require are_in_step(net, run, small, image, paper), finishes_within(small, image, limit)
-  claim can_finish(net, run)
-  decreases limit
-
-  if is_at_end(small, image) { return }
-
-  prove every light in small.steps {
-    if can_follow(small, image, light) and finishes_within(small, image + [light], limit - 1) {
-      can_finish(net, run)
-    }
-  } by {
-    prove every step in net.steps {
-      if is_lightened(step, paper, light) { can_finish(net, run) }
-    } by {
-      run_keeps_up(net, run, small, image, paper, step, light)
-      run_finishes_too(net, run + [step], small, image + [light], paper, limit - 1)
-      soundness.step_back(net, run, step)
-    }
-  }
-}
-
-proof fn finish_in_step(net: Net, run: [Step], small: Net, image: [Step], paper: Document) {
-  require is_lightening(net, small, paper), is_implied(net, paper)
-  require are_in_step(net, run, small, image, paper)
-  claim can_finish(net, run) == can_finish(small, image)
-  claim leaves_nothing(net, run) == leaves_nothing(small, image)
-
-  end_in_step(net, run, small, image, paper)
-  prove every patience: Patience {
-    if finishes_within(net, run, patience.steps) { can_finish(small, image) }
-  } by {
-    image_finishes_too(net, run, small, image, paper, patience.steps)
-  }
-
-  prove every patience: Patience {
-    if finishes_within(small, image, patience.steps) { can_finish(net, run) }
-  } by {
-    run_finishes_too(net, run, small, image, paper, patience.steps)
-  }
-}
-
-proof fn lightening_hides_no_fault(net: Net, small: Net, paper: Document) {
-  require is_lightening(net, small, paper), is_implied(net, paper)
-  claim if is_sound(small) { is_sound(net) }
-
-  if not is_sound(small) { return }
-  prove every run: Run {
-    if is_run(net, run.steps) {
-      can_finish(net, run.steps) and leaves_nothing(net, run.steps)
-    }
-  } by {
-    image = Run { steps: light_run(small, run.steps, paper) }
-    light_run_is_in_step(net, small, run.steps, paper)
-    finish_in_step(net, run.steps, small, image.steps, paper)
-  }
-}
-
-proof fn lightening_adds_no_fault(net: Net, small: Net, paper: Document) {
-  require is_lightening(net, small, paper), is_implied(net, paper)
-  claim if is_sound(net) { is_sound(small) }
-
-  if not is_sound(net) { return }
-  prove every image: Run {
-    if is_run(small, image.steps) {
-      can_finish(small, image.steps) and leaves_nothing(small, image.steps)
-    }
-  } by {
-    run = Run { steps: full_run(net, image.steps, paper) }
-    full_run_is_in_step(net, small, image.steps, paper)
-    finish_in_step(net, run.steps, small, image.steps, paper)
-  }
-}
-
-proof fn lightening_keeps_from(net: Net, small: Net, paper: Document, goal: Bag) {
-  require is_lightening(net, small, paper), never_holds(small, goal), goal.count(paper) == 0
-  claim never_holds(net, goal)
-
-  prove every run: Run {
-    if is_run(net, run.steps) and holds_at_least(net, run.steps, goal) { false }
-  } by {
-    light_run_is_in_step(net, small, run.steps, paper)
-  }
-}
-
-proof fn lightening_keeps_dead_ends(net: Net, small: Net, paper: Document) {
-  require is_lightening(net, small, paper), every end in net.ends { end.count(paper) == 0 }
-  claim keeps_dead_ends(net, small)
-
-  prove every from: Bag {
-    every goal: Bag {
-      if is_known(small, from)
-          and is_known(small, goal)
-          and never_holds(restarted(small, from), goal) {
-        never_holds(restarted(net, from), goal)
-      }
-    }
-  } by {
-    lightening_keeps_from(restarted(net, from), restarted(small, from), paper, goal)
-  }
-}
-
-proof fn lightening_loses_alike(net: Net, small: Net, paper: Document, step: Step, light: Step) {
-  require is_lightening(net, small, paper), is_implied(net, paper)
-  require net.steps.has(step), small.steps.has(light), is_lightened(step, paper, light)
-  claim can_lose(net, step) == can_lose(small, light)
-
-  prove every run: Run {
-    if loses(net, run.steps, step) { can_lose(small, light) }
-  } by {
-    image = Run { steps: light_run(small, run.steps, paper) }
-    light_run_is_in_step(net, small, run.steps, paper)
-    image_keeps_up(net, run.steps, small, image.steps, paper, step, light)
-    finish_in_step(net, run.steps, small, image.steps, paper)
-    finish_in_step(net, run.steps + [step], small, image.steps + [light], paper)
-  }
-
-  prove every image: Run {
-    if loses(small, image.steps, light) { can_lose(net, step) }
-  } by {
-    run = Run { steps: full_run(net, image.steps, paper) }
-    full_run_is_in_step(net, small, image.steps, paper)
-    run_keeps_up(net, run.steps, small, image.steps, paper, step, light)
-    finish_in_step(net, run.steps, small, image.steps, paper)
-    finish_in_step(net, run.steps + [step], small, image.steps + [light], paper)
-  }
-}
-
-proof fn aiming_keeps_runs(net: Net, end: Bag, run: [Step]) {
-  claim is_run(aimed_at(net, end), run) == is_run(net, run)
-
-  if not run.is_empty() { aiming_keeps_runs(net, end, run[..run.size - 1]) }
-}
-
-proof fn aiming_keeps_implied(net: Net, end: Bag, paper: Document) {
-  require is_implied(net, paper), net.ends.has(end)
-  claim is_implied(aimed_at(net, end), paper)
-
-  aimed = aimed_at(net, end)
-  prove every run: Run {
-    if is_run(aimed, run.steps) { is_implied_after(aimed, run.steps, paper) }
-  } by {
-    aiming_keeps_runs(net, end, run.steps)
-  }
-}
-
-spec fn keeps_each_loss(net: Net, small: Net) -> Bool {
-  small.ends == net.ends and small.steps.size == net.steps.size and every end in net.ends {
-    every at, step in net.steps {
-      rules_out(net, step, end) == rules_out(small, small.steps[at], end)
-    }
-  }
-}
-
-proof fn lightening_keeps_each_loss(net: Net, small: Net, paper: Document) {
-  require is_lightening(net, small, paper),
-    is_implied(net, paper),
-    small.steps.size == net.steps.size
-  require every at, step in net.steps { is_lightened(step, paper, small.steps[at]) }
-  claim keeps_each_loss(net, small)
-
-  prove every end in net.ends {
-    every at, step in net.steps {
-      rules_out(net, step, end) == rules_out(small, small.steps[at], end)
-    }
-  } by {
-    aiming_keeps_implied(net, end, paper)
-    lightening_loses_alike(aimed_at(net, end), aimed_at(small, end), paper, step, small.steps[at])
-  }
-}
