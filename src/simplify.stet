@@ -205,12 +205,12 @@ fn begin_with(edit net: Net, follower: Step) {
     is_sound(net) == is_sound(old net) and keeps_dead_ends(old net, net)
   }
 
-  claim if succeeds { rule_out_alike(old net, net) }
+  claim if succeeds { keeps_each_loss(old net, net) }
 
   net.start = (copy net.start).beyond(follower.needs).plus(follower.gives)
   proof head_start_hides_no_fault(old net, net, follower)
   proof head_start_adds_no_fault(old net, net, follower)
-  proof head_start_rules_out_alike(old net, net, follower)
+  proof head_start_keeps_each_loss(old net, net, follower)
 }
 
 // Makes a step part of each one that feeds it.

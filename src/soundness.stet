@@ -131,6 +131,12 @@ pub proof fn sound_workflows_do_no_harm(net: Net, run: Run) {
 // The workflow as it would be with just this ending.
 pub spec fn aimed_at(net: Net, end: Bag) -> Net { Net { ..net, ends: [end] } }
 
+pub proof fn aiming_keeps_runs(net: Net, end: Bag, run: [Step]) {
+  claim is_run(aimed_at(net, end), run) == is_run(net, run)
+
+  if not run.is_empty() { aiming_keeps_runs(net, end, run[..run.size - 1]) }
+}
+
 // Whether a shipment can take this step after the run, and could finish until it did.
 pub spec fn loses(net: Net, run: [Step], step: Step) -> Bool {
   is_run(net, run)

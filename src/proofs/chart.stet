@@ -115,12 +115,6 @@ proof fn runs_stay_on_chart(net: Net, states: Set<Bag>, exits: [List<Exit>], run
   }
 }
 
-proof fn aiming_keeps_runs(net: Net, end: Bag, run: [Step]) {
-  claim is_run(aimed_at(net, end), run) == is_run(net, run)
-
-  if not run.is_empty() { aiming_keeps_runs(net, end, run[..run.size - 1]) }
-}
-
 proof fn near_can_finish(
   net: Net,
   states: Set<Bag>,
@@ -217,7 +211,7 @@ proof fn losses_match(
   claim loses(aimed_at(net, end), run, net.steps[step])
     == is_lost(step, distances[at], exits[at], distances)
 
-  aiming_keeps_runs(net, end, run)
+  soundness.aiming_keeps_runs(net, end, run)
   distances_tell(net, states, exits, end, distances, run, at)
   prove are_exits(net, states, states.key_at(at), exits[at])
   prove can_follow(net, run, net.steps[step]) == states.key_at(at).covers(net.steps[step].needs)

@@ -288,12 +288,6 @@ proof fn leaving_out_loses_alike(
   }
 }
 
-proof fn aiming_keeps_runs(net: Net, end: Bag, run: [Step]) {
-  claim is_run(aimed_at(net, end), run) == is_run(net, run)
-
-  if not run.is_empty() { aiming_keeps_runs(net, end, run[..run.size - 1]) }
-}
-
 proof fn aiming_keeps_companion(net: Net, end: Bag, paper: Document) {
   require is_companion(net, paper), net.ends.has(end)
   claim is_companion(aimed_at(net, end), paper)
@@ -302,15 +296,7 @@ proof fn aiming_keeps_companion(net: Net, end: Bag, paper: Document) {
   prove every run: Run {
     if is_run(aimed, run.steps) { is_companion_after(aimed, run.steps, paper) }
   } by {
-    aiming_keeps_runs(net, end, run.steps)
-  }
-}
-
-spec fn keeps_each_loss(net: Net, small: Net) -> Bool {
-  small.ends == net.ends and small.steps.size == net.steps.size and every end in net.ends {
-    every at, step in net.steps {
-      rules_out(net, step, end) == rules_out(small, small.steps[at], end)
-    }
+    soundness.aiming_keeps_runs(net, end, run.steps)
   }
 }
 

@@ -6,6 +6,15 @@ spec fn stand_in_rules_out(net: Net, stand_in: Size?, end: Bag) -> Bool {
   stand_in is some(at) and at < net.steps.size and rules_out(net, net.steps[at], end)
 }
 
+// Each step rules out the same endings as the one at its position in the small net.
+spec fn keeps_each_loss(net: Net, small: Net) -> Bool {
+  small.ends == net.ends and small.steps.size == net.steps.size and every end in net.ends {
+    every at, step in net.steps {
+      rules_out(net, step, end) == rules_out(small, small.steps[at], end)
+    }
+  }
+}
+
 // The small net lacks the step at `removed`, and the heir rules out what that did.
 spec fn hands_over(net: Net, small: Net, removed: Size, heir: Size?) -> Bool {
   small.ends == net.ends and small.steps.size == net.steps.size - 1 and every end in net.ends {
@@ -277,15 +286,9 @@ proof fn head_start_adds_no_loss(net: Net, later: Net, first: Step, step: Step) 
   }
 }
 
-spec fn rule_out_alike(net: Net, later: Net) -> Bool {
-  later.ends == net.ends and later.steps == net.steps and every end in net.ends {
-    every step in net.steps { rules_out(net, step, end) == rules_out(later, step, end) }
-  }
-}
-
-proof fn head_start_rules_out_alike(net: Net, later: Net, first: Step) {
+proof fn head_start_keeps_each_loss(net: Net, later: Net, first: Step) {
   require is_head_start(net, later, first)
-  claim rule_out_alike(net, later)
+  claim keeps_each_loss(net, later)
 
   prove every end in net.ends {
     every step in net.steps { rules_out(net, step, end) == rules_out(later, step, end) }

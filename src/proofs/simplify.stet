@@ -2,7 +2,7 @@
 // other, and can imitate that image's way to the end.
 part of simplify
 
-spec fn has_same_ends(net: Net, small: Net) -> Bool {
+spec fn has_same_start_and_ends(net: Net, small: Net) -> Bool {
   small.start == net.start and small.ends == net.ends
 }
 
@@ -72,7 +72,7 @@ spec fn is_fused(step: Step, follower: Step, fused: Step) -> Bool {
 }
 
 spec fn is_fusion(net: Net, small: Net, follower: Step) -> Bool {
-  has_same_ends(net, small)
+  has_same_start_and_ends(net, small)
     and ends_safe_sequence(net, follower)
     and (every step in net.steps {
       step == follower or any fused in small.steps { is_fused(step, follower, fused) }
@@ -110,7 +110,8 @@ spec fn is_up_to_two_steps(net: Net, fused: Step) -> Bool {
 }
 
 spec fn can_imitate(net: Net, small: Net) -> Bool {
-  has_same_ends(net, small) and every fused in small.steps { is_up_to_two_steps(net, fused) }
+  has_same_start_and_ends(net, small)
+    and every fused in small.steps { is_up_to_two_steps(net, fused) }
 }
 
 proof fn imitate_within(net: Net, small: Net, run: [Step], image: [Step], limit: Int) {
@@ -334,7 +335,9 @@ proof fn backlog_is_noticed(
   follower: Step,
   sets: Int,
 ) {
-  require has_same_ends(net, small), ends_safe_sequence(net, follower), leaves_nothing(small, image)
+  require has_same_start_and_ends(net, small),
+    ends_safe_sequence(net, follower),
+    leaves_nothing(small, image)
   require has_backlog(net, run, follower, sets), is_ahead(net, run, image, follower, sets)
   claim leaves_nothing(net, run)
 
