@@ -43,8 +43,7 @@ pub fn LoopFinder.new(small: Net, explored: Space) -> LoopFinder {
   LoopFinder { small, explored, makers: small.steps_by_document(step => step.made().piles) }
 }
 
-// The steps that make a paper of which a shipment can get any number. Not all of them are in a
-// loop.
+// The steps that make a paper of which a shipment can get any number. Some may be in no loop.
 pub fn LoopFinder.creators(self) -> List<Size> {
   endless = plenty.plentiful_part(@explored.most_ahead(0))
   steps = List.filled_by(@small.steps.size, step => Size(step))
@@ -78,7 +77,7 @@ type Supply {
   creator: Step,
   documents: Set<Document>,  // what the creator needs, what their makers need, and so on
   part: Net,                 // It has only the makers of those, and each search sets its start.
-  positions: List<Size>,     // where each of the part's steps is in the small small
+  positions: List<Size>,     // where each of the part's steps is in the small net
 }
 
 fn LoopFinder.supply_for(self, creator: Size) -> Supply {
@@ -123,7 +122,8 @@ fn documents_in(papers: Bag) -> List<Document> { papers.piles.map(pile => pile.d
 // that "issue" makes a copy and "void" uses it up again. With a "reject, amend" loop in between
 // that makes a copy too, the round gains one, but there's nothing to mend in "issue". So a round
 // only counts if it uses up none of the other loops' papers, and on top of those gains one that its
-// first step makes.
+// first step makes. That's about small steps. `retell.makes_extra_paper` then asks which of the
+// typed steps in the first one make that paper.
 fn needs_no_other_loop(first: Step, rest: [Step]) -> Bool {
   from_others = other_loops(first, rest).gained
   gain = Balance.of([first] + rest).gained
