@@ -21,8 +21,12 @@ type DeadEnds {
   closing: List<Outlook>,
   exact_moves: Graph,  // An example has to stay among these, to be a route that a clerk can follow.
   components: Components,
-  has_way_out: List<Bool>,  // for each component
+  has_way_out: List<Bool>,         // for each component
+  ahead: Map<u32, Ahead> = Map(),  // for each dead end that has an example so far
 }
+
+// The steps that can still happen in a dead end, and the most of each paper that they can bring.
+data Ahead { futile: List<Size>, most: Bag }
 
 pub fn find(small: Net, space: Space) -> List<Example> {
   closing = space.outlooks(holds => small.is_closed(holds))
@@ -36,7 +40,7 @@ pub fn find(small: Net, space: Space) -> List<Example> {
     }
   }
 
-  ends = DeadEnds { small, space, closing, exact_moves, components, has_way_out }
+  var ends = DeadEnds { small, space, closing, exact_moves, components, has_way_out }
   found = ends.after_fatal_choices()
   if not found.is_empty() { return found }
   ends.with_no_good_choice().map(fault => Example { fault })
@@ -49,7 +53,7 @@ fn DeadEnds.has(self, state: State) -> Bool {
 }
 
 // An example for each step that can take a shipment from where it could close to where it can't.
-fn DeadEnds.after_fatal_choices(self) -> List<Example> {
+fn DeadEnds.after_fatal_choices(edit self) -> List<Example> {
   fatal_steps = @fatal_steps()
   safe_moves = @space.graph.filter_edges((_, edge) => {
     @space.is_exact(edge.target) and not fatal_steps.has(@space.step_of(edge))
@@ -121,10 +125,10 @@ fn DeadEnds.way_to_dead_end(self, from: State, safe_moves: Graph) -> List<Move> 
 
 // When no choice is known to close, as when one step needs the results of two alternatives, there's
 // an example for each thing that a step waits for. If none waits, it's for each stranded document.
-fn DeadEnds.with_no_good_choice(self) -> List<SmallFault> {
+fn DeadEnds.with_no_good_choice(edit self) -> List<SmallFault> {
   var faults = List<SmallFault>(), shown = Set<(Size?, Document)>(), visited = Set<u32>()
-  for state, label in @components.labels {
-    if not @has(state) or not visited.add(label) { continue }
+  for state in 0..@space.states.size {
+    if not @has(state) or not visited.add(@components.labels[state]) { continue }
     holds = @space.holds(state)
     waits = @small.waits(holds, @space.steps_ahead(state))
     var news = List<(Size?, Document)>()
@@ -175,10 +179,17 @@ fn DeadEnds.outlooks_for(self, document: Document, needs: Bag) -> List<Outlook> 
   @space.outlooks(holds => holds.count_of(document) >= needed)
 }
 
-fn DeadEnds.fault(self, route: [Move], end: State, choice: Choice?) -> SmallFault {
+// The states of a dead end all lead to each other, so what lies ahead is only worked out for one.
+fn DeadEnds.fault(edit self, route: [Move], end: State, choice: Choice?) -> SmallFault {
+  label = @components.labels[end]
+  if not @ahead.has(label) {
+    @ahead[label] = Ahead { futile: @space.steps_ahead(end), most: @space.most_ahead(end) }
+  }
+
+  Ahead { futile, most } = @ahead[label]
   SmallFault {
     route: route.map(move => move.step),
     holds: @space.holds(end),
-    kind: :stuck(choice, @space.steps_ahead(end), @space.most_ahead(end)),
+    kind: :stuck(choice, futile, most),
   }
 }
