@@ -8,6 +8,7 @@ const three_endings: [u8] = embed "../examples/endings.flow"
 const three_endings_report: [u8] = embed "../examples/endings.out"
 const faulty: [u8] = embed "../examples/faulty.flow"
 const faulty_report: [u8] = embed "../examples/faulty.out"
+const readme: [u8] = embed "../README.md"
 
 test "reads a file or standard input" with scenarios {
   stdout = """
@@ -69,4 +70,9 @@ test "the examples" with scenarios {
     ended = run_command("endings")
     expect ended.exit_code == 0 and ended.stdout.bytes == three_endings_report
   })
+}
+
+test "README.md shows the whole of the first example and its report" {
+  unindented = readme.replace("\n    ", "\n")
+  expect unindented.contains(faulty) and unindented.contains(faulty_report)
 }
