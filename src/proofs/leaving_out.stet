@@ -68,7 +68,6 @@ proof fn run_keeps_up(
   claim are_in_step(net, run + [step], small, image + [small_step], paper)
 
   use_companion(net, Run { steps: run }, paper)
-  prove companions.holds_the_rest(net, run, step.needs, paper)
 }
 
 spec fn run_without(small: Net, run: [Step], paper: Document) -> [Step] {
